@@ -1,0 +1,131 @@
+// A run as the analysis sees it: the path that each cursor took, read from a trace.
+import json
+import ./trace { Cursor, Offset }
+
+// An offset, and the line of the trace that shows it. Lines also put a run's points in order.
+pub data Point { line: Size, offset: Offset }
+
+// The change from one sampled offset to the next. The job may have done much more in between.
+pub data Move { from: Point, to: Point }
+
+pub fn Move.distance(self) -> Int { @to.offset - @from.offset }
+
+// `points` has the first offset that was seen, and then each one that differed from the last.
+pub data Track {
+  points: List<Point>,
+  lowest: Offset,
+  highest: Offset,
+  first_size: Offset,
+  largest_size: Offset,
+}
+
+fn Track.new(point: Point, size: Offset) -> Track {
+  Track {
+    points: [point],
+    lowest: point.offset,
+    highest: point.offset,
+    first_size: size,
+    largest_size: size,
+  }
+}
+
+fn Track.add(edit self, point: Point, size: Offset) {
+  if @points.last()?.offset != point.offset { @points.push(point) }
+  @lowest = min(@lowest, point.offset)
+  @highest = max(@highest, point.offset)
+  @largest_size = max(@largest_size, size)
+}
+
+pub fn Track.move_count(self) -> Int { @points.size - 1 }
+
+pub fn Track.move(self, index: Int) -> Move {
+  Move { from: @points[index], to: @points[index + 1] }
+}
+
+pub data Run {
+  name: Text,
+  start: trace.Start,
+  end: trace.End,
+  tracks: Map<Cursor, Track>,
+  times: List<trace.Micros>,  // The time of each line, from line 1.
+}
+
+pub fn Run.micros_at(self, line: Size) -> Int { @times[line - 1] }
+
+pub data Damage { line: Int, problem: Text }
+
+// Builds a Run from a trace, a line at a time.
+pub type Loader {
+  start: trace.Start? = none,
+  end: trace.End? = none,
+  cursors: List<Cursor> = [],
+  tracks: List<Track?> = [],
+  times: List<trace.Micros> = [],
+}
+
+pub fn Loader.new() -> Loader { Loader {} }
+
+fn Loader.damage(self, problem: Str) -> Damage { Damage { line: @times.size + 1, problem } }
+
+pub fn Loader.add_encoded(edit self, encoded: [u8]) {
+  line = json.decode<trace.Line>(encoded) catch e { fail @damage("{e}") }
+  @add(line)
+}
+
+pub fn Loader.add(edit self, take line: trace.Line) {
+  if @end is not none { fail @damage("there's more after the end") }
+  if (line is :start(_)) != (@start is none) { fail @damage("a trace has one start, on line 1") }
+
+  var micros = @times.last() else 0
+  match take line {
+    :start(start) => @start = start
+    :cursor(cursor) => {
+      @cursors.push(cursor)
+      @tracks.push(none)
+    }
+    :sample(sample) => {
+      if sample.micros < micros { fail @damage("time goes backward") }
+      micros = sample.micros
+      for (index, offset, size) in sample.positions { @add_position(index, offset, size) }
+    }
+    :end(end) => @end = end
+  }
+
+  @times.push(micros)
+}
+
+fn Loader.add_position(edit self, index: Size, offset: Offset, size: Offset) {
+  if index >= @tracks.size { fail @damage("cursor {index} hasn't been declared") }
+  point = Point { line: @times.size + 1, offset }
+  if @tracks[index] is some(track) and track.points.last()?.line == point.line {
+    fail @damage("cursor {index} is in two places at once")
+  }
+
+  if edit @tracks[index] is some(track) {
+    track.add(point, size)
+  } else {
+    @tracks[index] = Track.new(point, size)
+  }
+}
+
+pub fn Loader.finish(take self, name: Str) -> Run {
+  unfinished = @damage("the trace stops before its end")
+  Loader { start, end, cursors, tracks, times } = take self
+  var by_cursor = Map<Cursor, Track>()
+  for index, track in take tracks {
+    cursor = cursors[index]
+    if by_cursor.has(cursor) {
+      fail Damage { line: times.size, problem: "{cursor.file} was declared twice" }
+    }
+
+    by_cursor[cursor] = track else continue
+  }
+
+  Run {
+    name,
+    start: start else fail unfinished,
+    end: end else fail unfinished,
+    tracks: by_cursor,
+    times,
+  }
+}
