@@ -1,0 +1,29 @@
+// Builds a /proc on a test's fake disk.
+import file_details
+import io
+import system
+
+pub fn add_process(pid: Int, children: Str = "") {
+  io.make_folders("/proc/{pid}/fd")
+  io.make_folders("/proc/{pid}/fdinfo")
+  io.make_folders("/proc/{pid}/task/{pid}")
+  io.save("/proc/{pid}/task/{pid}/children", children)
+  io.save("/proc/{pid}/cmdline", "job")
+}
+
+pub fn seek(pid: Int, number: Int, offset: Int, flags: Str = "0100000") {
+  io.save("/proc/{pid}/fdinfo/{number}", "pos:\t{offset}\nflags:\t{flags}\nmnt_id:\t28\n")
+}
+
+// Opens /data/NAME, which is given 800 bytes if it's new.
+pub fn open(pid: Int, number: Int, name: Str, offset: Int, flags: Str = "0100000") {
+  io.make_folders("/data")
+  if not io.exists("/data/{name}") { io.save("/data/{name}", "x".repeat(800)) }
+  file_details.make_symlink(system.any_path("/data/{name}"), "/proc/{pid}/fd/{number}")
+  seek(pid, number, offset, flags)
+}
+
+pub fn close(pid: Int, number: Int) {
+  io.remove("/proc/{pid}/fd/{number}")
+  io.remove("/proc/{pid}/fdinfo/{number}")
+}

@@ -1,0 +1,118 @@
+// What Linux's /proc says about a running job. The job isn't paused, so a process or a descriptor
+// can vanish between any two calls here, and is then left out.
+import io
+import system
+import unix
+import ./trace { Access, Offset }
+
+pub data Descriptor { pid: Int, number: Int }
+
+// What /proc/PID/fdinfo/N holds. Linux gives the inode from 5.14.
+pub data Info { offset: Offset, access: Access, inode: u64? }
+
+// A regular file that's open. `path` is none once the file has been deleted.
+pub data OpenFile { descriptor: Descriptor, stat: io.Stat, path: Text?, info: Info }
+
+// `is_partial` says that a live process was hidden, as a set-user-ID program is.
+pub data Snapshot { files: List<OpenFile> = [], is_partial: Bool = false }
+
+const access_mode_bits = 0o3
+const path_only_flag = 0o10000000  // O_PATH
+
+fn field(text: Str, name: Str) -> Str? {
+  for line in text.split('\n') {
+    if line.cut(':') is (key, some(value)) and key == name { return value.trim() }
+  }
+
+  none
+}
+
+// Returns none for a descriptor that can't be read or written through, or whose offset is negative,
+// as a few of the kernel's own files allow.
+fn parse_info(text: Str) -> Info? {
+  offset = try Offset.of(try (try field(text, "pos")).to_int())
+  flags = try (try field(text, "flags")).parse_digits(8)
+  if (flags & path_only_flag) != 0 { return none }
+
+  access: Access = match flags & access_mode_bits {
+    0 => :read
+    1 => :write
+    2 => :read_write
+    else => return none
+  }
+
+  Info { offset, access, inode: field(text, "ino")?.to_u64() }
+}
+
+pub fn Descriptor.info(self) -> Info? { parse_info(io.read_text("/proc/{@pid}/fdinfo/{@number}")) }
+
+fn Descriptor.open_file(self) -> OpenFile? {
+  link: Path = "/proc/{@pid}/fd/{@number}"
+  before = try io.stat(link.any_links())
+  if before.kind != :file { return none }
+
+  path: Text? = io.real_path(link.any_links()) catch io.Error { reason: :missing, .. } { none }
+  info = try @info()
+
+  // The job may have closed this number and reused it for another file, whose offset we'd then
+  // give to the first.
+  stat = try io.stat(link.any_links())
+  if not stat.is_same_file(before) { return none }
+  if info.inode is some(inode) and inode != u64.wrap(stat.inode) { return none }
+
+  OpenFile { descriptor: self, stat, path, info }
+}
+
+fn list_numbers(folder: Path) -> List<Int> {
+  io.list_names(folder).filter_map(name => name.to_int()).sorted()
+}
+
+// Linux lists each child under the thread that started it.
+fn thread_children(pid: Int, thread: Int) -> List<Int> {
+  io.read_text("/proc/{pid}/task/{thread}/children").words().filter_map(word => word.to_int())
+}
+
+// Fails unless this system has a /proc that lists children.
+pub fn check_available() { _ = thread_children(Process.pid(), Process.pid()) }
+
+// A process that's exiting refuses to show its files too, but has lost its command line.
+fn is_alive(pid: Int) -> Bool {
+  command_line = io.read("/proc/{pid}/cmdline") catch e { return e.reason is :denied }
+  not command_line.is_empty()
+}
+
+fn Snapshot.note_failure(edit self, pid: Int, failure: io.Error) {
+  if failure.reason is not :missing and is_alive(pid) { @is_partial = true }
+}
+
+// Adds a process's files, and returns its children.
+fn Snapshot.add_process(edit self, pid: Int) -> List<Int> {
+  for number in list_numbers("/proc/{pid}/fd") {
+    file = Descriptor { pid, number }.open_file() catch e {
+      @note_failure(pid, e)
+      continue
+    }
+
+    @files.push(file else continue)
+  }
+
+  list_numbers("/proc/{pid}/task").flat_map(thread => {
+    thread_children(pid, thread) catch io.Error { reason: :missing, .. } { [] }
+  })
+}
+
+// Returns the regular files that a process and its descendants have open, parents first.
+pub fn snapshot(root_pid: Int) -> Snapshot {
+  var seen = Snapshot {}, waiting = Deque<Int>()
+  waiting.push_back(root_pid)
+  while waiting.pop_front() is some(pid) {
+    children = seen.add_process(pid) catch e {
+      seen.note_failure(pid, e)
+      continue
+    }
+
+    for child in children { waiting.push_back(child) }
+  }
+
+  seen
+}
