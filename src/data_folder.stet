@@ -1,0 +1,51 @@
+// The folder of unexplained files. Naming them relative to it lets runs on different copies of the
+// data be compared.
+import io
+import system
+import ./trace { DataFile }
+
+pub type DataFolder {
+  real_path: Text,
+  // /proc reports where a link leads, so this has each link's name, by its target's real path.
+  links: Map<Text, Text> = Map(),
+  pub readonly files: List<DataFile> = [],
+}
+
+// Returns the rest of `path`, if that's below `folder`.
+fn below(path: Str, folder: Str) -> Str? {
+  (try path.strip_prefix(folder.trim_suffix("/"))).strip_prefix("/")
+}
+
+// The traces in the folder `traces` are left out, in case that's inside this one.
+pub fn list(folder: Path, traces: Path) -> DataFolder {
+  var data = DataFolder { real_path: io.real_path(folder) }
+  traces_path = io.real_path(traces)
+  for entry in io.walk(folder, _ => true) {
+    stat = io.stat(entry.path.any_links()) else continue
+    path = io.real_path(entry.path.any_links())
+    if below(path, traces_path) is some(name) and trace.run_number(name) is not none { continue }
+
+    if entry.stat.kind == :link {
+      // A second name for a file that's listed anyway would look as if it were never opened.
+      if data.name_of(path) != path { continue }
+      data.links[path] = entry.name
+    }
+
+    if stat.kind == :file {
+      data.files.push(DataFile { name: entry.name, size: stat.size })
+    }
+  }
+
+  data
+}
+
+// Returns what a trace calls the file with this real path.
+pub fn DataFolder.name_of(self, path: Str) -> Text {
+  if below(path, @real_path) is some(name) { return name }
+  if @links.get(path) is some(name) { return name }
+  for target, name in @links {
+    if below(path, target) is some(rest) { return "{name}/{rest}" }
+  }
+
+  path
+}

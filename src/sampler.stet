@@ -1,0 +1,101 @@
+// Turns snapshots of descriptors, which come and go, into a trace of cursors.
+import io
+import ./data_folder { DataFolder }
+import ./procfs { Descriptor, OpenFile }
+import ./trace { Cursor, Line, Offset }
+
+// The descriptor that stands for a cursor.
+data Holder { file: OpenFile, cursor: Cursor }
+
+pub type Sampler {
+  data: DataFolder,
+  indexes: Map<Cursor, Size> = Map(),
+  holders: Map<Descriptor, Holder> = Map(),
+  deleted_files: Map<(Int, Int), Int> = Map(),  // Numbers them, by device and inode.
+  last_positions: List<(Size, Offset, Offset)> = [],
+  samples: Size = 0,
+  hidden_samples: Size = 0,
+}
+
+pub fn Sampler.new(take data: DataFolder) -> Sampler { Sampler { data } }
+
+fn is_same_use(a: OpenFile, b: OpenFile) -> Bool {
+  a.stat.is_same_file(b.stat) and a.info.access == b.info.access
+}
+
+// Descriptors share one offset after a dup or a fork, and /proc doesn't say which do. Two reads of
+// a shared offset can differ too, if the job is moving it. So two descriptors only count as
+// separate once one has stood still on both sides of a different reading from the other.
+fn have_separate_offsets(a: Descriptor, b: Descriptor) -> Bool {
+  // One that has just been closed shows nothing either way.
+  [a1, b1, a2, b2] = [a, b, a, b].map(each => each.info()?.offset catch _ { none }) else {
+    panic("there are four readings")
+  }
+
+  [a1, b1, a2, b2].all(offset => offset is not none) and b1 != a2 and (a1 == a2 or b1 == b2)
+}
+
+fn Sampler.name_of(edit self, file: OpenFile) -> Text {
+  if file.path is some(path) { return @data.name_of(path) }
+  next = @deleted_files.size + 1
+  "(deleted file {@deleted_files.get_or_insert((file.stat.device, file.stat.inode), next)})"
+}
+
+// Returns the cursor that this descriptor had in the last sample, if it's still on that file.
+fn Sampler.kept_cursor(self, file: OpenFile) -> Cursor? {
+  before = try @holders.get(file.descriptor)
+  is_kept = is_same_use(before.file, file) and (file.path is none or file.path == before.file.path)
+  if is_kept { before.cursor } else { none }
+}
+
+// Returns a holder for each separate offset among these files.
+fn Sampler.assign_cursors(edit self, files: [OpenFile]) -> List<Holder> {
+  var holders = List<Holder>(), newcomers = List<OpenFile>()
+  for file in files {
+    match @kept_cursor(file) {
+      some(cursor) => holders.push(Holder { file, cursor })
+      none => newcomers.push(file)
+    }
+  }
+
+  for file in newcomers {
+    is_shared = holders.any(other => {
+      is_same_use(other.file, file)
+        and not have_separate_offsets(other.file.descriptor, file.descriptor)
+    })
+
+    if is_shared { continue }
+
+    var cursor = Cursor { file: @name_of(file), access: file.info.access }
+    while holders.any(other => other.cursor == cursor) { cursor.number += 1 }
+    holders.push(Holder { file, cursor })
+  }
+
+  holders
+}
+
+// Samples the job, and returns the lines to add to its trace.
+pub fn Sampler.sample(edit self, pid: Int, micros: trace.Micros) -> List<Line> {
+  seen = procfs.snapshot(pid)
+  @samples += 1
+  if seen.is_partial { @hidden_samples += 1 }
+
+  holders = @assign_cursors(seen.files)
+  var lines = List<Line>(), positions = List<(Size, Offset, Offset)>()
+  for holder in holders {
+    next = @indexes.size
+    index = @indexes.get_or_insert(holder.cursor, next)
+    if index == next { lines.push(:cursor(holder.cursor)) }
+    positions.push((index, holder.file.info.offset, holder.file.stat.size))
+  }
+
+  positions.sort()
+  if positions != @last_positions { lines.push(:sample(trace.Sample { micros, positions })) }
+  @last_positions = positions
+  @holders = Map.of(holders, holder => (holder.file.descriptor, holder))
+  lines
+}
+
+pub fn Sampler.end(self, exit: trace.Exit) -> trace.End {
+  trace.End { exit, samples: @samples, hidden_samples: @hidden_samples }
+}

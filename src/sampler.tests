@@ -1,0 +1,77 @@
+import system { FakeDisk }
+import ./fake_proc { add_process, close, open, seek }
+
+with Fs, Disk, FileInfo, FileControl = FakeDisk.new()
+
+// The job is process 10, whose child is 11.
+fn new_sampler() -> Sampler {
+  add_process(10, children: "11 ")
+  add_process(11)
+  io.make_folders("/data")
+  Sampler.new(data_folder.list("/data", "/data"))
+}
+
+// Takes a sample, and shows each of its lines in short.
+fn Sampler.next(edit self) -> List<Text> {
+  @sample(10, 0).map(line => match line {
+    :cursor(cursor) => "{cursor.file} {cursor.access} {cursor.number}"
+    :sample(sample) => sample.positions.map(((index, offset, _)) => "{index}@{offset}").join(" ")
+    :start(_) | :end(_) => panic("a sample has neither")
+  })
+}
+
+test "only changes are written" {
+  var sampler = new_sampler()
+  open(10, 3, "a", 80)
+  expect sampler.next() == ["a read 1", "0@80"]
+  expect sampler.next().is_empty()
+  seek(10, 3, 160)
+  expect sampler.next() == ["0@160"]
+  close(10, 3)
+  expect sampler.next() == [""]
+  expect sampler.end(:exited(0)) == trace.End { exit: :exited(0), samples: 4 }
+}
+
+test "a file keeps its cursor when it's reopened, and a reused descriptor doesn't" {
+  var sampler = new_sampler()
+  open(10, 3, "a", 80)
+  expect sampler.next() == ["a read 1", "0@80"]
+  close(10, 3)
+  open(10, 3, "b", 7)
+  open(11, 5, "a", 0)
+  expect sampler.next() == ["b read 1", "0@0 1@7"]
+}
+
+test "an inherited descriptor is one cursor, and a second opening is another" {
+  var sampler = new_sampler()
+  open(10, 3, "a", 80)
+  open(11, 0, "a", 80)
+  expect sampler.next() == ["a read 1", "0@80"]
+  seek(11, 0, 400)
+  expect sampler.next() == ["a read 2", "0@80 1@400"]
+  seek(11, 0, 80)
+  expect sampler.next() == ["0@80 1@80"]
+}
+
+test "a shared offset that moves between readings is still one cursor" {
+  for offset in [80, 160, 240, 320] {
+    Fs.read.answer_next(:ok(copy "pos: {offset}\nflags: 0".bytes))
+  }
+
+  expect not have_separate_offsets(
+    Descriptor { pid: 10, number: 3 },
+    Descriptor { pid: 11, number: 3 },
+  )
+}
+
+test "a file that's deleted while it's open keeps its name" {
+  var sampler = new_sampler()
+  open(10, 3, "work", 80)
+  expect sampler.next() == ["work read 1", "0@80"]
+  deleted = procfs.snapshot(10).files.map(file => OpenFile { ..file, path: none })
+  expect sampler.assign_cursors(deleted).map(holder => copy holder.cursor.file) == ["work"]
+
+  sampler.holders.clear()
+  expect sampler.assign_cursors(deleted).map(holder => copy holder.cursor.file)
+    == ["(deleted file 1)"]
+}
