@@ -2,7 +2,6 @@
 // can vanish between any two calls here, and is then left out.
 import io
 import system
-import unix
 import ./trace { Access, Offset }
 
 pub data Descriptor { pid: Int, number: Int }
@@ -73,7 +72,7 @@ fn thread_children(pid: Int, thread: Int) -> List<Int> {
 }
 
 // Fails unless this system has a /proc that lists children.
-pub fn check_available() { _ = thread_children(Process.pid(), Process.pid()) }
+pub fn check_available() { _ = io.read("/proc/thread-self/children") }
 
 // A process that's exiting refuses to show its files too, but has lost its command line.
 fn is_alive(pid: Int) -> Bool {

@@ -1,0 +1,96 @@
+// Runs a job, and saves a trace of each run.
+import error
+import exec
+import io
+import system
+import ./data_folder
+import ./procfs
+import ./sampler { Sampler }
+import ./trace { Exit, Line }
+
+// `words` is the program and then its arguments.
+pub data Job { words: List<Text>, input: Path?, data: Path, interval: Duration }
+
+fn Job.start(self) -> exec.Child {
+  // The job shares this program's terminal and descriptors, as if the shell had started it.
+  options = exec.Start {
+    input: if @input is some(path) { :file(path, :read) } else { :inherit },
+    output: :inherit,
+    error: :inherit,
+    group: :inherit,
+    passes_inherited_fds: true,
+  }
+
+  match exec.start(exec.any_program(@words[0], @words[1..]), options) {
+    :started(child) => child
+    :not_runnable => fail error.other("{@words[0]} can't be run")
+    :failed(cause) => fail error.other("{@words[0]} didn't start: {cause}")
+  }
+}
+
+// The wait varies at random, or a job with a steady beat could always be caught at the same step.
+fn pause(interval: Duration) {
+  _ = Timer.sleep(interval / 2 + interval / 100 * Random.below(100))
+}
+
+fn wait_for_exit(child: exec.Child) -> Exit {
+  match exec.wait_for_end(child) {
+    :exited(code) => :exited(code)
+    :killed(signal) => :killed(signal)
+    :gone | :timed_out => panic("the job is waited for once, with no time limit")
+  }
+}
+
+// Runs the job to its end, and passes each line of its trace to `add`.
+fn watch(job: Job, take data: data_folder.DataFolder, add: fn([u8]) fails io.Error) -> trace.End {
+  start = trace.Start { command: job.words, time: Clock.now(), data_files: data.files }
+  add(Line.start(start).encode())
+
+  var sampler = Sampler.new(data)
+  began = Clock.monotonic()
+  child = job.start()
+  {
+    while not Exec.has_ended(child) {
+      micros = (Clock.monotonic() - began).micros()
+      for line in sampler.sample(Exec.pid(child), micros) { add(line.encode()) }
+      pause(job.interval)
+    }
+  } catch failure {
+    // Dropping the child would kill the job, which may be halfway through changing its files.
+    Log.line("shape: the trace can't be saved, but the job is left to finish")
+    _ = wait_for_exit(child)
+    fail failure
+  }
+
+  end = sampler.end(wait_for_exit(child))
+  add(Line.end(end).encode())
+  end
+}
+
+fn next_run_number(traces: Path) -> Int {
+  (io.list_names(traces).filter_map(name => trace.run_number(name)).max() else 0) + 1
+}
+
+// Adds up to `count` runs to the folder `traces`. Returns false, and stops, after one that fails.
+pub fn record(job: Job, traces: Path, count: Int) -> Bool {
+  procfs.check_available()
+  io.make_folders(traces)
+
+  // Two recorders would choose the same name for a trace.
+  _lock = io.lock("{traces}/", wait: 0s) catch io.Error { reason: :busy, .. } {
+    fail error.other("another recorder is using that folder of traces")
+  }
+
+  for _ in 0..count {
+    name = trace.file_name(next_run_number(traces))
+    data = data_folder.list(job.data, traces)
+    var ending: trace.End? = none
+    io.save_with("{traces}/{name}", add => ending = watch(job, data, add))
+
+    end = ending else panic("a trace is only saved once its run has ended")
+    io.print_error("shape: {name}: {end.samples} samples; the job {end.exit.describe()}")
+    if end.exit != :exited(0) { return false }
+  }
+
+  true
+}

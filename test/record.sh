@@ -1,0 +1,46 @@
+#!/bin/sh
+# Records real processes through the real /proc.
+set -eu
+. "$(dirname "$0")/common.sh"
+
+mkdir data
+seq 1000 1999 > data/numbers
+
+# A grandchild shares the descriptor, which is one cursor. The job keeps its output.
+expect_exit 0 "$PROGRAM" record --data data --traces shared \
+  sh -c 'exec 3< data/numbers; read a <&3; sh -c "read b <&3; sleep 0.5; echo \$b"; sleep 0.1'
+expect_text out 1001
+expect_text shared/run-1.jsonl '{"cursor":{"file":"numbers","access":"read","number":1}}'
+expect_text shared/run-1.jsonl ',10,5000]'
+expect_no_text shared/run-1.jsonl '"number":2'
+
+# A file that's opened twice has two.
+expect_exit 0 "$PROGRAM" record --data data --traces twice \
+  sh -c 'exec 3< data/numbers 4< data/numbers; read a <&3; sleep 0.5'
+expect_text twice/run-1.jsonl '"file":"numbers","access":"read","number":2'
+
+# A work file that has no name any more is still followed.
+expect_exit 0 "$PROGRAM" record --data data --traces deleted \
+  sh -c 'exec 3> data/work; rm data/work; printf 1234567 >&3; sleep 0.5'
+expect_text deleted/run-1.jsonl ',7,7]'
+
+# Each run reads --input from its start, and an argument needn't be UTF-8.
+expect_exit 0 "$PROGRAM" record --data data --traces input --runs 2 --input data/numbers \
+  sh -c 'read a; printf "%s%s " "$a" "$0"' "$(printf '\377')"
+printf '1000\377 1000\377 ' | cmp - out
+
+# When the trace outgrows the limit on a file's size, the job still finishes.
+seq 1 20000 > data/many
+(
+  trap '' XFSZ
+  ulimit -f 8
+  expect_exit 2 "$PROGRAM" record --data data --traces full --every 50us sh -c '
+    for pass in $(seq 500); do
+      while read a; do :; done < data/many
+      if grep -q "left to finish" err; then break; fi
+    done
+    sleep 0.2
+    echo finished'
+)
+expect_text out finished
+test -z "$(ls -A full)"
