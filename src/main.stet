@@ -37,7 +37,14 @@ fn run(command: Shape) -> u8 {
         interval: options.interval,
       }
 
-      if record.record(job, options.traces.path(), options.runs) { 0 } else { job_failed }
+      match record.record(job, options.traces.path(), options.runs) {
+        :recorded => 0
+        :job_failed => job_failed
+        :stopped(signal) => {
+          Signals.exit_with_signal(signal)
+          signal.exit_code()
+        }
+      }
     }
   }
 }

@@ -68,3 +68,32 @@ test "a recorder that's killed leaves no half of a trace" {
     expect run_command("{record_job} job").stderr.starts_with("shape: run-1.jsonl: ")
   })
 }
+
+test "the job gets no signal unless the recorder does" {
+  with_tool(() => {
+    expect run_command("{record_job} job").exit_code == 0
+    expect Exec.signals.is_empty()
+  })
+}
+
+test "a request to stop goes to the job, whose run is recorded to its end and is the last" {
+  with_tool(() => {
+    Exec.register("stubborn", Script { steps: [:sleep(3s)], ignores_signals: true })
+    recorder = start_command("{record_job} --runs 3 stubborn")
+    wait(500ms)
+    recorder.signal(:term)
+    expect recorder.wait_for_exit(1m) == 143
+    expect Exec.signals == [:term] and Exec.calls.size == 1
+    expect recorder.stderr().contains("the job exited with code 0")
+  })
+}
+
+test "Ctrl-C at a terminal isn't sent to the job a second time" {
+  with_tool(() => {
+    recorder = start_command("{record_job} job", has_terminal: true)
+    wait(500ms)
+    recorder.signal(:int)
+    expect recorder.wait_for_exit(1m) == 130
+    expect Exec.signals.is_empty()
+  })
+}

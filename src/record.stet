@@ -2,7 +2,9 @@
 import error
 import exec
 import io
+import sockets
 import system
+import unix { SignalKind }
 import ./data_folder
 import ./procfs
 import ./sampler { Sampler }
@@ -41,8 +43,34 @@ fn wait_for_exit(child: exec.Child) -> Exit {
   }
 }
 
+// Signals that ask the recorder to stop. Dying of one would kill the job with no chance to clean
+// up, so the job is given the signal instead, and recording ends when the job does.
+type StopRequests { queue: read sockets.SignalQueue, first: SignalKind? = none }
+
+fn StopRequests.next(edit self) -> SignalKind? {
+  signal = try @queue.next(wait: 0s)
+  @first = @first else signal
+  signal
+}
+
+fn StopRequests.pass_on(edit self, child: exec.Child) {
+  while @next() is some(signal) {
+    // A terminal has already sent these to the job, which may take a second one as more urgent.
+    has_terminal = Terminal.is_terminal(:input) or Terminal.is_terminal(:error)
+    if signal is :int | :quit and has_terminal { continue }
+    if Exec.signal(child, signal, false) is :failed(cause) {
+      Log.line("shape: a signal couldn't be passed to the job: {cause}")
+    }
+  }
+}
+
 // Runs the job to its end, and passes each line of its trace to `add`.
-fn watch(job: Job, take data: data_folder.DataFolder, add: fn([u8]) fails io.Error) -> trace.End {
+fn watch(
+  job: Job,
+  take data: data_folder.DataFolder,
+  edit stops: StopRequests,
+  add: fn([u8]) fails io.Error,
+) -> trace.End {
   start = trace.Start { command: job.words, time: Clock.now(), data_files: data.files }
   add(Line.start(start).encode())
 
@@ -54,10 +82,16 @@ fn watch(job: Job, take data: data_folder.DataFolder, add: fn([u8]) fails io.Err
       micros = (Clock.monotonic() - began).micros()
       for line in sampler.sample(Exec.pid(child), micros) { add(line.encode()) }
       pause(job.interval)
+      stops.pass_on(child)
     }
   } catch failure {
     // Dropping the child would kill the job, which may be halfway through changing its files.
     Log.line("shape: the trace can't be saved, but the job is left to finish")
+    while not Exec.has_ended(child) {
+      pause(job.interval)
+      stops.pass_on(child)
+    }
+
     _ = wait_for_exit(child)
     fail failure
   }
@@ -71,8 +105,29 @@ fn next_run_number(traces: Path) -> Int {
   (io.list_names(traces).filter_map(name => trace.run_number(name)).max() else 0) + 1
 }
 
-// Adds up to `count` runs to the folder `traces`. Returns false, and stops, after one that fails.
-pub fn record(job: Job, traces: Path, count: Int) -> Bool {
+pub type Outcome = recorded | job_failed | stopped(SignalKind)
+
+fn record_runs(job: Job, traces: Path, count: Int, queue: sockets.SignalQueue) -> Outcome {
+  var stops = StopRequests { queue }
+  for _ in 0..count {
+    name = trace.file_name(next_run_number(traces))
+    data = data_folder.list(job.data, traces)
+    if stops.next() is some(signal) { return :stopped(signal) }
+
+    var ending: trace.End? = none
+    io.save_with("{traces}/{name}", add => ending = watch(job, data, edit stops, add))
+    end = ending else panic("a trace is only saved once its run has ended")
+    io.print_error("shape: {name}: {end.samples} samples; the job {end.exit.describe()}")
+
+    if (stops.first else stops.next()) is some(signal) { return :stopped(signal) }
+    if end.exit != :exited(0) { return :job_failed }
+  }
+
+  :recorded
+}
+
+// Adds `count` runs to the folder `traces`, but stops after one that fails or is interrupted.
+pub fn record(job: Job, traces: Path, count: Int) -> Outcome {
   procfs.check_available()
   io.make_folders(traces)
 
@@ -81,16 +136,8 @@ pub fn record(job: Job, traces: Path, count: Int) -> Bool {
     fail error.other("another recorder is using that folder of traces")
   }
 
-  for _ in 0..count {
-    name = trace.file_name(next_run_number(traces))
-    data = data_folder.list(job.data, traces)
-    var ending: trace.End? = none
-    io.save_with("{traces}/{name}", add => ending = watch(job, data, add))
-
-    end = ending else panic("a trace is only saved once its run has ended")
-    io.print_error("shape: {name}: {end.samples} samples; the job {end.exit.describe()}")
-    if end.exit != :exited(0) { return false }
-  }
-
-  true
+  sockets.receive_signals(
+    [:int, :quit, :term, :hup],
+    queue => record_runs(job, traces, count, queue),
+  )
 }

@@ -44,3 +44,12 @@ seq 1 20000 > data/many
 )
 expect_text out finished
 test -z "$(ls -A full)"
+
+# SIGTERM lets the job clean up, and the run is kept.
+expect_exit 143 "$PROGRAM" record --data data --traces stopped --runs 2 sh -c '
+  trap "echo cleaned up; exit 3" TERM
+  kill -TERM $PPID
+  for tick in $(seq 100); do sleep 0.1; done'
+expect_text out 'cleaned up'
+expect_text stopped/run-1.jsonl '"exit":{"exited":3}'
+test ! -e stopped/run-2.jsonl
