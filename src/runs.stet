@@ -43,7 +43,7 @@ pub fn Track.move(self, index: Int) -> Move {
 }
 
 pub data Run {
-  name: Text,
+  number: Size,
   start: trace.Start,
   end: trace.End,
   tracks: Map<Cursor, Track>,
@@ -108,7 +108,7 @@ fn Loader.add_position(edit self, index: Size, offset: Offset, size: Offset) {
   }
 }
 
-pub fn Loader.finish(take self, name: Str) -> Run {
+pub fn Loader.finish(take self, number: Size) -> Run {
   unfinished = @damage("the trace stops before its end")
   Loader { start, end, cursors, tracks, times } = take self
   var by_cursor = Map<Cursor, Track>()
@@ -122,7 +122,7 @@ pub fn Loader.finish(take self, name: Str) -> Run {
   }
 
   Run {
-    name,
+    number,
     start: start else fail unfinished,
     end: end else fail unfinished,
     tracks: by_cursor,

@@ -9,7 +9,7 @@ fn sample(micros: Int, positions: Str) -> Text {
 fn load(lines: [Text]) -> Run {
   var loader = Loader.new()
   for line in lines { loader.add_encoded(line) }
-  loader.finish("run-1.jsonl")
+  loader.finish(1)
 }
 
 test "a track keeps each change of offset, with its line, even across a close" {
