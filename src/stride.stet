@@ -1,0 +1,165 @@
+// Finds the step that a cursor's offsets have in common.
+import ./evidence { Evidence, Split, Tally, usual_min_trials }
+import ./runs { Move, Run }
+import ./trace { Cursor }
+
+pub type StrideBytes = Int where it >= 2
+
+// A difference between two offsets, in the run with this number.
+pub data Citation { run: Size, move: Move }
+
+// Why a stride may come from buffering, and not from the file's records.
+pub table BufferSign | reason: Str {
+  block_multiple     | "it's a multiple of 512 bytes, as most buffers are"
+  large              | "it's large enough to be a buffer, or a block of smaller records"
+  power_of_two       | "it's a power of two, so it may just be a factor of a buffer's size"
+  uneven_end         | "the file doesn't end on a whole stride"
+}
+
+// Offsets can't tell a buffer from a record of the same size, so this errs toward doubt.
+const smallest_usual_buffer = 500
+
+// `remainder` is how far past a multiple of the stride the offsets fall, if they agree on that.
+pub type Stride {
+  pub readonly bytes: StrideBytes,
+  pub readonly remainder: Int?,
+  pub readonly buffer_sign: BufferSign?,
+  pub readonly cited: List<Citation>,
+  pub readonly evidence: Evidence,
+}
+  claim every citation in @cited {
+    (citation.move.to.offset - citation.move.from.offset) % @bytes == 0
+  }
+  claim if @bytes >= 500 or 512 % @bytes == 0 { @buffer_sign is not none }
+
+fn buffer_sign(bytes: StrideBytes, ends_evenly: Bool) -> BufferSign? {
+  if bytes % 512 == 0 { return :block_multiple }
+  if bytes >= smallest_usual_buffer { return :large }
+  if 512 % bytes == 0 { return :power_of_two }
+  if ends_evenly { none } else { :uneven_end }
+}
+
+// Leaves out moves to or from either end of the file, since a header or a last short read can put
+// those out of step.
+fn inner_moves(run: Run, cursor: Cursor) -> List<Move> {
+  track = run.tracks.get(cursor) else return []
+  var moves = List<Move>()
+  for index in 0..track.move_count() {
+    move = track.move(index)
+    if [move.from, move.to].all(point => 0 < point.offset < track.largest_size) { moves.push(move) }
+  }
+
+  moves
+}
+
+fn common_divisor(moves: [Move]) -> Int {
+  var divisor = 0
+  for move in moves { divisor = divisor.gcd(move.distance()) }
+  divisor
+}
+
+fn tally(moves: [Move], bytes: StrideBytes) -> Tally {
+  passed = moves.count(move => move.distance() % bytes == 0)
+  Tally { passed, failed: moves.size - passed }
+}
+
+// An offset that only flips between two places has a common difference, but shows no stride.
+fn visits_enough_places(moves_by_run: [List<Move>]) -> Bool {
+  var places = Set<Int>()
+  for moves in moves_by_run {
+    for move in moves {
+      _ = places.add(move.to.offset)
+      if places.size >= usual_min_trials { return true }
+    }
+  }
+
+  false
+}
+
+const moves_per_candidate = 8
+const max_candidates = 16
+
+// Returns the largest stride that fits. One stray offset spoils the common divisor of all the
+// moves, so the commonest divisors of short stretches are tried too.
+fn propose(moves_by_run: [List<Move>]) -> StrideBytes? {
+  if not visits_enough_places(moves_by_run) { return none }
+
+  var votes = Map<Int, Int>(), overall = 0
+  for moves in moves_by_run {
+    for stretch in moves.chunks(moves_per_candidate) {
+      divisor = common_divisor(stretch)
+      votes.increment(divisor)
+      overall = overall.gcd(divisor)
+    }
+  }
+
+  ranked = votes.entry_list().sorted_by(vote => -vote.value)
+  candidates = ranked.first_items(max_candidates).map(vote => vote.key) + [overall]
+  candidates
+    .filter_map(candidate => StrideBytes.of(candidate))
+    .filter(
+      bytes => evidence.holds(moves_by_run.map(moves => tally(moves, bytes)), usual_min_trials)
+    )
+    .max()
+}
+
+// Cites the shortest and the last of the differences that the stride divides.
+fn cite(run: Run, moves: [Move], bytes: StrideBytes) -> List<Citation> {
+  claim every citation in result {
+    (citation.move.to.offset - citation.move.from.offset) % bytes == 0
+  }
+
+  divided = moves.filter(move => move.distance() % bytes == 0)
+  shortest = divided.min_by(move => move.distance().abs()) else return []
+  last = divided[divided.size - 1]
+  first_citation = Citation { run: run.number, move: shortest }
+  if last == shortest { return [first_citation] }
+  [first_citation, Citation { run: run.number, move: last }]
+}
+
+fn usual_remainder(moves_by_run: [List<Move>], bytes: StrideBytes) -> Int? {
+  var counts = Map<Int, Int>()
+  for moves in moves_by_run {
+    for move in moves { counts.increment(move.to.offset % bytes) }
+  }
+
+  entries = counts.entry_list()
+  commonest = try entries.max_by(entry => entry.value)
+  others = entries.sum(entry => entry.value) - commonest.value
+  if evidence.holds([Tally { passed: commonest.value, failed: others }], 1) {
+    commonest.key
+  } else {
+    none
+  }
+}
+
+fn ends_evenly(runs: [Run], cursor: Cursor, bytes: StrideBytes, remainder: Int?) -> Bool {
+  runs.all(run => {
+    track = run.tracks.get(cursor) else return true
+    left_over = track.largest_size % bytes
+    left_over == 0 or left_over == remainder
+  })
+}
+
+// Fits a stride to the fitting runs, and returns it if it holds on the withheld ones.
+pub fn find(cursor: Cursor, split: Split) -> Stride? {
+  fitting = split.fitting.map(run => inner_moves(run, cursor))
+  bytes = try propose(fitting)
+
+  withheld = split.withheld.map(run => inner_moves(run, cursor))
+  confirmed = try evidence.confirm(
+    fitting.map(moves => tally(moves, bytes)),
+    withheld.map(moves => tally(moves, bytes)),
+    usual_min_trials,
+  )
+
+  remainder = usual_remainder(fitting + withheld, bytes)
+  is_even = ends_evenly(split.fitting, cursor, bytes, remainder)
+    and ends_evenly(split.withheld, cursor, bytes, remainder)
+
+  var cited = List<Citation>()
+  for at, run in split.fitting { cited.append(cite(run, fitting[at], bytes)) }
+  for at, run in split.withheld { cited.append(cite(run, withheld[at], bytes)) }
+
+  Stride { bytes, remainder, buffer_sign: buffer_sign(bytes, is_even), cited, evidence: confirmed }
+}

@@ -1,0 +1,95 @@
+import ./simulated { Machine, reader, writer }
+
+fn stride_of(job: fn(edit Machine), cursor: Cursor = reader("a"), seed: Int = 1) -> Stride? {
+  runs = simulated.runs(3, job, seed)
+  find(cursor, evidence.split(runs))
+}
+
+fn scan(edit machine: Machine, size: Int, step: Int, header: Int = 0) {
+  file = machine.open("a", size)
+  machine.read(file, header)
+  machine.read_to_end(file, step)
+}
+
+type RecordSize = Int where 2 <= it <= 5000
+
+test "a scan shows its record size and its header" (size: RecordSize, header: u8, seed: Int) {
+  job_size = Int(header) + 400 * size
+  stride = stride_of(machine => scan(edit machine, job_size, size, header), seed: seed)
+  expect stride?.bytes == size and stride?.remainder == Int(header) % size
+}
+
+test "lookups show the record size too" {
+  stride = stride_of(machine => {
+    file = machine.open("a", 120 * 1000)
+    for _ in 0..500 {
+      machine.seek(file, 120 * machine.rng.below(1000))
+      machine.read(file, 120)
+    }
+  }) else panic("there's a stride")
+
+  expect stride.bytes == 120 and stride.buffer_sign is none
+}
+
+test "a written file has a stride" {
+  stride = stride_of(machine => {
+    file = machine.create("a")
+    for _ in 0..500 { machine.write(file, 133) }
+  }, writer("a"))
+
+  expect stride?.bytes == 133 and stride?.buffer_sign is none
+}
+
+test "sizes that may be a buffer's are flagged" {
+  (step, sign) = each(
+    (4096, BufferSign.block_multiple),
+    (8191, BufferSign.large),
+    (27_920, BufferSign.large),
+    (256, BufferSign.power_of_two),
+    (300, BufferSign.uneven_end),
+  )
+  stride = stride_of(machine => scan(edit machine, 400 * step + 80, step))
+  expect stride?.bytes == step and stride?.buffer_sign == sign
+}
+
+test "one stray offset doesn't hide the stride, and isn't cited" {
+  stride = stride_of(machine => {
+    file = machine.open("a", 80_000)
+    machine.seek(file, 7)
+    machine.work(100)
+    machine.seek(file, 80)
+    machine.read_to_end(file, 80)
+  }) else panic("there's a stride")
+
+  expect stride.bytes == 80 and stride.evidence.withheld.failed == 1
+  expect stride.cited.size == 6 and stride.cited.all(citation => citation.move.from.offset != 7)
+}
+
+test "records of many sizes have no stride" (seed: Int) {
+  expect stride_of(machine => {
+    file = machine.open("a", 20_000)
+    while not machine.is_at_end(file) { machine.read(file, 20 + machine.rng.below(40)) }
+  }, seed: seed) is none
+}
+
+test "a stride that fails on the withheld run isn't reported" {
+  expect stride_of(
+    machine => scan(edit machine, 80_000, if machine.run_number == 3 { 81 } else { 80 })
+  ) is none
+}
+
+test "the withheld run has no say in which stride is proposed" {
+  stride =
+    stride_of(machine => scan(edit machine, 80_000, if machine.run_number == 3 { 160 } else { 80 }))
+  expect stride?.bytes == 80
+  expect stride_of(
+    machine => scan(edit machine, 80_000, if machine.run_number == 3 { 40 } else { 80 })
+  ) is none
+}
+
+test "an offset that flips between two places shows no stride" {
+  expect stride_of(machine => {
+    file = machine.open("a", 1000)
+    for _ in 0..1000 { machine.seek(file, 100 + 300 * machine.rng.below(2)) }
+  }) is none
+}
