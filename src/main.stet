@@ -1,10 +1,12 @@
 import cli
 import io
+import ./explain
 import ./record
 
 // Works out how a program uses its data files, by sampling its position in each of them.
 type Shape =
   | record(program: cli.Setting, arguments: cli.Rest, Record)  // run a job, and save its trace
+  | explain(traces: cli.File)  // print an account of the job, from a folder of traces
 
 type RunCount = Int where it >= 1, "has to be at least 1"
 
@@ -45,6 +47,10 @@ fn run(command: Shape) -> u8 {
           signal.exit_code()
         }
       }
+    }
+    :explain(traces) => {
+      io.write_stdout(explain.explain(traces.path()))
+      0
     }
   }
 }

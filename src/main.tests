@@ -97,3 +97,31 @@ test "Ctrl-C at a terminal isn't sent to the job a second time" {
     expect Exec.signals.is_empty()
   })
 }
+
+test "explain reads what record saved" {
+  with_tool(() => {
+    expect run_command("{record_job} --runs 2 job").exit_code == 0
+    result = run_command("explain traces")
+    expect result.exit_code == 0 and result.stdout.contains("run-2.jsonl  withheld")
+    expect result.stdout.contains("`orders.dat`  not open in any sample")
+  })
+}
+
+test "explain refuses an empty folder, a copied trace and a damaged one" {
+  with_tool(() => {
+    expect run_command("explain data")
+      == CommandResult { exit_code: 2, stderr: "shape: that folder has no traces\n" }
+
+    _ = run_command("{record_job} job")
+    first = read_file("traces/run-1.jsonl") else panic("it was saved")
+    write_file("traces/run-2.jsonl", first)
+    expect run_command("explain traces")
+      == CommandResult { exit_code: 2, stderr: "shape: run 2 is a copy of run 1\n" }
+
+    write_file("traces/run-2.jsonl", first.lines()[0])
+    expect run_command("explain traces") == CommandResult {
+      exit_code: 2,
+      stderr: "shape: run 2, line 2: the trace stops before its end\n",
+    }
+  })
+}

@@ -1,0 +1,122 @@
+// Writes the proposed account of a job, in Markdown. Each function returns paragraphs.
+import ./inference { Inference }
+import ./runs { Run }
+import ./stride { Stride }
+import ./trace { Cursor }
+import ./wording { columns, counted, label, listed, quoted, score }
+
+fn run_row(run: Run, use: Str) -> List<Text> {
+  [
+    trace.file_name(run.number),
+    use,
+    counted(run.end.samples, "sample"),
+    "{quoted(run.start.command.join(" "))} {run.end.exit.describe()}",
+  ]
+}
+
+fn introduction(inference: Inference) -> List<Text> {
+  rows = inference.split.fitting.map(run => run_row(run, "fitting"))
+    + inference.split.withheld.map(run => run_row(run, "withheld"))
+  var paragraphs: List<Text> = [
+    "# A proposed account of the job",
+    columns(rows, [:left, :left, :right]),
+  ]
+  if inference.split.withheld.is_empty() {
+    paragraphs.push("One run leaves none to withhold, so nothing can be confirmed. Record another.")
+  }
+
+  for run in inference.runs {
+    if run.end.hidden_samples == 0 { continue }
+    paragraphs.push(
+      "In {counted(run.end.hidden_samples, "sample")} of {trace.file_name(run.number)}, "
+        + "the system hid some of the job's files."
+    )
+  }
+
+  paragraphs
+}
+
+fn stride_paragraphs(stride: Stride) -> List<Text> {
+  var meaning = "**Stride of {counted(stride.bytes, "byte")}:** "
+  meaning += match stride.buffer_sign {
+    some(sign) => "a possible buffer size, since {sign.reason}."
+    none => "probably the size of a record, or of a few that are handled together."
+  }
+
+  if stride.remainder is some(remainder) and remainder != 0 {
+    meaning += " Offsets fall {counted(remainder, "byte")} past its multiples, as a header or "
+    meaning += "reading ahead would make them."
+  }
+
+  var rows: List<List<Text>> = [["trace", "lines", "from", "to", "difference", "strides"]]
+  for citation in stride.cited {
+    move = citation.move
+    rows.push([
+      trace.file_name(citation.run),
+      "{move.from.line}-{move.to.line}",
+      "{move.from.offset}",
+      "{move.to.offset}",
+      "{move.distance()}",
+      "{move.distance() / stride.bytes}",
+    ])
+  }
+
+  [
+    meaning,
+    score(stride.evidence, "Differences that it divides, away from the file's ends"),
+    columns(rows, [:left, :left, :right, :right, :right, :right]),
+  ]
+}
+
+fn file_sections(inference: Inference) -> List<Text> {
+  var paragraphs = List<Text>()
+  for cursor in inference.cursors {
+    if not inference.explains(cursor) { continue }
+    paragraphs.push("### {label(cursor)}, open for {cursor.access.purpose}")
+    match inference.strides.get(cursor) {
+      some(stride) => paragraphs.append(stride_paragraphs(stride))
+      none => paragraphs.push("No common stride was confirmed. Its records may vary in size.")
+    }
+  }
+
+  section("Each file", paragraphs)
+}
+
+fn what_was_seen(runs: [Run], cursor: Cursor) -> Text {
+  moves = runs.sum(run => run.tracks.get(cursor)?.move_count() else 0)
+  motion = if moves == 0 { "never seen to move" } else { "seen to move {counted(moves, "time")}" }
+  "open for {cursor.access.purpose}, and {motion}"
+}
+
+const stillness_caveat =
+  "None of this shows that a file is unused. A job can use one without moving its offset, through "
+    + "pread, pwrite or a memory mapping, or can open, read and close it between two samples."
+
+fn unexplained_files(inference: Inference) -> List<Text> {
+  var rows = List<List<Text>>(), mentioned = Set<Text>()
+  for cursor in inference.cursors {
+    _ = mentioned.add(cursor.file)
+    if not inference.explains(cursor) {
+      rows.push([label(cursor), what_was_seen(inference.runs, cursor)])
+    }
+  }
+
+  for run in inference.runs {
+    for file in run.start.data_files {
+      if mentioned.add(file.name) { rows.push([quoted(file.name), "not open in any sample"]) }
+    }
+  }
+
+  if rows.is_empty() { return [] }
+  section("Files that remain unexplained", [columns(rows), stillness_caveat])
+}
+
+fn section(title: Str, take paragraphs: List<Text>) -> List<Text> {
+  if not paragraphs.is_empty() { paragraphs.insert(0, "## {title}") }
+  paragraphs
+}
+
+pub fn write(inference: Inference) -> Text {
+  paragraphs = introduction(inference) + file_sections(inference) + unexplained_files(inference)
+  paragraphs.join("\n\n") + "\n"
+}

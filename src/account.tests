@@ -1,0 +1,45 @@
+import ./simulated { Machine }
+
+fn account_of(job: fn(edit Machine), run_count: Size = 3) -> Text {
+  runs = simulated.runs(run_count, job)
+  write(inference.infer(runs))
+}
+
+fn scan(edit machine: Machine, step: Int) {
+  machine.read_to_end(machine.open("a", 400 * step), step)
+}
+
+test "a record size and a possible buffer size are worded differently" {
+  expect account_of(machine => scan(edit machine, 80))
+    .contains("**Stride of 80 bytes:** probably the size of a record")
+
+  buffered = account_of(machine => scan(edit machine, 4096))
+  expect buffered.contains("**Stride of 4,096 bytes:** a possible buffer size")
+  expect not buffered.contains("size of a record")
+}
+
+test "one run confirms nothing" {
+  account = account_of(machine => scan(edit machine, 80), run_count: 1)
+  expect account.contains("nothing can be confirmed") and not account.contains("**")
+}
+
+test "a file that's still, or never seen, isn't called unused" {
+  var runs = simulated.runs(2, machine => {
+    _ = machine.open("still", 800)
+    machine.work(1000)
+  })
+
+  runs[1].start.data_files = ["still", "unseen"].map(name => trace.DataFile { name, size: 800 })
+
+  account = write(inference.infer(runs))
+  expect account.contains("`still`   open for reading, and never seen to move\n")
+  expect account.contains("`unseen`  not open in any sample\n")
+  expect account.contains("None of this shows that a file is unused.")
+  expect account.count("unused") == 1
+}
+
+test "samples that were hidden are owned up to" {
+  var runs = simulated.runs(2, machine => machine.work(1000))
+  runs[1].end.hidden_samples = 7
+  expect write(inference.infer(runs)).contains("In 7 samples of run-2.jsonl, the system hid")
+}

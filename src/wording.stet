@@ -1,0 +1,41 @@
+// Small pieces of the account's English.
+import printf
+import unicode
+import ./evidence { Evidence }
+import ./trace { Cursor }
+
+// The job chooses its files' names, which could otherwise forge lines or drive the terminal.
+pub fn quoted(name: Str) -> Text { "`{printf.replace_control_chars(name)}`" }
+
+pub fn label(cursor: Cursor) -> Text {
+  name = quoted(cursor.file)
+  if cursor.number == 1 { name } else { "{name} (opening {cursor.number})" }
+}
+
+pub fn counted(count: Int, noun: Str) -> Text {
+  "{count.with_commas()} {noun}{if count == 1 { "" } else { "s" }}"
+}
+
+// Joins items as in "a, b and c".
+pub fn listed(items: [Text]) -> Text {
+  last = items.last() else return ""
+  if items.size == 1 { last } else { "{items[..items.size - 1].join(", ")} and {last}" }
+}
+
+// `trials` says what was counted, as in "moves that went forward".
+pub fn score(evidence: Evidence, trials: Str) -> Text {
+  [fitting, withheld] = [evidence.fitting, evidence.withheld].map(tally => {
+    "{tally.passed.with_commas()} of {tally.trials().with_commas()}"
+  }) else panic("there are two tallies")
+
+  "{trials}: {fitting} in the fitting, and {withheld} withheld."
+}
+
+// Lines up columns, and indents them so that Markdown keeps them lined up.
+pub fn columns(rows: [List<Text>], alignments: [unicode.Align] = []) -> Text {
+  unicode.format_table(rows, alignments).lines().map(line => "    {line}").join("\n")
+}
+
+expect listed(["a"]) == "a" and listed(["a", "b", "c"]) == "a, b and c"
+expect counted(1, "byte") == "1 byte" and counted(4096, "byte") == "4,096 bytes"
+expect quoted("a\n# b") == "`a\u{fffd}# b`"
