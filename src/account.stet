@@ -1,5 +1,8 @@
 // Writes the proposed account of a job, in Markdown. Each function returns paragraphs.
+import ./excerpt
 import ./inference { Inference }
+import ./motion { Motion }
+import ./pattern { Finding }
 import ./runs { Run }
 import ./stride { Stride }
 import ./trace { Cursor }
@@ -23,6 +26,13 @@ fn introduction(inference: Inference) -> List<Text> {
   ]
   if inference.split.withheld.is_empty() {
     paragraphs.push("One run leaves none to withhold, so nothing can be confirmed. Record another.")
+  }
+
+  if inference.rejected_count > 0 and not inference.split.withheld.is_empty() {
+    paragraphs.push(
+      "This leaves out {counted(inference.rejected_count, "pattern")} that the fitting suggested, "
+        + "and the withheld samples didn't confirm."
+    )
   }
 
   for run in inference.runs {
@@ -68,11 +78,43 @@ fn stride_paragraphs(stride: Stride) -> List<Text> {
   ]
 }
 
+table motion_meaning(motion: Motion) -> Str {
+  :scan          => "**Steady scan:** it's gone through once, from front to back."
+  :backward_scan => "**Backward scan:** it's gone through once, from back to front."
+  :rescan        => "**Repeated scan:** it's gone through, rewound and gone through again."
+  :jumps         => "**Jumps:** the offset leaps both ways, as in lookups, or in rescans too quick to sample."
+}
+
+table motion_trials(motion: Motion) -> Str {
+  :scan          => "Moves forward, to new ground"
+  :backward_scan => "Moves backward, to new ground"
+  :rescan        => "Large steps back that were rewinds"
+  :jumps         => "Stretches with large steps both ways"
+}
+
+fn finding_paragraphs(inference: Inference, finding: Finding) -> List<Text> {
+  (meaning, trials) = match finding.pattern {
+    :moves(_, motion) => (motion_meaning(motion), motion_trials(motion))
+  }
+
+  run = inference.split.withheld[finding.example_run]
+  [
+    meaning,
+    score(finding.evidence, trials),
+    excerpt.around(run, finding.pattern.cursors(), finding.example_line),
+  ]
+}
+
 fn file_sections(inference: Inference) -> List<Text> {
   var paragraphs = List<Text>()
   for cursor in inference.cursors {
     if not inference.explains(cursor) { continue }
     paragraphs.push("### {label(cursor)}, open for {cursor.access.purpose}")
+    match inference.motion_finding(cursor) {
+      some(finding) => paragraphs.append(finding_paragraphs(inference, finding))
+      none => paragraphs.push("No one way of moving through it was confirmed.")
+    }
+
     match inference.strides.get(cursor) {
       some(stride) => paragraphs.append(stride_paragraphs(stride))
       none => paragraphs.push("No common stride was confirmed. Its records may vary in size.")

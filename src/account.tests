@@ -43,3 +43,9 @@ test "samples that were hidden are owned up to" {
   runs[1].end.hidden_samples = 7
   expect write(inference.infer(runs)).contains("In 7 samples of run-2.jsonl, the system hid")
 }
+
+test "a motion comes with its counts, and an excerpt from the withheld run" {
+  account = account_of(machine => scan(edit machine, 80))
+  expect account.contains("**Steady scan:**") and account.contains("Moves forward, to new ground: ")
+  expect account.contains("    trace        line    ms    `a`\n    run-3.jsonl  ")
+}

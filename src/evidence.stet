@@ -29,6 +29,20 @@ fn total(tallies: [Tally]) -> Tally {
   Tally { passed: tallies.sum(tally => tally.passed), failed: tallies.sum(tally => tally.failed) }
 }
 
+// A pattern's trials in one run. `example` is a line of the trace at which one of them passed.
+pub data Trials { tally: Tally = Tally {}, example: Size? = none }
+
+pub fn Trials.add(edit self, passed: Bool, line: Size) {
+  if not passed {
+    @tally.failed += 1
+    return
+  }
+
+  // Changing the example at each power of two leaves one from well into the run.
+  @tally.passed += 1
+  if (@tally.passed & (@tally.passed - 1)) == 0 { @example = line }
+}
+
 // How many trials it takes to rule out luck, for most patterns.
 pub const usual_min_trials = 8
 

@@ -10,9 +10,13 @@ pub data Move { from: Point, to: Point }
 
 pub fn Move.distance(self) -> Int { @to.offset - @from.offset }
 
+// The first and last lines of an unbroken series of samples in which a file was open.
+pub data Opening { first: Size, last: Size }
+
 // `points` has the first offset that was seen, and then each one that differed from the last.
 pub data Track {
   points: List<Point>,
+  openings: List<Opening>,
   lowest: Offset,
   highest: Offset,
   first_size: Offset,
@@ -22,6 +26,7 @@ pub data Track {
 fn Track.new(point: Point, size: Offset) -> Track {
   Track {
     points: [point],
+    openings: [Opening { first: point.line, last: point.line }],
     lowest: point.offset,
     highest: point.offset,
     first_size: size,
@@ -29,7 +34,13 @@ fn Track.new(point: Point, size: Offset) -> Track {
   }
 }
 
-fn Track.add(edit self, point: Point, size: Offset) {
+fn Track.add(edit self, point: Point, size: Offset, previous_sample_line: Size) {
+  if edit @openings.last() is some(opening) and opening.last == previous_sample_line {
+    opening.last = point.line
+  } else {
+    @openings.push(Opening { first: point.line, last: point.line })
+  }
+
   if @points.last()?.offset != point.offset { @points.push(point) }
   @lowest = min(@lowest, point.offset)
   @highest = max(@highest, point.offset)
@@ -40,6 +51,30 @@ pub fn Track.move_count(self) -> Int { @points.size - 1 }
 
 pub fn Track.move(self, index: Int) -> Move {
   Move { from: @points[index], to: @points[index + 1] }
+}
+
+// Returns how many of the points are at or before this line.
+pub fn Track.points_through(self, line: Int) -> Size {
+  @points.partition_point(point => point.line <= line)
+}
+
+// Returns the offset at this line, or none if the file wasn't open then.
+pub fn Track.offset_at(self, line: Int) -> Offset? {
+  opening = try @openings.get(@openings.partition_point(opening => opening.first <= line) - 1)
+  if line > opening.last { return none }
+  @points[@points_through(line) - 1].offset
+}
+
+pub fn Track.span(self) -> Int { @highest - @lowest }
+
+const max_stretches = 20
+
+// Cuts the track into equal runs of at least `min_moves` moves. Each one's points start with the
+// last point of the one before.
+pub fn Track.stretches(self, min_moves: Int) -> List<[Point]> {
+  moves = @move_count()
+  count = min(moves / min_moves, max_stretches)
+  List.filled_by(count, index => @points[moves * index / count..moves * (index + 1) / count + 1])
 }
 
 pub data Run {
@@ -61,6 +96,7 @@ pub type Loader {
   cursors: List<Cursor> = [],
   tracks: List<Track?> = [],
   times: List<trace.Micros> = [],
+  previous_sample_line: Size = 0,
 }
 
 pub fn Loader.new() -> Loader { Loader {} }
@@ -87,6 +123,7 @@ pub fn Loader.add(edit self, take line: trace.Line) {
       if sample.micros < micros { fail @damage("time goes backward") }
       micros = sample.micros
       for (index, offset, size) in sample.positions { @add_position(index, offset, size) }
+      @previous_sample_line = @times.size + 1
     }
     :end(end) => @end = end
   }
@@ -97,12 +134,12 @@ pub fn Loader.add(edit self, take line: trace.Line) {
 fn Loader.add_position(edit self, index: Size, offset: Offset, size: Offset) {
   if index >= @tracks.size { fail @damage("cursor {index} hasn't been declared") }
   point = Point { line: @times.size + 1, offset }
-  if @tracks[index] is some(track) and track.points.last()?.line == point.line {
+  if @tracks[index] is some(track) and track.openings.last()?.last == point.line {
     fail @damage("cursor {index} is in two places at once")
   }
 
   if edit @tracks[index] is some(track) {
-    track.add(point, size)
+    track.add(point, size, @previous_sample_line)
   } else {
     @tracks[index] = Track.new(point, size)
   }
@@ -110,7 +147,7 @@ fn Loader.add_position(edit self, index: Size, offset: Offset, size: Offset) {
 
 pub fn Loader.finish(take self, number: Size) -> Run {
   unfinished = @damage("the trace stops before its end")
-  Loader { start, end, cursors, tracks, times } = take self
+  Loader { start, end, cursors, tracks, times, .. } = take self
   var by_cursor = Map<Cursor, Track>()
   for index, track in take tracks {
     cursor = cursors[index]

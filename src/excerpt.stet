@@ -1,0 +1,40 @@
+// Shows parts of a trace, in support of a finding.
+import unicode
+import ./runs { Run }
+import ./trace { Cursor }
+import ./wording { columns, label }
+
+const points_each_side = 2
+
+// Returns a table of the cursors' offsets, at their last moves before `line` and their first from
+// it on. A dash means that a file hadn't been seen yet, or was closed.
+pub fn around(run: Run, cursors: [Cursor], line: Size) -> Text {
+  tracks = cursors.map(cursor => run.tracks.get(cursor) else panic("a trial saw it in this run"))
+  var lines = List<Size>()
+  for track in tracks {
+    before = track.points_through(line - 1)
+    lines.extend(track.points[..before].last_items(points_each_side).map(point => point.line))
+    lines.extend(track.points[before..].first_items(points_each_side).map(point => point.line))
+  }
+
+  lines.sort()
+  lines.dedup()
+
+  var rows: List<List<Text>> = [["trace", "line", "ms"]]
+  rows[0].append(cursors.map(cursor => label(cursor)))
+  for shown in lines {
+    milliseconds = F64(run.micros_at(shown)) / 1000.0
+    var row: List<Text> = [trace.file_name(run.number), "{shown}", milliseconds.to_fixed(2)]
+    for track in tracks {
+      row.push(if track.offset_at(shown) is some(offset) { "{offset}" } else { "-" })
+    }
+
+    rows.push(row)
+  }
+
+  columns(rows, List.filled_by(rows[0].size, at => if at == 0 {
+    unicode.Align.left
+  } else {
+    :right
+  }))
+}

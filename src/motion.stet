@@ -1,0 +1,92 @@
+// The ways that one cursor can move through its file, and the trials that tell them apart.
+import ./evidence { MinTrials, Trials, usual_min_trials }
+import ./runs { Move, Point, Track }
+
+// The first of these that fits is proposed. One rewind is enough to show a second pass.
+pub table Motion | min_trials: MinTrials = usual_min_trials {
+  scan
+  backward_scan
+  rescan         | 1
+  jumps
+}
+
+// A library may read ahead and then seek back, so smaller steps than this aren't jumps.
+fn small_step(track: Track) -> Int { track.span() / 16 }
+
+// The start itself is seldom sampled, since the job has moved on by then.
+pub fn returns_to_start(track: Track, move: Move) -> Bool {
+  move.distance() < 0 and move.to.offset - track.lowest <= track.span() / 4
+}
+
+// Each move has to go forward, and not over old ground.
+fn scan_trials(track: Track) -> Trials {
+  var trials = Trials {}, furthest = 0
+  for index in 0..track.move_count() {
+    move = track.move(index)
+    furthest = max(furthest, move.from.offset)
+    trials.add(move.distance() > 0 and furthest - move.to.offset <= small_step(track), move.to.line)
+  }
+
+  trials
+}
+
+fn backward_scan_trials(track: Track) -> Trials {
+  var trials = Trials {}, earliest = track.highest
+  for index in 0..track.move_count() {
+    move = track.move(index)
+
+    // A file is opened at its start, which isn't ground that has been covered.
+    if index > 0 { earliest = min(earliest, move.from.offset) }
+    trials.add(move.distance() < 0 and move.to.offset - earliest <= small_step(track), move.to.line)
+  }
+
+  trials
+}
+
+// A rewind ends a climb, and unlike a visit to a header, isn't followed by a leap back.
+fn is_rewind(track: Track, index: Int) -> Bool {
+  ends_a_climb = index >= 2 and [index - 2, index - 1].all(at => track.move(at).distance() > 0)
+  leaps_back =
+    index + 1 < track.move_count() and track.move(index + 1).distance() > track.span() / 2
+  returns_to_start(track, track.move(index)) and ends_a_climb and not leaps_back
+}
+
+// Each large step back has to be a rewind.
+fn rescan_trials(track: Track) -> Trials {
+  var trials = Trials {}
+  if track.move_count() < usual_min_trials { return trials }
+
+  for index in 0..track.move_count() {
+    move = track.move(index)
+    if -move.distance() > small_step(track) { trials.add(is_rewind(track, index), move.to.line) }
+  }
+
+  trials
+}
+
+const moves_per_stretch = 8
+
+fn jumps_both_ways(track: Track, stretch: [Point]) -> Bool {
+  distances = List.filled_by(stretch.size - 1, at => stretch[at + 1].offset - stretch[at].offset)
+  distances.any(distance => distance > small_step(track))
+    and distances.any(distance => -distance > small_step(track))
+}
+
+// Each stretch of the track has to have large steps both ways.
+fn jump_trials(track: Track) -> Trials {
+  var trials = Trials {}
+  for stretch in track.stretches(moves_per_stretch) {
+    trials.add(jumps_both_ways(track, stretch), stretch[stretch.size / 2].line)
+  }
+
+  trials
+}
+
+pub fn Motion.trials(self, track: Track) -> Trials {
+  match self {
+    :scan => scan_trials(track)
+    :backward_scan => backward_scan_trials(track)
+    :rescan => rescan_trials(track)
+    :jumps => jump_trials(track)
+  }
+}
