@@ -3,10 +3,11 @@ import ./excerpt
 import ./inference { Inference }
 import ./motion { Motion }
 import ./pattern { Finding }
+import ./relation { Relation }
 import ./runs { Run }
 import ./stride { Stride }
 import ./trace { Cursor }
-import ./wording { columns, counted, label, listed, quoted, score }
+import ./wording { columns, counted, label, listed, quoted, rounded, score }
 
 fn run_row(run: Run, use: Str) -> List<Text> {
   [
@@ -92,9 +93,30 @@ table motion_trials(motion: Motion) -> Str {
   :jumps         => "Stretches with large steps both ways"
 }
 
+fn relation_meaning(leader: Str, relation: Relation, follower: Str) -> Text {
+  match relation {
+    :together => "**Together:** {follower} moves all the while that {leader} advances."
+    :pace(pace) =>
+      "**Pace:** {follower} goes about {rounded(pace)} bytes for each byte of {leader}."
+    :lookup => "**Lookup:** {follower} jumps whenever {leader} advances."
+    :rewind => "**Rewind:** {follower} goes back to its start whenever {leader} advances."
+    :later => "**Order:** {follower} doesn't start to move until {leader} has finished."
+  }
+}
+
+table relation_trials(relation: Relation) -> Str {
+  :together => "Stretches in which both moved"
+  :pace(_)  => "Stretches within a fifth of that pace"
+  :lookup   => "Advances that had a jump of their own"
+  :rewind   => "Advances that had a rewind of their own"
+  :later    => "Runs in that order"
+}
+
 fn finding_paragraphs(inference: Inference, finding: Finding) -> List<Text> {
   (meaning, trials) = match finding.pattern {
-    :moves(_, motion) => (motion_meaning(motion), motion_trials(motion))
+    :moves(_, motion) => (copy motion_meaning(motion), motion_trials(motion))
+    :related(leader, relation, follower) =>
+      (relation_meaning(label(leader), relation, label(follower)), relation_trials(relation))
   }
 
   run = inference.split.withheld[finding.example_run]
@@ -122,6 +144,11 @@ fn file_sections(inference: Inference) -> List<Text> {
   }
 
   section("Each file", paragraphs)
+}
+
+fn relation_sections(inference: Inference) -> List<Text> {
+  related = inference.findings.filter(finding => finding.pattern is :related(..))
+  section("Between the files", related.flat_map(finding => finding_paragraphs(inference, finding)))
 }
 
 fn what_was_seen(runs: [Run], cursor: Cursor) -> Text {
@@ -159,6 +186,9 @@ fn section(title: Str, take paragraphs: List<Text>) -> List<Text> {
 }
 
 pub fn write(inference: Inference) -> Text {
-  paragraphs = introduction(inference) + file_sections(inference) + unexplained_files(inference)
+  paragraphs = introduction(inference)
+    + relation_sections(inference)
+    + file_sections(inference)
+    + unexplained_files(inference)
   paragraphs.join("\n\n") + "\n"
 }

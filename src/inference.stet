@@ -1,7 +1,7 @@
 // All that a set of runs shows.
 import ./evidence { Split }
-import ./motion { Motion }
-import ./pattern { Finding, Pattern }
+import ./pattern { Finding }
+import ./proposals
 import ./runs { Run }
 import ./stride { Stride }
 import ./trace { Cursor }
@@ -21,13 +21,14 @@ fn cursors_of(runs: [Run]) -> List<Cursor> {
   cursors.keys().sorted_by(cursor => (cursor.file[..], Int(cursor.access), cursor.number))
 }
 
-// This is never given a withheld run, so those have no say in what's proposed.
-fn propose(fitting: [Run]) -> List<Pattern> {
-  cursors_of(fitting).filter_map(cursor => {
-    Motion.all
-      .map(motion => Pattern.moves(cursor, motion))
-      .first_where(each => each.holds_on(fitting))
-  })
+// A relation was proposed because of how its cursors move, so it falls if those motions do.
+fn without_unfounded(take findings: List<Finding>) -> List<Finding> {
+  var movers = Set<Cursor>()
+  for finding in findings {
+    if finding.pattern is :moves(cursor, _) { _ = movers.add(cursor) }
+  }
+
+  findings.filter(finding => finding.pattern.cursors().all(cursor => movers.has(cursor)))
 }
 
 pub fn infer(runs: [Run]) -> Inference {
@@ -40,8 +41,8 @@ pub fn infer(runs: [Run]) -> Inference {
     strides[cursor] = stride.find(cursor, split) else continue
   }
 
-  proposed = propose(split.fitting)
-  findings = proposed.filter_map(each => pattern.confirm(each, split))
+  proposed = proposals.propose(cursors_of(split.fitting), split.fitting)
+  findings = without_unfounded(proposed.filter_map(each => pattern.confirm(each, split)))
   rejected_count = proposed.size - findings.size
   Inference { runs, split, cursors: cursors_of(runs), strides, findings, rejected_count }
 }

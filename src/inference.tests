@@ -1,3 +1,4 @@
+import ./jobs { look_up }
 import ./simulated { Machine }
 
 // Returns each finding in short, as in "a scan".
@@ -5,12 +6,10 @@ fn found(job: fn(edit Machine), seed: Int = 1) -> List<Text> {
   runs = simulated.runs(3, job, seed)
   infer(runs).findings.map(finding => match finding.pattern {
     :moves(cursor, motion) => "{cursor.file} {motion}"
+    :related(leader, :pace(pace), follower) =>
+      "{leader.file} pace {pace.to_fixed(1)} {follower.file}"
+    :related(leader, relation, follower) => "{leader.file} {relation} {follower.file}"
   })
-}
-
-fn look_up(edit machine: Machine, file: Size, records: Int = 1) {
-  machine.seek(file, 100 * machine.rng.below(1000))
-  for _ in 0..records { machine.read(file, 100) }
 }
 
 test "a scan" (seed: Int) {
@@ -87,4 +86,83 @@ test "a motion isn't reported if the withheld run differs, and nor is the withhe
 
   inference = infer(runs)
   expect inference.findings.is_empty() and inference.rejected_count == 1
+}
+
+// Returns the findings that are about two files.
+fn relations(job: fn(edit Machine), seed: Int = 1) -> List<Text> {
+  found(job, seed).filter(finding => finding.words().count() > 2)
+}
+
+test "the files of a merge advance together" (seed: Int) {
+  ties =
+    relations(machine => jobs.merge(edit machine), seed).filter(tie => not tie.contains("pace"))
+  expect ties == ["a together b", "a together out", "b together out"]
+}
+
+test "a merge is found even if one file runs out early" {
+  expect relations(machine => jobs.merge(edit machine, b_records: 600)).has("b together a")
+}
+
+test "files that are read in turn don't advance together" (seed: Int) {
+  expect relations(machine => jobs.concatenate(edit machine), seed)
+    == ["a together out", "a pace 1.0 out", "b together out", "b pace 1.0 out", "a later b"]
+}
+
+test "a lookup for every order, whether samples are sparse or dense" (seed: Int) {
+  work = each(0, 7, 40)
+  expect relations(machine => jobs.lookups(edit machine, work: work), seed)
+    == ["orders lookup customers"]
+}
+
+test "a lookup for a few orders isn't one for every order" {
+  expect relations(machine => jobs.lookups(edit machine, one_in: 4, work: 40))
+    == ["orders together customers"]
+}
+
+test "a file that's rescanned for every order, to its end or to a match" {
+  stops_at_match = each(false, true)
+  expect relations(machine => jobs.nested_loop(edit machine, stops_at_match))
+    == ["orders rewind prices"]
+}
+
+test "rescans that keep their own time aren't tied to the other file's advances" (seed: Int) {
+  expect relations(machine => {
+    orders = machine.open("orders", 80_000)
+    prices = machine.open("prices", 8000)
+    for _ in 0..20 {
+      machine.seek(prices, 0)
+      while not machine.is_at_end(prices) {
+        machine.read(prices, 40)
+        if machine.rng.below(100) == 0 { machine.read(orders, 80) }
+      }
+    }
+  }, seed).all(tie => tie == "orders together prices")
+}
+
+test "a relationship that only the fitting runs have isn't reported" {
+  ties = relations(machine => {
+    if machine.run_number < 3 { jobs.merge(edit machine) } else { jobs.concatenate(edit machine) }
+  })
+
+  expect ties == ["a together out", "b together out"]
+}
+
+test "a relationship that only the withheld run has isn't reported" {
+  ties = relations(machine => {
+    if machine.run_number == 3 { jobs.merge(edit machine) } else { jobs.concatenate(edit machine) }
+  })
+
+  expect ties == ["a together out", "b together out"]
+}
+
+test "a relationship falls with the motion that it was proposed for" {
+  expect found(machine => {
+    if machine.run_number < 3 { return jobs.lookups(edit machine) }
+    orders = machine.open("orders", 80_000)
+    customers = machine.open("customers", 100_000)
+    for _ in 0..1000 {
+      machine.read(orders, 80)
+      machine.read(customers, 100)
+    }
+  }) == ["orders scan"]
 }

@@ -1,26 +1,33 @@
 // A pattern is a statement about a job that its runs could show to be false.
 import ./evidence { Evidence, MinTrials, Split, Tally, Trials }
 import ./motion { Motion }
+import ./relation { Relation }
 import ./runs { Run }
 import ./trace { Cursor }
 
-pub type Pattern = moves(Cursor, Motion)
+pub type Pattern = moves(Cursor, Motion) | related(leader: Cursor, Relation, follower: Cursor)
 
 pub fn Pattern.cursors(self) -> List<Cursor> {
   match self {
     :moves(cursor, _) => [cursor]
+    :related(leader, _, follower) => [leader, follower]
   }
 }
 
 fn Pattern.min_trials(self) -> MinTrials {
   match self {
     :moves(_, motion) => motion.min_trials
+    :related(_, relation, _) => relation.min_trials()
   }
 }
 
 fn Pattern.trials(self, run: Run) -> Trials {
   match self {
     :moves(cursor, motion) => motion.trials(run.tracks.get(cursor) else return Trials {})
+    :related(leader, relation, follower) => relation.trials(
+      run.tracks.get(leader) else return Trials {},
+      run.tracks.get(follower) else return Trials {},
+    )
   }
 }
 

@@ -65,6 +65,8 @@ pub fn Track.offset_at(self, line: Int) -> Offset? {
   @points[@points_through(line) - 1].offset
 }
 
+pub fn Track.last_move_line(self) -> Size { @points[@points.size - 1].line }
+
 pub fn Track.span(self) -> Int { @highest - @lowest }
 
 const max_stretches = 20

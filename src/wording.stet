@@ -16,6 +16,11 @@ pub fn counted(count: Int, noun: Str) -> Text {
   "{count.with_commas()} {noun}{if count == 1 { "" } else { "s" }}"
 }
 
+// Keeps two significant digits of a small positive number.
+pub fn rounded(number: F64) -> Text {
+  number.to_fixed((1.0 - number.log10().floor()).to_int_clamped(0, 20))
+}
+
 // Joins items as in "a, b and c".
 pub fn listed(items: [Text]) -> Text {
   last = items.last() else return ""
@@ -39,3 +44,4 @@ pub fn columns(rows: [List<Text>], alignments: [unicode.Align] = []) -> Text {
 expect listed(["a"]) == "a" and listed(["a", "b", "c"]) == "a, b and c"
 expect counted(1, "byte") == "1 byte" and counted(4096, "byte") == "4,096 bytes"
 expect quoted("a\n# b") == "`a\u{fffd}# b`"
+expect [0.0123, 1.0, 26.4, 512.0].map(rounded) == ["0.012", "1.0", "26", "512"]

@@ -1,0 +1,50 @@
+// Typical batch jobs, for the simulated machine.
+import ./simulated { Machine }
+
+pub fn look_up(edit machine: Machine, file: Size, records: Int = 1) {
+  machine.seek(file, 100 * machine.rng.below(1000))
+  for _ in 0..records { machine.read(file, 100) }
+}
+
+pub fn merge(edit machine: Machine, b_records: Int = 1500) {
+  inputs = [machine.open("a", 1500 * 80), machine.open("b", b_records * 80)]
+  out = machine.create("out")
+  while not inputs.all(input => machine.is_at_end(input)) {
+    input = inputs[machine.rng.below(2)]
+    if machine.is_at_end(input) { continue }
+    machine.read(input, 80)
+    machine.write(out, 80)
+  }
+}
+
+pub fn concatenate(edit machine: Machine) {
+  inputs = [machine.open("a", 1500 * 80), machine.open("b", 1500 * 80)]
+  out = machine.create("out")
+  for input in inputs {
+    while not machine.is_at_end(input) {
+      machine.read(input, 80)
+      machine.write(out, 80)
+    }
+  }
+}
+
+pub fn lookups(edit machine: Machine, one_in: Int = 1, work: Int = 0) {
+  orders = machine.open("orders", 600 * 80)
+  customers = machine.open("customers", 100_000)
+  for order in 0..600 {
+    machine.read(orders, 80)
+    if order % one_in == 0 { look_up(edit machine, customers) }
+    machine.work(work)
+  }
+}
+
+pub fn nested_loop(edit machine: Machine, stops_at_match: Bool = false) {
+  orders = machine.open("orders", 100 * 80)
+  prices = machine.open("prices", 500 * 40)
+  while not machine.is_at_end(orders) {
+    machine.read(orders, 80)
+    machine.seek(prices, 0)
+    count = if stops_at_match { 1 + machine.rng.below(500) } else { 500 }
+    for _ in 0..count { machine.read(prices, 40) }
+  }
+}

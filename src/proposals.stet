@@ -1,0 +1,114 @@
+// Proposes patterns. Nothing here is given a withheld run, so those have no say in the fitting.
+import ./motion { Motion }
+import ./pattern { Pattern }
+import ./relation { Relation }
+import ./runs { Run }
+import ./trace { Cursor }
+
+// Some languages open every file for both reading and writing, so there growth decides.
+pub fn is_output(cursor: Cursor, fitting: [Run]) -> Bool {
+  match cursor.access {
+    :read => false
+    :write => true
+    :read_write => fitting.any(run => {
+      run.tracks.get(cursor) is some(track) and track.largest_size > track.first_size
+    })
+  }
+}
+
+// A cursor whose way of moving has been fitted.
+data Mover { cursor: Cursor, motion: Motion, is_output: Bool }
+
+fn fit_motion(cursor: Cursor, fitting: [Run]) -> Mover? {
+  motion = try Motion.all.first_where(each => Pattern.moves(cursor, each).holds_on(fitting))
+  Mover { cursor, motion, is_output: is_output(cursor, fitting) }
+}
+
+fn fit(leader: Cursor, relation: Relation, follower: Cursor, fitting: [Run]) -> Pattern? {
+  pattern = Pattern.related(leader, relation, follower)
+  if pattern.holds_on(fitting) { pattern } else { none }
+}
+
+fn fit_pace(leader: Cursor, follower: Cursor, fitting: [Run]) -> Pattern? {
+  var paces = List<F64>()
+  for run in fitting {
+    paces.append(
+      relation.paces(run.tracks.get(leader) else continue, run.tracks.get(follower) else continue)
+    )
+  }
+
+  paces.sort_by(pace => pace)
+  fit(leader, :pace(try paces.get(paces.size / 2)), follower, fitting)
+}
+
+// Either scan may lead, since one file of a merge can run out long before the other.
+fn fit_scans(a: Cursor, b: Cursor, fitting: [Run]) -> List<Pattern> {
+  for (leader, follower) in [(a, b), (b, a)] {
+    together = fit(leader, :together, follower, fitting) else continue
+    return if fit_pace(leader, follower, fitting) is some(pace) {
+      [together, pace]
+    } else {
+      [together]
+    }
+  }
+
+  []
+}
+
+fn relate_scans(scans: [Mover], fitting: [Run]) -> List<Pattern> {
+  var patterns = List<Pattern>()
+  for index, scan in scans {
+    // Among inputs, or among outputs, one tie each is enough. A merge of 50 files has 1,225 pairs.
+    for earlier in scans[..index] {
+      if earlier.is_output != scan.is_output { continue }
+      ties = fit_scans(earlier.cursor, scan.cursor, fitting)
+      patterns.extend(ties)
+      if not ties.is_empty() { break }
+    }
+
+    for input in scans {
+      if scan.is_output and not input.is_output {
+        patterns.append(fit_scans(input.cursor, scan.cursor, fitting))
+      }
+    }
+  }
+
+  patterns
+}
+
+// Tries the closest tie first, and then the looser one that it implies.
+fn fit_driver(driver: Cursor, driven: Mover, fitting: [Run]) -> Pattern? {
+  closest: Relation = match driven.motion {
+    :jumps => :lookup
+    :rescan => :rewind
+    :scan | :backward_scan => return none
+  }
+
+  fit(driver, closest, driven.cursor, fitting) else fit(driver, :together, driven.cursor, fitting)
+}
+
+// Of the cursors that finish before this one starts, only the last is worth mentioning.
+fn fit_predecessor(cursor: Cursor, movers: [Mover], fitting: [Run]) -> Pattern? {
+  earlier = movers.filter(other => {
+    other.cursor != cursor and fit(other.cursor, :later, cursor, fitting) is not none
+  })
+
+  last = try earlier.max_by(other => {
+    fitting.sum(run => run.tracks.get(other.cursor)?.last_move_line() else 0)
+  })
+
+  Pattern.related(last.cursor, :later, cursor)
+}
+
+pub fn propose(cursors: [Cursor], fitting: [Run]) -> List<Pattern> {
+  movers = cursors.filter_map(cursor => fit_motion(cursor, fitting))
+  scans = movers.filter(mover => mover.motion == :scan)
+  var patterns = movers.map(mover => Pattern.moves(mover.cursor, mover.motion))
+  patterns.append(relate_scans(scans, fitting))
+  for driver in scans {
+    if driver.is_output { continue }
+    patterns.append(movers.filter_map(driven => fit_driver(driver.cursor, driven, fitting)))
+  }
+
+  patterns + movers.filter_map(mover => fit_predecessor(mover.cursor, movers, fitting))
+}

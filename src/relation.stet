@@ -1,0 +1,121 @@
+// The ways that one cursor, the follower, can move in relation to another, the leader.
+import ./evidence { MinTrials, Trials, usual_min_trials }
+import ./motion
+import ./runs { Point, Track }
+
+pub type Relation =
+  | together   // The follower moves all the while that the leader advances.
+  | pace(F64)  // It advances this many bytes for each of the leader's.
+  | lookup     // It jumps after each advance.
+  | rewind     // It goes back to its start at each advance.
+  | later      // It doesn't start until the leader has finished.
+
+pub fn Relation.min_trials(self) -> MinTrials {
+  match self {
+    :together | :pace(_) | :lookup | :rewind => usual_min_trials
+    :later => 1  // A run has only one trial of this.
+  }
+}
+
+// A stretch needs two moves, or two buffered files at the same pace would often miss each other.
+const moves_per_stretch = 2
+
+// The indexes of the follower's points as of the start and the end of one of the leader's
+// stretches.
+fn points_during(stretch: [Point], follower: Track) -> (Int, Int) {
+  (
+    max(follower.points_through(stretch[0].line) - 1, 0),
+    max(follower.points_through(stretch[stretch.size - 1].line) - 1, 0),
+  )
+}
+
+fn together_trials(leader: Track, follower: Track) -> Trials {
+  var trials = Trials {}
+  for stretch in leader.stretches(moves_per_stretch) {
+    (first, last) = points_during(stretch, follower)
+    trials.add(last > first, follower.points[last].line)
+  }
+
+  trials
+}
+
+// Returns 0 for a stretch in which the leader makes no progress.
+fn pace_during(stretch: [Point], follower: Track) -> F64 {
+  (first, last) = points_during(stretch, follower)
+  led = stretch[stretch.size - 1].offset - stretch[0].offset
+  followed = follower.points[last].offset - follower.points[first].offset
+  if led > 0 { F64(followed) / F64(led) } else { 0.0 }
+}
+
+// Returns the follower's pace in each of the leader's stretches.
+pub fn paces(leader: Track, follower: Track) -> List<F64> {
+  leader.stretches(moves_per_stretch).map(stretch => pace_during(stretch, follower))
+}
+
+fn pace_trials(leader: Track, follower: Track, pace: F64) -> Trials {
+  var trials = Trials {}
+  for stretch in leader.stretches(moves_per_stretch) {
+    is_within_a_fifth = (pace_during(stretch, follower) - pace).abs() < pace / 5.0
+    trials.add(is_within_a_fifth, stretch[stretch.size - 1].line)
+  }
+
+  trials
+}
+
+// Each advance needs a move of its own from the follower, no later than the next advance.
+fn lookup_trials(leader: Track, follower: Track) -> Trials {
+  var trials = Trials {}, unclaimed = 1
+  for index in 1..leader.move_count() {
+    advance = leader.move(index)
+    next = max(unclaimed, follower.points_through(advance.from.line - 1))
+    passed = follower.points.get(next) is some(point) and point.line <= advance.to.line
+    if passed { unclaimed = next + 1 }
+    trials.add(passed, advance.to.line)
+  }
+
+  trials
+}
+
+// Each advance needs a rewind of its own, as the follower's move at that sample or on either side
+// of it. The first and last advances are let off, since a loop needn't rewind before its first
+// pass or after its last.
+fn rewind_trials(leader: Track, follower: Track) -> Trials {
+  var trials = Trials {}, unclaimed = 0
+  for index in 1..leader.move_count() - 1 {
+    line = leader.move(index).to.line
+    before = follower.points_through(line - 1) - 2
+    after = follower.points_through(line) - 1
+    var passed = false
+    for near in max(before, unclaimed)..min(after + 1, follower.move_count()) {
+      passed = motion.returns_to_start(follower, follower.move(near))
+      if passed {
+        unclaimed = near + 1
+        break
+      }
+    }
+
+    trials.add(passed, line)
+  }
+
+  trials
+}
+
+fn later_trials(leader: Track, follower: Track) -> Trials {
+  var trials = Trials {}
+  if leader.move_count() == 0 or follower.move_count() == 0 { return trials }
+
+  // A file that's first seen past its start has already been started.
+  started = follower.points[if follower.points[0].offset == 0 { 1 } else { 0 }].line
+  trials.add(leader.last_move_line() <= started, started)
+  trials
+}
+
+pub fn Relation.trials(self, leader: Track, follower: Track) -> Trials {
+  match self {
+    :together => together_trials(leader, follower)
+    :pace(pace) => pace_trials(leader, follower, pace)
+    :lookup => lookup_trials(leader, follower)
+    :rewind => rewind_trials(leader, follower)
+    :later => later_trials(leader, follower)
+  }
+}
