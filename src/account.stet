@@ -5,6 +5,7 @@ import ./motion { Motion }
 import ./pattern { Finding }
 import ./relation { Relation }
 import ./runs { Run }
+import ./story
 import ./stride { Stride }
 import ./trace { Cursor }
 import ./wording { columns, counted, label, listed, quoted, rounded, score }
@@ -185,8 +186,21 @@ fn section(title: Str, take paragraphs: List<Text>) -> List<Text> {
   paragraphs
 }
 
+fn summary(inference: Inference) -> List<Text> {
+  sentences = story.sentences(inference)
+  if not sentences.is_empty() {
+    return section("The job", [sentences.map(sentence => "- {sentence}").join("\n")])
+  }
+
+  section("The job", [
+    "The samples don't support an account of this job. More runs, a larger input or a shorter "
+      + "`--every` would give more of them.",
+  ])
+}
+
 pub fn write(inference: Inference) -> Text {
   paragraphs = introduction(inference)
+    + summary(inference)
     + relation_sections(inference)
     + file_sections(inference)
     + unexplained_files(inference)

@@ -1,0 +1,130 @@
+// Guesses what kind of job this is. Every sentence rests on findings that were confirmed.
+import ./inference { Inference }
+import ./motion { Motion }
+import ./proposals
+import ./relation { Relation }
+import ./trace { Cursor }
+import ./wording { counted, label, listed }
+
+fn is_output(inference: Inference, cursor: Cursor) -> Bool {
+  proposals.is_output(cursor, inference.split.fitting)
+}
+
+fn motion_of(inference: Inference, cursor: Cursor) -> Motion? {
+  if (try inference.motion_finding(cursor)).pattern is :moves(_, motion) { motion } else { none }
+}
+
+// Returns none if the stride may be a buffer's.
+fn record_size(inference: Inference, cursor: Cursor) -> Int? {
+  stride = try inference.strides.get(cursor)
+  if stride.buffer_sign is none { stride.bytes } else { none }
+}
+
+fn with_records(inference: Inference, cursor: Cursor) -> Text {
+  size = record_size(inference, cursor) else return label(cursor)
+  "{label(cursor)} ({size}-byte records)"
+}
+
+// Returns the groups of scanned inputs that advance together.
+fn input_groups(inference: Inference) -> List<List<Cursor>> {
+  var groups = List<List<Cursor>>()
+  for finding in inference.findings {
+    :related(leader, :together, follower) = finding.pattern else continue
+    pair = [leader, follower]
+    if pair.any(each => is_output(inference, each) or motion_of(inference, each) != :scan) {
+      continue
+    }
+
+    if edit groups.first_where(group => pair.any(each => group.has(each))) is some(group) {
+      for each in pair { _ = group.push_unique(each) }
+    } else {
+      groups.push([leader, follower])
+    }
+  }
+
+  groups
+}
+
+fn merge_sentence(inference: Inference, group: [Cursor]) -> Text {
+  inputs = listed(group.map(cursor => with_records(inference, cursor)))
+  "Probably a merge or a match of {counted(group.size, "sorted file")}: {inputs} are scanned side "
+    + "by side. Offsets can't show that they're sorted, so they may just be paired by position."
+}
+
+fn relation_sentence(
+  inference: Inference,
+  leader: Cursor,
+  relation: Relation,
+  follower: Cursor,
+) -> Text? {
+  driver = with_records(inference, leader)
+  driven = with_records(inference, follower)
+  action = match follower.access {
+    :read => "a lookup"
+    :write => "a write"
+    :read_write => "a lookup or an update"
+  }
+
+  match relation {
+    :lookup =>
+      "Probably {action} in {driven} for every record of {driver}, as far as samples can tell."
+    :rewind =>
+      "Probably a nested loop: {driven} is gone through again for every record of {driver}."
+    :together => match motion_of(inference, follower) {
+      some(:jumps) => "Probably {action} in {driven} for some of the records of {driver}."
+      some(:rescan) => "{driven} is gone through again and again while {driver} is scanned."
+      else => none
+    }
+    :later => match (is_output(inference, leader), is_output(inference, follower)) {
+      (false, true) => "{driver} is read before {driven} is written, as in a sort or a summary."
+      (false, false) => "{driver} is read first, and then {driven}."
+      (true, _) => "{driver} is written before the job turns to {driven}."
+    }
+    :pace(_) => none
+  }
+}
+
+fn output_sentence(inference: Inference, output: Cursor) -> Text? {
+  if not is_output(inference, output) or motion_of(inference, output) != :scan { return none }
+
+  var sources = List<Text>()
+  for finding in inference.findings {
+    :related(leader, :together, follower) = finding.pattern else continue
+    other = if leader == output { follower } else if follower == output { leader } else { continue }
+    if not is_output(inference, other) { sources.push(label(other)) }
+  }
+
+  if sources.is_empty() {
+    return "{with_records(inference, output)} is written from front to back."
+  }
+
+  "{with_records(inference, output)} is written as the job reads {listed(sources)}."
+}
+
+table motion_phrase(motion: Motion) -> Str {
+  :scan          => "is scanned from front to back"
+  :backward_scan => "is scanned from back to front"
+  :rescan        => "is gone through more than once"
+  :jumps         => "is used out of order"
+}
+
+// Covers a cursor that no other sentence would mention.
+fn lone_sentence(inference: Inference, cursor: Cursor) -> Text? {
+  motion = try motion_of(inference, cursor)
+  is_tied = inference.findings.any(finding => {
+    finding.pattern is :related(leader, _, follower) and (leader == cursor or follower == cursor)
+  })
+
+  if is_tied or (motion == :scan and is_output(inference, cursor)) { return none }
+  "{with_records(inference, cursor)} {motion_phrase(motion)}, with no confirmed tie to another file."
+}
+
+pub fn sentences(inference: Inference) -> List<Text> {
+  input_groups(inference).map(group => merge_sentence(inference, group))
+    + inference.findings.filter_map(finding => {
+      :related(leader, relation, follower) = finding.pattern else return none
+      relation_sentence(inference, leader, relation, follower)
+    })
+    + inference.cursors.filter_map(cursor => output_sentence(inference, cursor))
+    + inference.cursors.filter_map(cursor => lone_sentence(inference, cursor))
+}

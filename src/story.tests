@@ -1,0 +1,55 @@
+import ./jobs
+import ./simulated { Machine }
+
+fn story_of(job: fn(edit Machine)) -> List<Text> {
+  runs = simulated.runs(3, job)
+  sentences(inference.infer(runs))
+}
+
+test "a merge" {
+  expect story_of(machine => jobs.merge(edit machine)) == [
+    "Probably a merge or a match of 2 sorted files: `a` (80-byte records) and `b` (80-byte "
+      + "records) are scanned side by side. Offsets can't show that they're sorted, so they may "
+      + "just be paired by position.",
+    "`out` (80-byte records) is written as the job reads `a` and `b`.",
+  ]
+}
+
+test "a concatenation isn't called a merge, though both inputs go with the output" {
+  expect story_of(machine => jobs.concatenate(edit machine)) == [
+    "`a` (80-byte records) is read first, and then `b` (80-byte records).",
+    "`out` (80-byte records) is written as the job reads `a` and `b`.",
+  ]
+}
+
+test "a lookup for every order" {
+  expect story_of(machine => jobs.lookups(edit machine)) == [
+    "Probably a lookup in `customers` (100-byte records) for every record of `orders` (80-byte "
+      + "records), as far as samples can tell.",
+  ]
+}
+
+test "a nested loop" {
+  expect story_of(machine => jobs.nested_loop(edit machine)) == [
+    "Probably a nested loop: `prices` (40-byte records) is gone through again for every record "
+      + "of `orders` (80-byte records).",
+  ]
+}
+
+test "a sort, whose buffer size isn't called a record size" {
+  expect story_of(machine => {
+    machine.read_to_end(machine.open("in", 4096 * 500, :read_write), 4096)
+    out = machine.open("out", 0, :read_write)
+    for _ in 0..500 { machine.write(out, 4096) }
+  })
+    == [
+      "`in` is read before `out` is written, as in a sort or a summary.",
+      "`out` is written from front to back.",
+    ]
+}
+
+test "a file on its own" {
+  expect story_of(machine => machine.read_to_end(machine.open("a", 80_000), 80)) == [
+    "`a` (80-byte records) is scanned from front to back, with no confirmed tie to another file.",
+  ]
+}

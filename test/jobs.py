@@ -1,0 +1,83 @@
+"""Small batch jobs whose shapes are known. `make` creates their files, in the folder data."""
+import mmap
+import os
+import random
+import sys
+import time
+
+ORDER, CUSTOMER, PRICE, LINE, HEADER = 80, 120, 36, 133, 50
+
+
+def make():
+    os.makedirs("data", exist_ok=True)
+    keys = sorted(random.sample(range(10**6), 1200))
+    in_north = [random.random() < 0.5 for _ in keys]
+    files = {
+        "north.dat": b"".join(b"%-80.7d" % k for k, is_north in zip(keys, in_north) if is_north),
+        "south.dat": b"".join(b"%-80.7d" % k for k, is_north in zip(keys, in_north) if not is_north),
+        "orders.dat": b"".join(b"%-80d" % random.randrange(5000) for _ in range(1000)),
+        "customers.dat": b"H" * HEADER + b"c" * CUSTOMER * 5000,
+        "prices.dat": b"p" * PRICE * 60,
+        "spare.dat": b"s" * 100,
+    }
+    for name, contents in files.items():
+        with open("data/" + name, "wb") as file:
+            file.write(contents)
+
+
+def raw(name, mode="rb"):
+    return open("data/" + name, mode, buffering=0)
+
+
+def records(file, size):
+    while record := file.read(size):
+        yield record
+        time.sleep(0.001)
+
+
+def merge():
+    files = [raw("north.dat"), raw("south.dat")]
+    out = raw("merged.out", "wb")
+    heads = {file: file.read(ORDER) for file in files}
+    while waiting := [file for file in files if heads[file]]:
+        first = min(waiting, key=heads.get)
+        out.write(heads[first])
+        heads[first] = first.read(ORDER)
+        time.sleep(0.001)
+
+
+def lookup():
+    customers, out = raw("customers.dat"), raw("invoices.out", "wb")
+    for order in records(raw("orders.dat"), ORDER):
+        customers.seek(HEADER + CUSTOMER * int(order))
+        out.write(customers.read(CUSTOMER).ljust(LINE))
+
+
+def nested():
+    """Opens the inner file afresh for each pass, as COBOL would."""
+    orders = raw("orders.dat")
+    for _ in range(30):
+        orders.read(ORDER)
+        with raw("prices.dat") as prices:
+            for _ in records(prices, PRICE):
+                pass
+
+
+def buffered():
+    with open("data/customers.dat", "rb", buffering=4096) as customers:
+        for _ in records(customers, CUSTOMER * 8):
+            pass
+
+
+def still():
+    """Uses two files heavily, and moves neither offset."""
+    customers = raw("customers.dat")
+    with raw("prices.dat") as file:
+        prices = mmap.mmap(file.fileno(), 0, prot=mmap.PROT_READ)
+    for index in range(500):
+        os.pread(customers.fileno(), CUSTOMER, HEADER + CUSTOMER * index)
+        prices[index]
+        time.sleep(0.001)
+
+
+globals()[sys.argv[1]]()
