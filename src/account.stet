@@ -120,6 +120,11 @@ fn finding_paragraphs(inference: Inference, finding: Finding) -> List<Text> {
       (relation_meaning(label(leader), relation, label(follower)), relation_trials(relation))
   }
 
+  // A pace comes right after its pair's `together`, whose excerpt shows it too.
+  if finding.pattern is :related(_, :pace(_), _) {
+    return [meaning, score(finding.evidence, trials)]
+  }
+
   run = inference.split.withheld[finding.example_run]
   [
     meaning,
@@ -152,10 +157,37 @@ fn relation_sections(inference: Inference) -> List<Text> {
   section("Between the files", related.flat_map(finding => finding_paragraphs(inference, finding)))
 }
 
-fn what_was_seen(runs: [Run], cursor: Cursor) -> Text {
-  moves = runs.sum(run => run.tracks.get(cursor)?.move_count() else 0)
-  motion = if moves == 0 { "never seen to move" } else { "seen to move {counted(moves, "time")}" }
-  "open for {cursor.access.purpose}, and {motion}"
+fn movement(runs: [Run], cursors: [Cursor]) -> Text {
+  moves = runs.sum(run => cursors.sum(cursor => run.tracks.get(cursor)?.move_count() else 0))
+  if moves == 0 { "never seen to move" } else { "seen to move {counted(moves, "time")}" }
+}
+
+// Returns "" for a file in the data folder.
+fn outside_folder(cursor: Cursor) -> Text {
+  if cursor.file.starts_with("/") { "{cursor.file.cut_last('/').0}/" } else { "" }
+}
+
+// A sort may make thousands of work files, so beyond this many, an outside folder gets one row.
+const max_rows_per_folder = 5
+
+fn unexplained_cursor_rows(inference: Inference) -> List<List<Text>> {
+  var rows = List<List<Text>>()
+  unexplained = inference.cursors.filter(cursor => not inference.explains(cursor))
+  for folder, cursors in unexplained.group_by(cursor => outside_folder(cursor)) {
+    if folder != "" and cursors.size > max_rows_per_folder {
+      files = Set.of(cursors.map(cursor => copy cursor.file))
+      seen = "{counted(files.size, "file")} open here, and {movement(inference.runs, cursors)}"
+      rows.push([quoted(folder), seen])
+      continue
+    }
+
+    for cursor in cursors {
+      seen = "open for {cursor.access.purpose}, and {movement(inference.runs, [cursor])}"
+      rows.push([label(cursor), seen])
+    }
+  }
+
+  rows
 }
 
 const stillness_caveat =
@@ -163,14 +195,8 @@ const stillness_caveat =
     + "pread, pwrite or a memory mapping, or can open, read and close it between two samples."
 
 fn unexplained_files(inference: Inference) -> List<Text> {
-  var rows = List<List<Text>>(), mentioned = Set<Text>()
-  for cursor in inference.cursors {
-    _ = mentioned.add(cursor.file)
-    if not inference.explains(cursor) {
-      rows.push([label(cursor), what_was_seen(inference.runs, cursor)])
-    }
-  }
-
+  var rows = unexplained_cursor_rows(inference)
+  var mentioned = Set.of(inference.cursors.map(cursor => copy cursor.file))
   for run in inference.runs {
     for file in run.start.data_files {
       if mentioned.add(file.name) { rows.push([quoted(file.name), "not open in any sample"]) }

@@ -49,3 +49,17 @@ test "a motion comes with its counts, and an excerpt from the withheld run" {
   expect account.contains("**Steady scan:**") and account.contains("Moves forward, to new ground: ")
   expect account.contains("    trace        line    ms    `a`\n    run-3.jsonl  ")
 }
+
+test "many work files outside the data folder share a row, and data files never do" {
+  account = account_of(machine => {
+    for number in 0..10 {
+      _ = machine.create("/tmp/work-{machine.run_number}-{number}")
+      _ = machine.open("part-{number}", 10)
+    }
+
+    machine.work(100)
+  })
+
+  expect account.contains("`/tmp/`   30 files open here, and never seen to move\n")
+  expect account.count("`part-") == 10
+}

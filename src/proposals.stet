@@ -102,7 +102,7 @@ fn fit_predecessor(cursor: Cursor, movers: [Mover], fitting: [Run]) -> Pattern? 
 
 pub fn propose(cursors: [Cursor], fitting: [Run]) -> List<Pattern> {
   movers = cursors.filter_map(cursor => fit_motion(cursor, fitting))
-  scans = movers.filter(mover => mover.motion == :scan)
+  scans = movers.filter(mover => mover.motion is :scan | :backward_scan)
   var patterns = movers.map(mover => Pattern.moves(mover.cursor, mover.motion))
   patterns.append(relate_scans(scans, fitting))
   for driver in scans {

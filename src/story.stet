@@ -51,6 +51,18 @@ fn merge_sentence(inference: Inference, group: [Cursor]) -> Text {
     + "by side. Offsets can't show that they're sorted, so they may just be paired by position."
 }
 
+// Returns the inputs that advance together with an output.
+fn sources(inference: Inference, output: Cursor) -> List<Cursor> {
+  var inputs = List<Cursor>()
+  for finding in inference.findings {
+    :related(leader, :together, follower) = finding.pattern else continue
+    other = if leader == output { follower } else if follower == output { leader } else { continue }
+    if not is_output(inference, other) { inputs.push(other) }
+  }
+
+  inputs
+}
+
 fn relation_sentence(
   inference: Inference,
   leader: Cursor,
@@ -76,7 +88,9 @@ fn relation_sentence(
       else => none
     }
     :later => match (is_output(inference, leader), is_output(inference, follower)) {
-      (false, true) => "{driver} is read before {driven} is written, as in a sort or a summary."
+      (false, true) if sources(inference, follower).is_empty() =>
+        "{driver} is read before {driven} is written, as in a sort or a summary."
+      (false, true) => "{driver} is read before {driven} is written."
       (false, false) => "{driver} is read first, and then {driven}."
       (true, _) => "{driver} is written before the job turns to {driven}."
     }
@@ -87,18 +101,14 @@ fn relation_sentence(
 fn output_sentence(inference: Inference, output: Cursor) -> Text? {
   if not is_output(inference, output) or motion_of(inference, output) != :scan { return none }
 
-  var sources = List<Text>()
-  for finding in inference.findings {
-    :related(leader, :together, follower) = finding.pattern else continue
-    other = if leader == output { follower } else if follower == output { leader } else { continue }
-    if not is_output(inference, other) { sources.push(label(other)) }
+  inputs = sources(inference, output).map(input => label(input))
+  manner = if inputs.is_empty() {
+    "from front to back"
+  } else {
+    "as the job reads {listed(inputs)}"
   }
 
-  if sources.is_empty() {
-    return "{with_records(inference, output)} is written from front to back."
-  }
-
-  "{with_records(inference, output)} is written as the job reads {listed(sources)}."
+  "{with_records(inference, output)} is written {manner}."
 }
 
 table motion_phrase(motion: Motion) -> Str {
@@ -108,15 +118,22 @@ table motion_phrase(motion: Motion) -> Str {
   :jumps         => "is used out of order"
 }
 
-// Covers a cursor that no other sentence would mention.
-fn lone_sentence(inference: Inference, cursor: Cursor) -> Text? {
+// Says how a cursor moves, unless another sentence implies that.
+fn motion_sentence(inference: Inference, cursor: Cursor) -> Text? {
   motion = try motion_of(inference, cursor)
   is_tied = inference.findings.any(finding => {
-    finding.pattern is :related(leader, _, follower) and (leader == cursor or follower == cursor)
+    finding.pattern is :related(leader, relation, follower)
+      and relation is not :later
+      and (leader == cursor or follower == cursor)
   })
 
-  if is_tied or (motion == :scan and is_output(inference, cursor)) { return none }
-  "{with_records(inference, cursor)} {motion_phrase(motion)}, with no confirmed tie to another file."
+  is_implied = match motion {
+    :scan => is_tied or is_output(inference, cursor)
+    :rescan | :jumps => is_tied
+    :backward_scan => false
+  }
+
+  if is_implied { none } else { "{with_records(inference, cursor)} {motion_phrase(motion)}." }
 }
 
 pub fn sentences(inference: Inference) -> List<Text> {
@@ -126,5 +143,5 @@ pub fn sentences(inference: Inference) -> List<Text> {
       relation_sentence(inference, leader, relation, follower)
     })
     + inference.cursors.filter_map(cursor => output_sentence(inference, cursor))
-    + inference.cursors.filter_map(cursor => lone_sentence(inference, cursor))
+    + inference.cursors.filter_map(cursor => motion_sentence(inference, cursor))
 }

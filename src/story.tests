@@ -45,11 +45,35 @@ test "a sort, whose buffer size isn't called a record size" {
     == [
       "`in` is read before `out` is written, as in a sort or a summary.",
       "`out` is written from front to back.",
+      "`in` is scanned from front to back.",
     ]
 }
 
+test "a table that's loaded first doesn't make the job a sort" {
+  story = story_of(machine => {
+    machine.read_to_end(machine.open("table", 4096 * 500), 4096)
+    (input, out) = (machine.open("in", 4096 * 500), machine.create("out"))
+    for _ in 0..500 {
+      machine.read(input, 4096)
+      machine.write(out, 4096)
+    }
+  })
+
+  expect story.has("`table` is read first, and then `in`.")
+  expect not story.any(sentence => sentence.contains("sort"))
+}
+
+test "a file that's copied backward" {
+  expect story_of(machine => {
+    (input, out) = (machine.open("in", 4096 * 500), machine.create("out"))
+    for block in reverse 0..500 {
+      machine.seek(input, block * 4096)
+      machine.write(out, 4096)
+    }
+  }) == ["`out` is written as the job reads `in`.", "`in` is scanned from back to front."]
+}
+
 test "a file on its own" {
-  expect story_of(machine => machine.read_to_end(machine.open("a", 80_000), 80)) == [
-    "`a` (80-byte records) is scanned from front to back, with no confirmed tie to another file.",
-  ]
+  expect story_of(machine => machine.read_to_end(machine.open("a", 80_000), 80))
+    == ["`a` (80-byte records) is scanned from front to back."]
 }
