@@ -164,7 +164,7 @@ fn movement(runs: [Run], cursors: [Cursor]) -> Text {
 
 // Returns "" for a file in the data folder.
 fn outside_folder(cursor: Cursor) -> Text {
-  if cursor.file.starts_with("/") { "{cursor.file.cut_last('/').0}/" } else { "" }
+  if trace.is_outside(cursor.file) { "{cursor.file.cut_last('/').0}/" } else { "" }
 }
 
 // A sort may make thousands of work files, so beyond this many, an outside folder gets one row.
@@ -197,6 +197,13 @@ const stillness_caveat =
 fn unexplained_files(inference: Inference) -> List<Text> {
   var rows = unexplained_cursor_rows(inference)
   var mentioned = Set.of(inference.cursors.map(cursor => copy cursor.file))
+  var mapped = Set<Text>()
+  for run in inference.runs { mapped.extend(run.end.mapped) }
+  for file in mapped {
+    _ = mentioned.add(file)
+    rows.push([quoted(file), "mapped into memory, where its use moves no offset"])
+  }
+
   for run in inference.runs {
     for file in run.start.data_files {
       if mentioned.add(file.name) { rows.push([quoted(file.name), "not open in any sample"]) }

@@ -63,3 +63,11 @@ test "many work files outside the data folder share a row, and data files never 
   expect account.contains("`/tmp/`   30 files open here, and never seen to move\n")
   expect account.count("`part-") == 10
 }
+
+test "a mapped file is listed as that" {
+  var runs = simulated.runs(2, machine => machine.work(1000))
+  runs[0].start.data_files = [trace.DataFile { name: "rates", size: 800 }]
+  runs[1].end.mapped = ["rates"]
+  account = write(inference.infer(runs))
+  expect account.contains("`rates`  mapped into memory") and not account.contains("not open")
+}

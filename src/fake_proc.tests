@@ -9,6 +9,7 @@ pub fn add_process(pid: Int, children: Str = "") {
   io.make_folders("/proc/{pid}/task/{pid}")
   io.save("/proc/{pid}/task/{pid}/children", children)
   io.save("/proc/{pid}/cmdline", "job")
+  io.save("/proc/{pid}/maps", "")
 }
 
 pub fn seek(pid: Int, number: Int, offset: Int, flags: Str = "0100000") {

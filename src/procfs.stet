@@ -13,7 +13,11 @@ pub data Info { offset: Offset, access: Access, inode: u64? }
 pub data OpenFile { descriptor: Descriptor, stat: io.Stat, path: Text?, info: Info }
 
 // `is_partial` says that a live process was hidden, as a set-user-ID program is.
-pub data Snapshot { files: List<OpenFile> = [], is_partial: Bool = false }
+pub data Snapshot {
+  files: List<OpenFile> = [],
+  mapped_paths: List<Text> = [],
+  is_partial: Bool = false,
+}
 
 const access_mode_bits = 0o3
 const path_only_flag = 0o10000000  // O_PATH
@@ -71,6 +75,14 @@ fn thread_children(pid: Int, thread: Int) -> List<Int> {
   io.read_text("/proc/{pid}/task/{thread}/children").words().filter_map(word => word.to_int())
 }
 
+// A line of /proc/PID/maps has five fields without a slash, and then a file's path, if there is
+// one.
+fn mapped_paths(pid: Int) -> List<Text> {
+  io.read("/proc/{pid}/maps")
+    .split('\n')
+    .filter_map(line => { system.decode_file_name(line[try line.find('/')..]) })
+}
+
 // Fails unless this system has a /proc that lists children.
 pub fn check_available() { _ = io.read("/proc/thread-self/children") }
 
@@ -85,7 +97,7 @@ fn Snapshot.note_failure(edit self, pid: Int, failure: io.Error) {
 }
 
 // Adds a process's files, and returns its children.
-fn Snapshot.add_process(edit self, pid: Int) -> List<Int> {
+fn Snapshot.add_process(edit self, pid: Int, with_mappings: Bool) -> List<Int> {
   for number in list_numbers("/proc/{pid}/fd") {
     file = Descriptor { pid, number }.open_file() catch e {
       @note_failure(pid, e)
@@ -95,17 +107,19 @@ fn Snapshot.add_process(edit self, pid: Int) -> List<Int> {
     @files.push(file else continue)
   }
 
+  if with_mappings { @mapped_paths.append(mapped_paths(pid)) }
+
   list_numbers("/proc/{pid}/task").flat_map(thread => {
     thread_children(pid, thread) catch io.Error { reason: :missing, .. } { [] }
   })
 }
 
 // Returns the regular files that a process and its descendants have open, parents first.
-pub fn snapshot(root_pid: Int) -> Snapshot {
+pub fn snapshot(root_pid: Int, with_mappings: Bool = false) -> Snapshot {
   var seen = Snapshot {}, waiting = Deque<Int>()
   waiting.push_back(root_pid)
   while waiting.pop_front() is some(pid) {
-    children = seen.add_process(pid) catch e {
+    children = seen.add_process(pid, with_mappings) catch e {
       seen.note_failure(pid, e)
       continue
     }

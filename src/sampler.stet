@@ -13,6 +13,7 @@ pub type Sampler {
   holders: Map<Descriptor, Holder> = Map(),
   deleted_files: Map<(Int, Int), Int> = Map(),  // Numbers them, by device and inode.
   last_positions: List<(Size, Offset, Offset)> = [],
+  mapped: Set<Text> = Set(),
   samples: Size = 0,
   hidden_samples: Size = 0,
 }
@@ -74,11 +75,18 @@ fn Sampler.assign_cursors(edit self, files: [OpenFile]) -> List<Holder> {
   holders
 }
 
+// Listing a process's mappings is slow, and they tend to last.
+const samples_per_look_at_mappings = 32
+
 // Samples the job, and returns the lines to add to its trace.
 pub fn Sampler.sample(edit self, pid: Int, micros: trace.Micros) -> List<Line> {
-  seen = procfs.snapshot(pid)
+  seen = procfs.snapshot(pid, @samples % samples_per_look_at_mappings == 0)
   @samples += 1
   if seen.is_partial { @hidden_samples += 1 }
+  for path in seen.mapped_paths {
+    name = @data.name_of(path)
+    if not trace.is_outside(name) { _ = @mapped.add(name) }
+  }
 
   holders = @assign_cursors(seen.files)
   var lines = List<Line>(), positions = List<(Size, Offset, Offset)>()
@@ -97,5 +105,5 @@ pub fn Sampler.sample(edit self, pid: Int, micros: trace.Micros) -> List<Line> {
 }
 
 pub fn Sampler.end(self, exit: trace.Exit) -> trace.End {
-  trace.End { exit, samples: @samples, hidden_samples: @hidden_samples }
+  trace.End { exit, samples: @samples, hidden_samples: @hidden_samples, mapped: @mapped.keys() }
 }

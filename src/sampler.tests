@@ -75,3 +75,17 @@ test "a file that's deleted while it's open keeps its name" {
   expect sampler.assign_cursors(deleted).map(holder => copy holder.cursor.file)
     == ["(deleted file 1)"]
 }
+
+test "data files that are mapped into memory are noted, and libraries aren't" {
+  var sampler = new_sampler()
+  io.save(
+    "/proc/11/maps",
+    """
+      7f00-7f01 r--s 00000000 fe:00 12      /data/rate table
+      7f01-7f02 r-xp 00000000 fe:00 13      /usr/lib/libc.so.6
+      7f02-7f03 rw-p 00000000 00:00 0       [stack]
+      """,
+  )
+  _ = sampler.next()
+  expect sampler.end(:exited(0)).mapped == ["rate table"]
+}

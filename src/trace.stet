@@ -17,6 +17,8 @@ pub table Access | purpose: Str {
 // `file` is relative to the data folder if it's inside it, and is otherwise absolute.
 pub data Cursor { file: Text, access: Access, number: Size = 1 }
 
+pub fn is_outside(file: Str) -> Bool { file.starts_with("/") }
+
 pub data DataFile { name: Text, size: Offset }
 pub data Start { command: List<Text>, time: Moment, data_files: List<DataFile> }
 
@@ -27,8 +29,9 @@ pub data Sample { micros: Micros, positions: List<(Size, Offset, Offset)> }
 pub type Exit = exited(Int) | killed(Int)
 
 // `samples` counts those that weren't written too. In `hidden_samples` of them, the system refused
-// to show one of the job's processes.
-pub data End { exit: Exit, samples: Size, hidden_samples: Size = 0 }
+// to show one of the job's processes. `mapped` has the data files that were seen mapped into
+// memory.
+pub data End { exit: Exit, samples: Size, hidden_samples: Size = 0, mapped: List<Text> = [] }
 
 // A trace has one `start` first and one `end` last. Cursors are indexed from 0, in the order of
 // their `cursor` lines.

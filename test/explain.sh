@@ -32,5 +32,6 @@ expect_no_text out '-byte records'
 
 explain still
 expect_text out 'open for reading, and never seen to move'
+expect_text out 'mapped into memory'
 expect_text out 'None of this shows that a file is unused'
 expect_no_text out '**'
