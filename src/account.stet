@@ -1,4 +1,5 @@
 // Writes the proposed account of a job, in Markdown. Each function returns paragraphs.
+import ./evidence { usual_min_trials }
 import ./excerpt
 import ./inference { Inference }
 import ./motion { Motion }
@@ -231,9 +232,27 @@ fn summary(inference: Inference) -> List<Text> {
   ])
 }
 
+fn chart_section(inference: Inference) -> List<Text> {
+  run = inference.runs.last() else return []
+
+  // The picture may still help with a busy data file about which nothing was confirmed.
+  cursors = inference.cursors.filter(cursor => {
+    is_busy = (run.tracks.get(cursor)?.move_count() else 0) >= usual_min_trials
+    inference.explains(cursor) or (is_busy and not trace.is_outside(cursor.file))
+  })
+
+  chart = excerpt.chart(run, cursors) else return []
+  section("Offsets over time", [
+    "This is {trace.file_name(run.number)}, from left to right. A low bar is the start of a file, "
+      + "a full one is its end, and a gap means that it wasn't open.",
+    chart,
+  ])
+}
+
 pub fn write(inference: Inference) -> Text {
   paragraphs = introduction(inference)
     + summary(inference)
+    + chart_section(inference)
     + relation_sections(inference)
     + file_sections(inference)
     + unexplained_files(inference)

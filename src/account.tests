@@ -71,3 +71,14 @@ test "a mapped file is listed as that" {
   account = write(inference.infer(runs))
   expect account.contains("`rates`  mapped into memory") and not account.contains("not open")
 }
+
+test "the chart shows one file after another, even from a single run" {
+  account = account_of(machine => {
+    for name in ["a", "b"] { machine.read_to_end(machine.open(name, 800_000), 80) }
+  }, run_count: 1)
+
+  climb = "▁▁▁▁▂▂▂▂▃▃▃▃▄▄▄▄▅▅▅▅▆▆▆▆▇▇▇▇████"
+  expect account.contains(
+    "    `a`  |{climb}{"█".repeat(32)}|\n    `b`  |{" ".repeat(32)}{climb}|\n"
+  )
+}

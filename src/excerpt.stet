@@ -1,6 +1,6 @@
 // Shows parts of a trace, in support of a finding.
 import unicode
-import ./runs { Run }
+import ./runs { Run, Track }
 import ./trace { Cursor }
 import ./wording { columns, label }
 
@@ -37,4 +37,30 @@ pub fn around(run: Run, cursors: [Cursor], line: Size) -> Text {
   } else {
     :right
   }))
+}
+
+const chart_width = 64
+const bars: List<Text> = ["▁", "▂", "▃", "▄", "▅", "▆", "▇", "█"]
+
+fn bar(track: Track, line: Size) -> Text {
+  offset = track.offset_at(line) else return " "
+  fraction = F64(offset) / F64(max(max(track.highest, track.largest_size), 1))
+  bars[(fraction * F64(bars.size)).to_int_clamped(0, bars.size - 1)]
+}
+
+// Draws each cursor's offset at even intervals through a run. Returns none if it has none of them.
+pub fn chart(run: Run, cursors: [Cursor]) -> Text? {
+  duration = F64(run.micros_at(run.times.size))
+  lines = List.filled_by(chart_width, column => {
+    time = duration * (F64(column) + 0.5) / F64(chart_width)
+    run.times.partition_point(micros => F64(micros) <= time)
+  })
+
+  rows = cursors.filter_map(cursor => {
+    track = try run.tracks.get(cursor)
+    row: List<Text> = [label(cursor), "|{lines.map(line => bar(track, line)).join("")}|"]
+    row
+  })
+
+  if rows.is_empty() { none } else { columns(rows) }
 }
