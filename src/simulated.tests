@@ -27,6 +27,8 @@ pub fn Machine.open(edit self, file: Str, size: Offset, access: Access = :read) 
 
 pub fn Machine.create(edit self, file: Str) -> Size { @open(file, 0, :write) }
 
+pub fn Machine.resize(edit self, file: Size, size: Offset) { @positions[file].2 = size }
+
 pub fn Machine.offset(self, file: Size) -> Offset { @positions[file].1 }
 
 pub fn Machine.is_at_end(self, file: Size) -> Bool { @offset(file) >= @positions[file].2 }
@@ -67,16 +69,16 @@ pub fn trace_of(run_number: Size, seed: Int, job: fn(edit Machine)) -> List<Line
   machine.lines + [:end(trace.End { exit: :exited(0), samples: machine.samples })]
 }
 
-pub fn runs(count: Size, job: fn(edit Machine), seed: Int = 1) -> List<Run> {
-  var all = List<Run>()
-  for number in 1..=count {
-    var loader = Loader.new()
-    for line in trace_of(number, seed, job) {
-      loader.add(line) catch e { panic("a simulated trace is valid: {e.problem}") }
-    }
-
-    all.push(loader.finish(number) catch e { panic("a simulated trace is valid: {e.problem}") })
+pub fn load(number: Size, lines: [Line]) -> Run {
+  var loader = Loader.new()
+  {
+    for line in lines { loader.add(line) }
+    loader.finish(number)
+  } catch e {
+    panic("a simulated trace is valid: {e.problem}")
   }
+}
 
-  all
+pub fn runs(count: Size, job: fn(edit Machine), seed: Int = 1) -> List<Run> {
+  List.filled_by(count, index => load(index + 1, trace_of(index + 1, seed, job)))
 }
