@@ -16,24 +16,31 @@ fn below(path: Str, folder: Str) -> Str? {
   (try path.strip_prefix(folder.trim_suffix("/"))).strip_prefix("/")
 }
 
+fn DataFolder.add(edit self, entry: io.WalkEntry, traces_path: Str) {
+  stat = io.stat(entry.path.any_links()) else return
+  path = io.real_path(entry.path.any_links())
+  if below(path, traces_path) is some(name) and trace.run_number(name) is not none { return }
+
+  if entry.stat.kind == :link {
+    // A second name for a file that's listed anyway would look as if it were never opened.
+    if @name_of(path) != path { return }
+    @links[path] = entry.name
+  }
+
+  if stat.kind == :file { @files.push(DataFile { name: entry.name, size: stat.size }) }
+}
+
+// A part that can't be read, such as lost+found, needn't stop the job from being recorded.
+fn warn(failure: io.Error) {
+  Log.line("shape: left out of the list of data files: {failure}")
+}
+
 // The traces in the folder `traces` are left out, in case that's inside this one.
 pub fn list(folder: Path, traces: Path) -> DataFolder {
   var data = DataFolder { real_path: io.real_path(folder) }
   traces_path = io.real_path(traces)
-  for entry in io.walk(folder, _ => true) {
-    stat = io.stat(entry.path.any_links()) else continue
-    path = io.real_path(entry.path.any_links())
-    if below(path, traces_path) is some(name) and trace.run_number(name) is not none { continue }
-
-    if entry.stat.kind == :link {
-      // A second name for a file that's listed anyway would look as if it were never opened.
-      if data.name_of(path) != path { continue }
-      data.links[path] = entry.name
-    }
-
-    if stat.kind == :file {
-      data.files.push(DataFile { name: entry.name, size: stat.size })
-    }
+  for entry in io.walk(folder, _ => true, (_, failure) => warn(failure)) {
+    data.add(entry, traces_path) catch failure { warn(failure) }
   }
 
   data

@@ -22,3 +22,13 @@ test "files are named relative to the folder, or by the link that leads to them"
   expect data.name_of("/data2/more/c") == "MORE/c"
   expect data.name_of("/data2/d") == "/data2/d"
 }
+
+test "a folder that can't be read, or a loop of links, is only warned of" {
+  io.make_folders("/data/lost+found")
+  io.save("/data/a", "12345")
+  file_details.make_symlink("/data/loop", "/data/loop")
+  io.save("/data/lost+found/hidden", "")
+  Fs.denied = ["/data/lost+found/hidden"]
+  expect list("/data", "/data").files == [DataFile { name: "a", size: 5 }]
+  expect Log.line.calls.size >= 2
+}

@@ -18,6 +18,8 @@ fn load_run(traces: Path, number: Size) -> Run {
   }
 }
 
+fn is_copy(a: Run, b: Run) -> Bool { a.start == b.start and a.times == b.times }
+
 pub fn explain(traces: Path) -> Text {
   numbers = io.list_names(traces).filter_map(name => trace.run_number(name)).sorted()
   if numbers.is_empty() { fail error.other("that folder has no traces") }
@@ -27,7 +29,7 @@ pub fn explain(traces: Path) -> Text {
     run = load_run(traces, number)
 
     // A copy of a fitting run would confirm whatever was fitted to it.
-    if runs.first_where(other => other.start == run.start) is some(original) {
+    if runs.first_where(other => is_copy(other, run)) is some(original) {
       fail error.other("run {number} is a copy of run {original.number}")
     }
 

@@ -43,6 +43,8 @@ test "a job that can't start leaves no trace" {
     expect run_command("{record_job} absent")
       == CommandResult { exit_code: 2, stderr: "shape: \"absent\" can't be run\n" }
     expect run_command("record --data nowhere --traces traces job").exit_code == 2
+    expect run_command("{record_job} --input nothing job").stderr
+      == "shape: \"nothing\": no such file or folder\n"
     expect Exec.calls == [["absent"]] and read_file("traces/run-1.jsonl") is none
   })
 }
@@ -123,5 +125,12 @@ test "explain refuses an empty folder, a copied trace and a damaged one" {
       exit_code: 2,
       stderr: "shape: run 2, line 2: the trace stops before its end\n",
     }
+  })
+}
+
+test "a long interval doesn't delay the end of a run" {
+  with_tool(() => {
+    recorder = start_command("record --data data --traces traces --every 1h job")
+    expect recorder.wait_for_exit(2s) == 0
   })
 }

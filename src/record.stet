@@ -30,11 +30,6 @@ fn Job.start(self) -> exec.Child {
   }
 }
 
-// The wait varies at random, or a job with a steady beat could always be caught at the same step.
-fn pause(interval: Duration) {
-  _ = Timer.sleep(interval / 2 + interval / 100 * Random.below(100))
-}
-
 fn wait_for_exit(child: exec.Child) -> Exit {
   match exec.wait_for_end(child) {
     :exited(code) => :exited(code)
@@ -64,6 +59,20 @@ fn StopRequests.pass_on(edit self, child: exec.Child) {
   }
 }
 
+// However long the interval is, a signal or the job's end is noticed within this time.
+const longest_sleep = 50ms
+
+// The wait varies at random, or a job with a steady beat could always be caught at the same step.
+fn pause(interval: Duration, child: exec.Child, edit stops: StopRequests) {
+  var left = interval / 2 + interval / 100 * Random.below(100)
+  loop {
+    _ = Timer.sleep(min(left, longest_sleep))
+    stops.pass_on(child)
+    left -= longest_sleep
+    if left <= 0s or Exec.has_ended(child) { return }
+  }
+}
+
 // Runs the job to its end, and passes each line of its trace to `add`.
 fn watch(
   job: Job,
@@ -81,17 +90,12 @@ fn watch(
     while not Exec.has_ended(child) {
       micros = (Clock.monotonic() - began).micros()
       for line in sampler.sample(Exec.pid(child), micros) { add(line.encode()) }
-      pause(job.interval)
-      stops.pass_on(child)
+      pause(job.interval, child, edit stops)
     }
   } catch failure {
     // Dropping the child would kill the job, which may be halfway through changing its files.
     Log.line("shape: the trace can't be saved, but the job is left to finish")
-    while not Exec.has_ended(child) {
-      pause(job.interval)
-      stops.pass_on(child)
-    }
-
+    while not Exec.has_ended(child) { pause(longest_sleep, child, edit stops) }
     _ = wait_for_exit(child)
     fail failure
   }
@@ -129,6 +133,7 @@ fn record_runs(job: Job, traces: Path, count: Int, queue: sockets.SignalQueue) -
 // Adds `count` runs to the folder `traces`, but stops after one that fails or is interrupted.
 pub fn record(job: Job, traces: Path, count: Int) -> Outcome {
   procfs.check_available()
+  if job.input is some(input) and not io.exists(input) { fail io.error(input, :missing) }
   io.make_folders(traces)
 
   // Two recorders would choose the same name for a trace.
