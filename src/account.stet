@@ -82,8 +82,8 @@ fn stride_paragraphs(stride: Stride) -> List<Text> {
 }
 
 table motion_meaning(motion: Motion) -> Str {
-  :scan          => "**Steady scan:** it's gone through once, from front to back."
-  :backward_scan => "**Backward scan:** it's gone through once, from back to front."
+  :scan          => "**Steady scan:** the offset keeps moving forward."
+  :backward_scan => "**Backward scan:** the offset keeps moving backward."
   :rescan        => "**Repeated scan:** it's gone through, rewound and gone through again."
   :jumps         => "**Jumps:** the offset leaps both ways, as in lookups, or in rescans too quick to sample."
 }
@@ -134,11 +134,20 @@ fn finding_paragraphs(inference: Inference, finding: Finding) -> List<Text> {
   ]
 }
 
+// A scan needn't cover its whole file, so this says how much it did in the last run that had it.
+fn reach(runs: [Run], cursor: Cursor) -> Text {
+  run = runs.last_where(each => each.tracks.has(cursor)) else panic("a cursor comes from a run")
+  track = run.tracks.get(cursor) else panic("this run has it")
+  "In {trace.file_name(run.number)}, offsets from {track.lowest.with_commas()} to "
+    + "{track.highest.with_commas()} were seen, in a file of up to {counted(track.largest_size, "byte")}."
+}
+
 fn file_sections(inference: Inference) -> List<Text> {
   var paragraphs = List<Text>()
   for cursor in inference.cursors {
     if not inference.explains(cursor) { continue }
     paragraphs.push("### {label(cursor)}, open for {cursor.access.purpose}")
+    paragraphs.push(reach(inference.runs, cursor))
     match inference.motion_finding(cursor) {
       some(finding) => paragraphs.append(finding_paragraphs(inference, finding))
       none => paragraphs.push("No one way of moving through it was confirmed.")
@@ -244,7 +253,7 @@ fn chart_section(inference: Inference) -> List<Text> {
   chart = excerpt.chart(run, cursors) else return []
   section("Offsets over time", [
     "This is {trace.file_name(run.number)}, from left to right. A low bar is the start of a file, "
-      + "a full one is its end, and a gap means that it wasn't open.",
+      + "a full one is the furthest offset seen, and a gap means that it wasn't open.",
     chart,
   ])
 }

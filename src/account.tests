@@ -82,3 +82,14 @@ test "the chart shows one file after another, even from a single run" {
     "    `a`  |{climb}{"█".repeat(32)}|\n    `b`  |{" ".repeat(32)}{climb}|\n"
   )
 }
+
+test "a scan that stops early says how far it got" {
+  account = account_of(machine => {
+    file = machine.open("a", 1_000_000)
+    machine.work(100)
+    for _ in 0..500 { machine.read(file, 80) }
+    machine.work(100)
+  })
+
+  expect account.contains("offsets from 0 to 40,000 were seen, in a file of up to 1,000,000 bytes")
+}

@@ -44,7 +44,7 @@ const bars: List<Text> = ["▁", "▂", "▃", "▄", "▅", "▆", "▇", "█"
 
 fn bar(track: Track, line: Size) -> Text {
   offset = track.offset_at(line) else return " "
-  fraction = F64(offset) / F64(max(max(track.highest, track.largest_size), 1))
+  fraction = F64(offset) / F64(max(track.highest, 1))
   bars[(fraction * F64(bars.size)).to_int_clamped(0, bars.size - 1)]
 }
 

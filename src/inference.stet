@@ -34,6 +34,7 @@ fn without_unfounded(take findings: List<Finding>) -> List<Finding> {
 pub fn infer(runs: [Run]) -> Inference {
   // Every pattern that's reported held on the withheld runs.
   claim every finding in result.findings { finding.pattern.holds_on(result.split.withheld) }
+  claim identical(result.split, evidence.split(runs))
 
   split = evidence.split(runs)
   var strides = Map<Cursor, Stride>()

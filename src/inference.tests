@@ -1,4 +1,5 @@
 import ./jobs { look_up }
+import ./pattern { Pattern }
 import ./simulated { Machine }
 
 // Returns each finding in short, as in "a scan".
@@ -165,4 +166,16 @@ test "a relationship falls with the motion that it was proposed for" {
       machine.read(customers, 100)
     }
   }) == ["orders scan"]
+}
+
+test "work files with a new name in each run don't hide the order of the data files" {
+  runs = simulated.runs(each(2, 3), machine => {
+    machine.read_to_end(machine.open("in", 80_000), 80)
+    machine.read_to_end(machine.open("/tmp/work-{machine.run_number}", 80_000), 80)
+    out = machine.create("out")
+    for _ in 0..1000 { machine.write(out, 80) }
+  })
+
+  order = Pattern.related(simulated.reader("in"), :later, simulated.writer("out"))
+  expect infer(runs).findings.any(finding => finding.pattern == order)
 }

@@ -20,6 +20,9 @@ pub fn is_output(cursor: Cursor, fitting: [Run]) -> Bool {
 data Mover { cursor: Cursor, motion: Motion, is_output: Bool }
 
 fn fit_motion(cursor: Cursor, fitting: [Run]) -> Mover? {
+  // A work file with a new name in each run could never be confirmed.
+  if 2 * fitting.count(run => run.tracks.has(cursor)) <= fitting.size { return none }
+
   motion = try Motion.all.first_where(each => Pattern.moves(cursor, each).holds_on(fitting))
   Mover { cursor, motion, is_output: is_output(cursor, fitting) }
 }
@@ -87,14 +90,16 @@ fn fit_driver(driver: Cursor, driven: Mover, fitting: [Run]) -> Pattern? {
   fit(driver, closest, driven.cursor, fitting) else fit(driver, :together, driven.cursor, fitting)
 }
 
-// Of the cursors that finish before this one starts, only the last is worth mentioning.
+// Of the cursors that finish before this one starts, only the last is worth mentioning. A data file
+// comes before any other, which may be a work file that won't be seen again.
 fn fit_predecessor(cursor: Cursor, movers: [Mover], fitting: [Run]) -> Pattern? {
   earlier = movers.filter(other => {
     other.cursor != cursor and fit(other.cursor, :later, cursor, fitting) is not none
   })
 
   last = try earlier.max_by(other => {
-    fitting.sum(run => run.tracks.get(other.cursor)?.last_move_line() else 0)
+    finish = fitting.sum(run => run.tracks.get(other.cursor)?.last_move_line() else 0)
+    (not trace.is_outside(other.cursor.file), finish)
   })
 
   Pattern.related(last.cursor, :later, cursor)
