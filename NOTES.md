@@ -18,3 +18,24 @@
 5. Every offset that the account quotes is in the trace, at the line that it names.
 6. Watching doesn't harm the job: it isn't paused, and it isn't killed because a trace can't be saved.
 7. A trace that I already have is never overwritten, and half a trace is never taken for a whole one.
+
+## Other rules
+- A pattern needs 8 trials in the fitting runs and 8 in the withheld ones. A rescan, and the order of
+  two files, need just 1, since a run may have only one.
+- One run with enough trials, of which under 9 in 10 pass, defeats a pattern whatever the others show.
+- A pattern that isn't confirmed is counted and never named. A relationship also needs the motions of
+  both its files to be confirmed.
+- A motion is only fitted for a file that was open in more than half of the fitting runs.
+- A stride is at least 2 bytes, and ignores moves to or from either end of the file. It's also
+  flagged as a possible buffer size if the file doesn't end on a whole stride.
+- A file that's open for both reading and writing counts as an output if it grew.
+- Descriptors on one file count as one until they're seen at different offsets.
+- Only regular files are sampled. One that's outside the data folder goes by its absolute path, or by
+  the name of a link to it in that folder. Over 5 unexplained ones in a folder share a row.
+- A run that fails or is interrupted is saved and is the last of that `record`. `explain` uses it like
+  any other, and shows how it ended.
+- SIGTERM, SIGHUP, SIGINT and SIGQUIT are passed to the job, and the recorder ends by that signal once
+  the job has. At a terminal the last two aren't passed, since the terminal sends them to both.
+- SIGKILL to the recorder kills the job too, and leaves no trace of that run.
+- A second recorder is refused while one is using the same folder of traces.
+- `explain` refuses a trace that's a copy of another, since that would confirm itself.
