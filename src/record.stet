@@ -9,6 +9,7 @@ import ./data_folder
 import ./procfs
 import ./sampler { Sampler }
 import ./trace { Exit, Line }
+import ./wording { counted }
 
 // `words` is the program and then its arguments.
 pub data Job { words: List<Text>, input: Path?, data: Path, interval: Duration }
@@ -121,7 +122,7 @@ fn record_runs(job: Job, traces: Path, count: Int, queue: sockets.SignalQueue) -
     var ending: trace.End? = none
     io.save_with("{traces}/{name}", add => ending = watch(job, data, edit stops, add))
     end = ending else panic("a trace is only saved once its run has ended")
-    io.print_error("shape: {name}: {end.samples} samples; the job {end.exit.describe()}")
+    io.print_error("shape: {name}: {counted(end.samples, "sample")}; the job {end.exit.describe()}")
 
     if (stops.first else stops.next()) is some(signal) { return :stopped(signal) }
     if end.exit != :exited(0) { return :job_failed }
