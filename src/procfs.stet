@@ -96,10 +96,26 @@ fn Snapshot.note_failure(edit self, pid: Int, failure: io.Error) {
   if failure.reason is not :missing and is_alive(pid) { @is_partial = true }
 }
 
+// Against a job that does nothing but reopen a file, as many as half of all tries can be refused.
+const max_tries = 32
+
+// A descriptor that's closed in the middle of a call is reported as denied, and so is a process
+// that's just starting a program. Unlike a real refusal, that doesn't last.
+fn insist<T: Owned>(look: fn() -> T fails io.Error) -> T {
+  for _ in 1..max_tries {
+    return look() catch e {
+      if e.reason is :missing { fail e }
+      continue
+    }
+  }
+
+  look()
+}
+
 // Adds a process's files, and returns its children.
 fn Snapshot.add_process(edit self, pid: Int, with_mappings: Bool) -> List<Int> {
-  for number in list_numbers("/proc/{pid}/fd") {
-    file = Descriptor { pid, number }.open_file() catch e {
+  for number in insist(() => list_numbers("/proc/{pid}/fd")) {
+    file = insist(() => Descriptor { pid, number }.open_file()) catch e {
       @note_failure(pid, e)
       continue
     }
@@ -107,10 +123,10 @@ fn Snapshot.add_process(edit self, pid: Int, with_mappings: Bool) -> List<Int> {
     @files.push(file else continue)
   }
 
-  if with_mappings { @mapped_paths.append(mapped_paths(pid)) }
+  if with_mappings { @mapped_paths.append(insist(() => mapped_paths(pid))) }
 
   list_numbers("/proc/{pid}/task").flat_map(thread => {
-    thread_children(pid, thread) catch io.Error { reason: :missing, .. } { [] }
+    insist(() => thread_children(pid, thread)) catch io.Error { reason: :missing, .. } { [] }
   })
 }
 

@@ -49,3 +49,31 @@ test "a live process that can't be read makes the snapshot partial" {
   io.save("/proc/10/cmdline", "")
   expect not snapshot(10).is_partial
 }
+
+test "a descriptor that's refused as it's closed or reopened doesn't count as hidden" {
+  add_process(10)
+  open(10, 3, "a", 80)
+  for _ in 0..each(1, 20) { Disk.real_path.answer_next(:failed(:denied)) }
+
+  is_closed = each(false, true)
+  if is_closed { Fs.read.answer_next(:failed(:missing)) }
+
+  seen = snapshot(10)
+  expect not seen.is_partial and seen.files.size == if is_closed { 0 } else { 1 }
+}
+
+test "a process that's refused for a moment doesn't count as hidden" {
+  add_process(10)
+  open(10, 3, "a", 80)
+  Fs.list.answer_next(:failed(:denied))
+  seen = snapshot(10)
+  expect not seen.is_partial and seen.files.size == 1
+}
+
+test "a descriptor that's always refused is hidden, and the others are still sampled" {
+  add_process(10)
+  open(10, 3, "a", 80)
+  open(10, 4, "b", 160)
+  Fs.denied = ["/proc/10/fdinfo/3"]
+  expect snapshot(10).is_partial and positions(10) == ["/data/b read 160"]
+}

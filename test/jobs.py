@@ -80,4 +80,11 @@ def still():
         time.sleep(0.001)
 
 
+def reopen():
+    """Closes its descriptor in the middle of many samples."""
+    end = time.monotonic() + 1
+    while time.monotonic() < end:
+        os.close(os.open("data/numbers", os.O_RDONLY))
+
+
 globals()[sys.argv[1]]()

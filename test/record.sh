@@ -1,7 +1,8 @@
 #!/bin/sh
 # Records real processes through the real /proc.
 set -eu
-. "$(dirname "$0")/common.sh"
+here=$(dirname "$0")
+. "$here/common.sh"
 
 mkdir data
 seq 1000 1999 > data/numbers
@@ -23,6 +24,12 @@ expect_text twice/run-1.jsonl '"file":"numbers","access":"read","number":2'
 expect_exit 0 "$PROGRAM" record --data data --traces deleted \
   sh -c 'exec 3> data/work; rm data/work; printf 1234567 >&3; sleep 0.5'
 expect_text deleted/run-1.jsonl ',7,7]'
+
+# A file that's closed as it's being sampled wasn't hidden by the system.
+expect_exit 0 "$PROGRAM" record --data data --traces reopened --every 50us \
+  python3 "$here/jobs.py" reopen
+expect_text reopened/run-1.jsonl '"file":"numbers"'
+expect_text reopened/run-1.jsonl '"hidden_samples":0,'
 
 # Each run reads --input from its start, and an argument needn't be UTF-8.
 expect_exit 0 "$PROGRAM" record --data data --traces input --runs 2 --input data/numbers \
