@@ -32,6 +32,8 @@
 - Descriptors on one file count as one until they're seen at different offsets.
 - Only regular files are sampled. One that's outside the data folder goes by its absolute path, or by
   the name of a link to it in that folder. Over 5 unexplained ones in a folder share a row.
+- A descriptor is left out of a sample if it's seen to change files during it, or if its path leads
+  the recorder to a different file.
 - A sample only counts as hidden if /proc refuses the same thing 32 times in a row.
 - A run that fails or is interrupted is saved and is the last of that `record`. `explain` uses it like
   any other, and shows how it ended.

@@ -24,6 +24,13 @@ pub fn open(pid: Int, number: Int, name: Str, offset: Int, flags: Str = "0100000
   seek(pid, number, offset, flags)
 }
 
+// Adds the line that Linux has given since 5.14.
+pub fn show_inode(pid: Int, number: Int) {
+  link: Path = "/proc/{pid}/fd/{number}"
+  stat = io.stat(link.any_links()) else panic("it's open")
+  io.append_lines("/proc/{pid}/fdinfo/{number}", "ino:\t{stat.inode}\n")
+}
+
 pub fn close(pid: Int, number: Int) {
   io.remove("/proc/{pid}/fd/{number}")
   io.remove("/proc/{pid}/fdinfo/{number}")

@@ -47,7 +47,13 @@ fn parse_info(text: Str) -> Info? {
   Info { offset, access, inode: field(text, "ino")?.to_u64() }
 }
 
-pub fn Descriptor.info(self) -> Info? { parse_info(io.read_text("/proc/{@pid}/fdinfo/{@number}")) }
+fn Descriptor.info(self) -> Info? { parse_info(io.read_text("/proc/{@pid}/fdinfo/{@number}")) }
+
+// A path that can't be looked at, or that's missing from this program's view, shows nothing.
+fn leads_elsewhere(path: Str, stat: io.Stat) -> Bool {
+  found = io.stat(system.any_path(path)) catch io.Error { reason: :denied, .. } { none }
+  found is some(other) and not other.is_same_file(stat)
+}
 
 fn Descriptor.open_file(self) -> OpenFile? {
   link: Path = "/proc/{@pid}/fd/{@number}"
@@ -63,7 +69,16 @@ fn Descriptor.open_file(self) -> OpenFile? {
   if not stat.is_same_file(before) { return none }
   if info.inode is some(inode) and inode != u64.wrap(stat.inode) { return none }
 
+  // It may even have gone to another file and back, and the path is then that other file's.
+  if path is some(name) and leads_elsewhere(name, stat) { return none }
+
   OpenFile { descriptor: self, stat, path, info }
+}
+
+// Reads the offset again. Returns none if the descriptor has been closed or reused since.
+pub fn OpenFile.current_offset(self) -> Offset? {
+  info = try (@descriptor.info() catch _ { none })
+  if info.inode == @info.inode { info.offset } else { none }
 }
 
 fn list_numbers(folder: Path) -> List<Int> {

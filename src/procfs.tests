@@ -77,3 +77,78 @@ test "a descriptor that's always refused is hidden, and the others are still sam
   Fs.denied = ["/proc/10/fdinfo/3"]
   expect snapshot(10).is_partial and positions(10) == ["/data/b read 160"]
 }
+
+// A job that swaps the files on descriptors 3 and 4, between some of the calls that look at them.
+// `switches` has a bit for each chance to do that, from the lowest.
+type SwitchingJob { switches: Int }
+
+fn SwitchingJob.step(edit self) {
+  if @switches % 2 == 1 {
+    for folder in ["fd", "fdinfo"] {
+      for (from, to) in [(3, 9), (4, 3), (9, 4)] {
+        renamed = Fs.rename(:path("/proc/10/{folder}/{from}"), :path("/proc/10/{folder}/{to}"))
+        expect renamed is :done
+      }
+    }
+  }
+
+  @switches /= 2
+}
+
+SwitchingJob is FileInfo {
+  fn stat(edit self, at: system.At, follow: Bool) -> FileInfo.stat {
+    @step()
+    answer = FileInfo.stat(at, follow)
+    @step()
+    answer
+  }
+
+  forward stat_of, id_of, open_parent, read_folder, read_names, read_link_in, disk_space
+  forward get_attribute, read_attributes, check_access, has_writer_in, real_path_of, take_cause
+  forward forget_causes, are_new_files_private
+}
+
+SwitchingJob is Fs {
+  fn read(edit self, at: system.At, max_bytes: Int) -> Fs.read {
+    @step()
+    Fs.read(at, max_bytes)
+  }
+
+  forward begin, write, list, list_with_stat, stat_path, prefetch, mkdir, mkdir_above, rename
+  forward remove
+}
+
+fn expect_no_mix_up(switches: Int, shows_inodes: Bool) {
+  add_process(10)
+  open(10, 3, "a", 1000)
+  open(10, 4, "b", 7)
+  if shows_inodes {
+    for number in [3, 4] { fake_proc.show_inode(10, number) }
+  }
+
+  are_deleted = each(false, true)
+  if are_deleted { Disk.real_path.answer_next(:failed(:missing)) }
+
+  var at_stats = SwitchingJob { switches: switches / 2 }
+  var at_reads = SwitchingJob { switches: switches % 2 }
+  var seen: OpenFile? = none
+  with Fs = edit at_reads, FileInfo = edit at_stats {
+    seen = Descriptor { pid: 10, number: 3 }.open_file()
+  }
+
+  // The fake disk's calls have to pass through the job, or it would never get its chance.
+  if switches == 2 { expect seen?.info.offset == 7 }
+  if switches == 0 { expect seen is not none }
+  file = seen else return
+  name = if file.info.offset == 1000 { "a" } else { "b" }
+  expect file.stat == io.stat("/data/{name}")
+  expect (file.path else "deleted") == if are_deleted { "deleted" } else { "/data/{name}" }
+}
+
+test "an offset never goes to the wrong file, however often its descriptor is reused" {
+  expect_no_mix_up(each(0..128), shows_inodes: true)
+}
+
+test "nor does it before Linux 5.14, if the descriptor is reused once in a sample" {
+  expect_no_mix_up(1 << each(0..7), shows_inodes: false)
+}

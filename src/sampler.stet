@@ -27,12 +27,11 @@ fn is_same_use(a: OpenFile, b: OpenFile) -> Bool {
 // Descriptors share one offset after a dup or a fork, and /proc doesn't say which do. Two reads of
 // a shared offset can differ too, if the job is moving it. So two descriptors only count as
 // separate once one has stood still on both sides of a different reading from the other.
-fn have_separate_offsets(a: Descriptor, b: Descriptor) -> Bool {
-  // One that has just been closed shows nothing either way.
-  [a1, b1, a2, b2] = [a, b, a, b].map(each => each.info()?.offset catch _ { none }) else {
-    panic("there are four readings")
-  }
+fn have_separate_offsets(a: OpenFile, b: OpenFile) -> Bool {
+  (a1, b1) = (a.current_offset(), b.current_offset())
+  (a2, b2) = (a.current_offset(), b.current_offset())
 
+  // One that has just been closed or reused shows nothing either way.
   [a1, b1, a2, b2].all(offset => offset is not none) and b1 != a2 and (a1 == a2 or b1 == b2)
 }
 
@@ -61,8 +60,7 @@ fn Sampler.assign_cursors(edit self, files: [OpenFile]) -> List<Holder> {
 
   for file in newcomers {
     is_shared = holders.any(other => {
-      is_same_use(other.file, file)
-        and not have_separate_offsets(other.file.descriptor, file.descriptor)
+      is_same_use(other.file, file) and not have_separate_offsets(other.file, file)
     })
 
     if is_shared { continue }

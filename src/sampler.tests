@@ -53,15 +53,37 @@ test "an inherited descriptor is one cursor, and a second opening is another" {
   expect sampler.next() == ["0@80 1@80"]
 }
 
-test "a shared offset that moves between readings is still one cursor" {
-  for offset in [80, 160, 240, 320] {
-    Fs.read.answer_next(:ok(copy "pos: {offset}\nflags: 0".bytes))
+// Opens one file in both processes, and returns what a snapshot shows of each.
+fn open_in_both() -> (OpenFile, OpenFile) {
+  _ = new_sampler()
+  for pid in [10, 11] {
+    open(pid, 3, "a", 80)
+    fake_proc.show_inode(pid, 3)
   }
 
-  expect not have_separate_offsets(
-    Descriptor { pid: 10, number: 3 },
-    Descriptor { pid: 11, number: 3 },
-  )
+  files = procfs.snapshot(10).files
+  (files[0], files[1])
+}
+
+test "a shared offset that moves between readings is still one cursor" {
+  (a, b) = open_in_both()
+  for offset in [80, 160, 240, 320] {
+    Fs.read.answer_next(:ok(copy "pos: {offset}\nflags: 0\nino: {a.stat.inode}".bytes))
+  }
+
+  expect not have_separate_offsets(a, b)
+}
+
+test "a descriptor that has gone on to another file isn't a second opening of the first" {
+  (a, b) = open_in_both()
+  seek(11, 3, 7)
+  fake_proc.show_inode(11, 3)
+  expect have_separate_offsets(a, b)
+
+  close(11, 3)
+  open(11, 3, "b", 7)
+  fake_proc.show_inode(11, 3)
+  expect not have_separate_offsets(a, b)
 }
 
 test "a file that's deleted while it's open keeps its name" {

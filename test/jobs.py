@@ -81,10 +81,23 @@ def still():
 
 
 def reopen():
-    """Closes its descriptor in the middle of many samples."""
+    """Closes its descriptor in the middle of many samples. Only the first opening lasts a whole one."""
+    with raw("numbers"):
+        time.sleep(0.3)
     end = time.monotonic() + 1
     while time.monotonic() < end:
         os.close(os.open("data/numbers", os.O_RDONLY))
+
+
+def reuse():
+    """Keeps moving one descriptor between two files, whose offsets are 1,000 and 7."""
+    numbers, many = raw("numbers"), raw("many")
+    numbers.seek(1000)
+    many.seek(7)
+    end = time.monotonic() + 1
+    while time.monotonic() < end:
+        os.dup2(numbers.fileno(), 9)
+        os.dup2(many.fileno(), 9)
 
 
 globals()[sys.argv[1]]()

@@ -6,6 +6,7 @@ here=$(dirname "$0")
 
 mkdir data
 seq 1000 1999 > data/numbers
+seq 1 20000 > data/many
 
 # A grandchild shares the descriptor, which is one cursor. The job keeps its output.
 expect_exit 0 "$PROGRAM" record --data data --traces shared \
@@ -31,13 +32,21 @@ expect_exit 0 "$PROGRAM" record --data data --traces reopened --every 50us \
 expect_text reopened/run-1.jsonl '"file":"numbers"'
 expect_text reopened/run-1.jsonl '"hidden_samples":0,'
 
+# A descriptor that's reused gives neither file a false second cursor. That takes Linux 5.14.
+if grep -q '^ino:' /proc/self/fdinfo/0; then
+  expect_exit 0 "$PROGRAM" record --data data --traces reused --every 50us \
+    python3 "$here/jobs.py" reuse
+  expect_text reused/run-1.jsonl ',1000,5000]'
+  expect_no_text reused/run-1.jsonl '"file":"numbers","access":"read","number":2'
+  expect_no_text reused/run-1.jsonl '"file":"many","access":"read","number":2'
+fi
+
 # Each run reads --input from its start, and an argument needn't be UTF-8.
 expect_exit 0 "$PROGRAM" record --data data --traces input --runs 2 --input data/numbers \
   sh -c 'read a; printf "%s%s " "$a" "$0"' "$(printf '\377')"
 printf '1000\377 1000\377 ' | cmp - out
 
 # When the trace outgrows the limit on a file's size, the job still finishes.
-seq 1 20000 > data/many
 (
   trap '' XFSZ
   ulimit -f 8
