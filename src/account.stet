@@ -49,13 +49,20 @@ fn introduction(inference: Inference) -> List<Text> {
   paragraphs
 }
 
-fn stride_paragraphs(stride: Stride) -> List<Text> {
-  var meaning = "**Stride of {counted(stride.bytes, "byte")}:** "
-  meaning += match stride.buffer_sign {
+fn stride_verdict(stride: Stride) -> Text {
+  // Whatever the sign of a buffer is, the reader is told of it, and of nothing else.
+  claim if stride.buffer_sign is some(sign) {
+    result == "a possible buffer size, since {sign.reason}."
+  }
+
+  match stride.buffer_sign {
     some(sign) => "a possible buffer size, since {sign.reason}."
     none => "probably the size of a record, or of a few that are handled together."
   }
+}
 
+fn stride_paragraphs(stride: Stride) -> List<Text> {
+  var meaning = "**Stride of {counted(stride.bytes, "byte")}:** {stride_verdict(stride)}"
   if stride.remainder is some(remainder) and remainder != 0 {
     meaning += " Offsets fall {counted(remainder, "byte")} past its multiples, as a header or "
     meaning += "reading ahead would make them."

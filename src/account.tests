@@ -18,6 +18,23 @@ test "a record size and a possible buffer size are worded differently" {
   expect not buffered.contains("size of a record")
 }
 
+test "no sign of a buffer lets a stride pass for a record size, in the summary or below it" {
+  sign = each(stride.BufferSign.all)
+  (step, tail) = match sign {
+    :block_multiple => (each(512, 4096), 0)
+    :large => (each(500, 8191), 0)
+    :power_of_two => (each(2, 256), 0)
+    :uneven_end => (300, 80)
+  }
+
+  account = account_of(machine => machine.read_to_end(machine.open("a", 400 * step + tail), step))
+  expect account.contains(
+    "**Stride of {step.with_commas()} bytes:** a possible buffer size, since {sign.reason}.\n"
+  )
+  expect account.contains("- `a` is scanned from front to back.\n")
+  expect not account.contains("size of a record") and not account.contains("-byte records")
+}
+
 test "one run confirms nothing" {
   account = account_of(machine => scan(edit machine, 80), run_count: 1)
   expect account.contains("nothing can be confirmed") and not account.contains("**")

@@ -16,6 +16,15 @@ fn motion_of(inference: Inference, cursor: Cursor) -> Motion? {
 
 // Returns none if the stride may be a buffer's.
 fn record_size(inference: Inference, cursor: Cursor) -> Int? {
+  claim if result is some(size) {
+    inference.strides.get(cursor) is some(stride)
+      and stride.bytes == size
+      and stride.buffer_sign is none
+  }
+
+  // No usual size of buffer is ever called a record's.
+  claim if result is some(size) { size < 500 and not [2, 4, 8, 16, 32, 64, 128, 256].has(size) }
+
   stride = try inference.strides.get(cursor)
   if stride.buffer_sign is none { stride.bytes } else { none }
 }

@@ -141,8 +141,23 @@ fn ends_evenly(runs: [Run], cursor: Cursor, bytes: StrideBytes, remainder: Int?)
   })
 }
 
+// In each of these runs, the file held a whole number of records, after any header.
+spec fn holds_whole_records(runs: [Run], cursor: Cursor, stride: Stride) -> Bool {
+  every run in runs {
+    if run.tracks.get(cursor) is some(track) {
+      track.largest_size % stride.bytes == 0
+        or stride.remainder == track.largest_size % stride.bytes
+    }
+  }
+}
+
 // Fits a stride to the fitting runs, and returns it if it holds on the withheld ones.
 pub fn find(cursor: Cursor, split: Split) -> Stride? {
+  claim if result is some(stride) and stride.buffer_sign is none {
+    holds_whole_records(split.fitting, cursor, stride)
+      and holds_whole_records(split.withheld, cursor, stride)
+  }
+
   fitting = split.fitting.map(run => inner_moves(run, cursor))
   bytes = try propose(fitting)
 

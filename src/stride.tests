@@ -52,6 +52,16 @@ test "sizes that may be a buffer's are flagged" {
   expect stride?.bytes == step and stride?.buffer_sign == sign
 }
 
+test "an uneven end in any one run flags the stride, even if that run is withheld" {
+  uneven_run = each(1, 2, 3)
+  stride = stride_of(machine => {
+    scan(edit machine, 400 * 300 + if machine.run_number == uneven_run { 80 } else { 0 }, 300)
+    machine.work(100)
+  })
+
+  expect stride?.bytes == 300 and stride?.buffer_sign == BufferSign.uneven_end
+}
+
 test "one stray offset doesn't hide the stride, and isn't cited" {
   stride = stride_of(machine => {
     file = machine.open("a", 80_000)
