@@ -23,6 +23,11 @@
 - A pattern needs 8 trials in the fitting runs and 8 in the withheld ones. A rescan, and the order of
   two files, need just 1, since a run may have only one.
 - One run with enough trials, of which under 9 in 10 pass, defeats a pattern whatever the others show.
+- A file that's never seen open in a run counts as still there. So a run in which the leader advances
+  without it counts against their relationship, unless that's only about their order.
+- A run in which a file makes 8 moves with no large step back defeats a rescan.
+- A withheld run that has no trials of a pattern doesn't count against it, but the account says how
+  many such runs there were.
 - A pattern that isn't confirmed is counted and never named. A relationship also needs the motions of
   both its files to be confirmed.
 - A motion is only fitted for a file that was open in more than half of the fitting runs.

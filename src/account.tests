@@ -1,3 +1,4 @@
+import ./jobs
 import ./simulated { Machine }
 
 fn account_of(job: fn(edit Machine), run_count: Size = 3) -> Text {
@@ -65,6 +66,17 @@ test "a motion comes with its counts, and an excerpt from the withheld run" {
   account = account_of(machine => scan(edit machine, 80))
   expect account.contains("**Steady scan:**") and account.contains("Moves forward, to new ground: ")
   expect account.contains("    trace        line    ms    `a`\n    run-3.jsonl  ")
+}
+
+test "a withheld run that couldn't try a finding is owned up to" {
+  idle_run = each(0, 6)
+  account = account_of(machine => {
+    if machine.run_number != idle_run { jobs.lookups(edit machine) }
+  }, run_count: 6)
+
+  scores = account.lines().filter(line => line.contains(" in the fitting, and "))
+  ending = if idle_run == 0 { " withheld." } else { " withheld. 1 withheld run had no trials." }
+  expect scores.size == 5 and scores.all(line => line.ends_with(ending))
 }
 
 test "many work files outside the data folder share a row, and data files never do" {

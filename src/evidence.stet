@@ -69,7 +69,11 @@ pub fn holds(tallies: [Tally], min_trials: MinTrials) -> Bool {
 }
 
 // Whatever the account reports carries one of these, and only `confirm` can make one.
-pub type Evidence { pub readonly fitting: Tally, pub readonly withheld: Tally }
+pub type Evidence {
+  pub readonly fitting: Tally,
+  pub readonly withheld: Tally,
+  pub readonly untried_runs: Size,  // The withheld runs that had no trials.
+}
   claim @withheld.passed >= 1 and nine_in_ten(@withheld.passed, @withheld.failed)
 
 pub fn confirm(fitting: [Tally], withheld: [Tally], min_trials: MinTrials) -> Evidence? {
@@ -77,5 +81,6 @@ pub fn confirm(fitting: [Tally], withheld: [Tally], min_trials: MinTrials) -> Ev
     == (meets_the_bar(fitting, min_trials) and meets_the_bar(withheld, min_trials))
 
   if not holds(fitting, min_trials) or not holds(withheld, min_trials) { return none }
-  Evidence { fitting: total(fitting), withheld: total(withheld) }
+  untried_runs = withheld.count(tally => tally.trials() == 0)
+  Evidence { fitting: total(fitting), withheld: total(withheld), untried_runs }
 }

@@ -3,8 +3,8 @@ import ./pattern { Pattern }
 import ./simulated { Machine }
 
 // Returns each finding in short, as in "a scan".
-fn found(job: fn(edit Machine), seed: Int = 1) -> List<Text> {
-  runs = simulated.runs(3, job, seed)
+fn found(job: fn(edit Machine), seed: Int = 1, run_count: Size = 3) -> List<Text> {
+  runs = simulated.runs(run_count, job, seed)
   infer(runs).findings.map(finding => match finding.pattern {
     :moves(cursor, motion) => "{cursor.file} {motion}"
     :related(leader, :pace(pace), follower) =>
@@ -166,6 +166,46 @@ test "a relationship falls with the motion that it was proposed for" {
       machine.read(customers, 100)
     }
   }) == ["orders scan"]
+}
+
+test "a run that has the leader advance alone defeats a tie, whether or not the other file is open" {
+  (follower, tie) =
+    each(("customers", "orders lookup customers"), ("prices", "orders rewind prices"))
+  (odd_run, is_open) = (each(0, 1, 5, 6), each(false, true))
+  findings = found(machine => {
+    if machine.run_number != odd_run {
+      return if follower == "prices" {
+        jobs.nested_loop(edit machine)
+      } else {
+        jobs.lookups(edit machine)
+      }
+    }
+
+    if is_open { _ = machine.open(follower, 100_000) }
+    jobs.orders_alone(edit machine)
+  }, run_count: 6)
+
+  ties = findings.filter(finding => finding.words().count() > 2)
+  expect ties.size == if odd_run == 0 { 1 } else { 0 }
+  expect ties.all(each => each == tie)
+}
+
+test "a merge isn't reported if a withheld run scans just one of its files" {
+  lone = each("a", "b")
+  expect not found(machine => {
+    if machine.run_number < 6 { return jobs.merge(edit machine) }
+    machine.read_to_end(machine.open(lone, 1500 * 80), 80)
+  }, run_count: 6).any(finding => finding.starts_with("{lone} together"))
+}
+
+test "a withheld run that makes a single pass defeats a rescan" {
+  expect found(machine => {
+    file = machine.open("a", 16_000)
+    for _ in 0..(if machine.run_number == 6 { 1 } else { 5 }) {
+      machine.seek(file, 0)
+      machine.read_to_end(file, 80)
+    }
+  }, run_count: 6).is_empty()
 }
 
 test "work files with a new name in each run don't hide the order of the data files" {

@@ -38,6 +38,11 @@ pub fn lookups(edit machine: Machine, one_in: Int = 1, work: Int = 0) {
   }
 }
 
+// Goes through the orders as `lookups` would, and does nothing else.
+pub fn orders_alone(edit machine: Machine) {
+  machine.read_to_end(machine.open("orders", 600 * 80), 80)
+}
+
 pub fn nested_loop(edit machine: Machine, stops_at_match: Bool = false) {
   orders = machine.open("orders", 100 * 80)
   prices = machine.open("prices", 500 * 40)

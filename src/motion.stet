@@ -61,6 +61,8 @@ fn rescan_trials(track: Track) -> Trials {
     if -move.distance() > small_step(track) { trials.add(is_rewind(track, index), move.to.line) }
   }
 
+  // A run that gets all this way with no such step counts against there being a second pass.
+  if trials.tally.trials() == 0 { trials.add(false, track.last_move_line()) }
   trials
 }
 

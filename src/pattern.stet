@@ -2,7 +2,7 @@
 import ./evidence { Evidence, MinTrials, Split, Tally, Trials }
 import ./motion { Motion }
 import ./relation { Relation }
-import ./runs { Run }
+import ./runs { Run, Track }
 import ./trace { Cursor }
 
 pub type Pattern = moves(Cursor, Motion) | related(leader: Cursor, Relation, follower: Cursor)
@@ -24,10 +24,15 @@ fn Pattern.min_trials(self) -> MinTrials {
 fn Pattern.trials(self, run: Run) -> Trials {
   match self {
     :moves(cursor, motion) => motion.trials(run.tracks.get(cursor) else return Trials {})
-    :related(leader, relation, follower) => relation.trials(
-      run.tracks.get(leader) else return Trials {},
-      run.tracks.get(follower) else return Trials {},
-    )
+    :related(leader, relation, follower) => {
+      led = run.tracks.get(leader) else return Trials {}
+
+      // The leader's advances are trials even in a run that doesn't have the follower.
+      match run.tracks.get(follower) {
+        some(followed) => relation.trials(led, followed)
+        none => relation.trials(led, Track.still())
+      }
+    }
   }
 }
 

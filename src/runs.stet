@@ -34,6 +34,9 @@ fn Track.new(point: Point, size: Offset) -> Track {
   }
 }
 
+// A file that was never seen open shows no more than one that stood still.
+pub fn Track.still() -> Track { Track.new(Point { line: 0, offset: 0 }, 0) }
+
 fn Track.add(edit self, point: Point, size: Offset, previous_sample_line: Size) {
   if edit @openings.last() is some(opening) and opening.last == previous_sample_line {
     opening.last = point.line

@@ -33,7 +33,9 @@ pub fn score(evidence: Evidence, trials: Str) -> Text {
     "{tally.passed.with_commas()} of {tally.trials().with_commas()}"
   }) else panic("there are two tallies")
 
-  "{trials}: {fitting} in the fitting, and {withheld} withheld."
+  counts = "{trials}: {fitting} in the fitting, and {withheld} withheld."
+  if evidence.untried_runs == 0 { return counts }
+  "{counts} {counted(evidence.untried_runs, "withheld run")} had no trials."
 }
 
 // Lines up columns, and indents them so that Markdown keeps them lined up.
