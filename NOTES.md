@@ -25,6 +25,8 @@
 - One run with enough trials, of which under 9 in 10 pass, defeats a pattern whatever the others show.
 - A file that's never seen open in a run counts as still there. So a run in which the leader advances
   without it counts against their relationship, unless that's only about their order.
+- A move isn't a lookup's jump if it's one of 5 in a row that go the same way, the longest about 4
+  times the shortest or less. Nothing is a jump in a run that would be called a rescan on its own.
 - A run in which a file makes 8 moves with no large step back defeats a rescan.
 - A withheld run that has no trials of a pattern doesn't count against it, but the account says how
   many such runs there were.

@@ -208,6 +208,62 @@ test "a withheld run that makes a single pass defeats a rescan" {
   }, run_count: 6).is_empty()
 }
 
+test "a withheld nested loop confirms neither a lookup nor jumps" (seed: Int) {
+  (passes, samples_per_pass) = each((20, 15), (40, 8), (100, 10))
+  expect found(machine => jobs.short_nested_loop(edit machine, passes, samples_per_pass), seed)
+    == ["customers rescan", "orders scan", "orders rewind customers"]
+
+  run_count = each(3, 6)
+  expect found(machine => {
+    if machine.run_number < run_count { return jobs.lookups(edit machine) }
+    jobs.short_nested_loop(edit machine, passes, samples_per_pass)
+  }, seed, run_count) == ["orders scan"]
+}
+
+test "nor does one that's too short to defeat the jumps confirm a lookup" {
+  expect not found(machine => {
+    if machine.run_number < 6 { return jobs.lookups(edit machine) }
+    jobs.short_nested_loop(edit machine, passes: 10, samples_per_pass: 6)
+  }, run_count: 6).has("orders lookup customers")
+}
+
+test "reading on beside the orders isn't a lookup, though that file jumps afterward" (seed: Int) {
+  (first_such_run, is_backward) = (each(1, 3), each(false, true))
+  findings = found(machine => {
+    if machine.run_number < first_such_run { return jobs.lookups(edit machine) }
+    orders = machine.open("orders", 300 * 80)
+    customers = machine.open("customers", 100_000)
+    for order in 0..300 {
+      machine.read(orders, 80)
+      machine.seek(customers, 100 * if is_backward { 300 - order } else { order })
+    }
+
+    for _ in 0..8000 { look_up(edit machine, customers) }
+  }, seed)
+
+  expect findings.has("customers jumps") and not findings.has("orders lookup customers")
+}
+
+test "lookups still count if each reads a range, or most are close together" (seed: Int) {
+  reads_ranges = each(false, true)
+  expect relations(machine => {
+    orders = machine.open("orders", 400 * 80)
+    customers = machine.open("customers", 110_000)
+    while not machine.is_at_end(orders) {
+      machine.read(orders, 80)
+      if reads_ranges {
+        look_up(edit machine, customers, records: 100)
+      } else {
+        machine.seek(
+          customers,
+          100 * machine.rng.below(if machine.rng.below(2) == 0 { 50 } else { 1000 }),
+        )
+        machine.work(20)
+      }
+    }
+  }, seed) == ["orders lookup customers"]
+}
+
 test "work files with a new name in each run don't hide the order of the data files" {
   runs = simulated.runs(each(2, 3), machine => {
     machine.read_to_end(machine.open("in", 80_000), 80)

@@ -53,3 +53,15 @@ pub fn nested_loop(edit machine: Machine, stops_at_match: Bool = false) {
     for _ in 0..count { machine.read(prices, 40) }
   }
 }
+
+// Has the files of `lookups`, but goes through the customers for each order.
+pub fn short_nested_loop(edit machine: Machine, passes: Int, samples_per_pass: Int) {
+  records = samples_per_pass * machine.interval
+  orders = machine.open("orders", passes * 80)
+  customers = machine.open("customers", records * 100)
+  for _ in 0..passes {
+    machine.read(orders, 80)
+    machine.seek(customers, 0)
+    machine.read_to_end(customers, 100)
+  }
+}

@@ -66,6 +66,42 @@ fn rescan_trials(track: Track) -> Trials {
   trials
 }
 
+// A few samples of each pass are enough to make a rescan's steps large, in both directions. So
+// nothing counts as a jump in a run that would be called a rescan on its own.
+fn is_rescan(track: Track) -> Bool {
+  evidence.holds([rescan_trials(track).tally], Motion.rescan.min_trials)
+}
+
+// Lookups hardly ever make this many moves in a row that go one way and are about the same size.
+const steady_moves = 5
+
+fn is_steady(track: Track, first: Int) -> Bool {
+  var lowest = Int.max_value(), highest = Int.min_value()
+  for index in first..first + steady_moves {
+    lowest = min(lowest, track.move(index).distance())
+    highest = max(highest, track.move(index).distance())
+  }
+
+  (lowest > 0 and highest / 4 <= lowest) or (highest < 0 and lowest / 4 >= highest)
+}
+
+// Returns the points that the cursor jumped to, and didn't reach by reading on. The size of a move
+// can't tell which, since one lookup may land right beside the last.
+pub fn landings(track: Track) -> List<Point> {
+  var points = List<Point>(), steady_until = 0
+  if is_rescan(track) { return points }
+
+  for index in 0..track.move_count() {
+    if index + steady_moves <= track.move_count() and is_steady(track, index) {
+      steady_until = index + steady_moves
+    }
+
+    if index >= steady_until { points.push(track.move(index).to) }
+  }
+
+  points
+}
+
 const moves_per_stretch = 8
 
 fn jumps_both_ways(track: Track, stretch: [Point]) -> Bool {
@@ -77,8 +113,9 @@ fn jumps_both_ways(track: Track, stretch: [Point]) -> Bool {
 // Each stretch of the track has to have large steps both ways.
 fn jump_trials(track: Track) -> Trials {
   var trials = Trials {}
+  may_jump = not is_rescan(track)
   for stretch in track.stretches(moves_per_stretch) {
-    trials.add(jumps_both_ways(track, stretch), stretch[stretch.size / 2].line)
+    trials.add(may_jump and jumps_both_ways(track, stretch), stretch[stretch.size / 2].line)
   }
 
   trials

@@ -62,13 +62,14 @@ fn pace_trials(leader: Track, follower: Track, pace: F64) -> Trials {
   trials
 }
 
-// Each advance needs a move of its own from the follower, no later than the next advance.
+// Each advance needs a jump of its own from the follower, no later than the next advance.
 fn lookup_trials(leader: Track, follower: Track) -> Trials {
-  var trials = Trials {}, unclaimed = 1
+  landings = motion.landings(follower)
+  var trials = Trials {}, unclaimed = 0
   for index in 1..leader.move_count() {
     advance = leader.move(index)
-    next = max(unclaimed, follower.points_through(advance.from.line - 1))
-    passed = follower.points.get(next) is some(point) and point.line <= advance.to.line
+    next = max(unclaimed, landings.partition_point(point => point.line < advance.from.line))
+    passed = landings.get(next) is some(point) and point.line <= advance.to.line
     if passed { unclaimed = next + 1 }
     trials.add(passed, advance.to.line)
   }
