@@ -76,9 +76,22 @@ pub type Evidence {
 }
   claim @withheld.passed >= 1 and nine_in_ten(@withheld.passed, @withheld.failed)
 
+pub spec fn is_total(sum: Tally, tallies: [Tally]) -> Bool {
+  sum.passed == tallies.sum(tally => tally.passed)
+    and sum.failed == tallies.sum(tally => tally.failed)
+}
+
+// Each side's counts are its own, and no run is left out of them.
+pub spec fn Evidence.counts(self, fitting: [Tally], withheld: [Tally]) -> Bool {
+  is_total(@fitting, fitting)
+    and is_total(@withheld, withheld)
+    and @untried_runs == withheld.count(tally => tally.passed + tally.failed == 0)
+}
+
 pub fn confirm(fitting: [Tally], withheld: [Tally], min_trials: MinTrials) -> Evidence? {
   claim (result is not none)
     == (meets_the_bar(fitting, min_trials) and meets_the_bar(withheld, min_trials))
+  claim if result is some(evidence) { evidence.counts(fitting, withheld) }
 
   if not holds(fitting, min_trials) or not holds(withheld, min_trials) { return none }
   untried_runs = withheld.count(tally => tally.trials() == 0)

@@ -1,6 +1,6 @@
 // All that a set of runs shows.
 import ./evidence { Split }
-import ./pattern { Finding }
+import ./pattern { Finding, Pattern }
 import ./proposals
 import ./runs { Run }
 import ./stride { Stride }
@@ -23,6 +23,10 @@ fn cursors_of(runs: [Run]) -> List<Cursor> {
 
 // A relation was proposed because of how its cursors move, so it falls if those motions do.
 fn without_unfounded(take findings: List<Finding>) -> List<Finding> {
+  claim every kept in result {
+    any finding in old findings { identical(kept, finding) }
+  }
+
   var movers = Set<Cursor>()
   for finding in findings {
     if finding.pattern is :moves(cursor, _) { _ = movers.add(cursor) }
@@ -31,9 +35,46 @@ fn without_unfounded(take findings: List<Finding>) -> List<Finding> {
   findings.filter(finding => finding.pattern.cursors().all(cursor => movers.has(cursor)))
 }
 
+fn confirm_each(proposed: [Pattern], split: Split) -> List<Finding> {
+  claim every finding in result { finding.pattern.holds_on(split.withheld) }
+  claim every finding in result {
+    any each in proposed { identical(each, finding.pattern) }
+  }
+
+  claim every finding in result {
+    finding.evidence.counts(
+      finding.pattern.tallies(split.fitting),
+      finding.pattern.tallies(split.withheld),
+    )
+  }
+
+  without_unfounded(proposed.filter_map(each => pattern.confirm(each, split)))
+}
+
 pub fn infer(runs: [Run]) -> Inference {
   // Every pattern that's reported held on the withheld runs.
   claim every finding in result.findings { finding.pattern.holds_on(result.split.withheld) }
+
+  // The withheld runs had no part in finding it.
+  claim every finding in result.findings {
+    any proposed in proposals.propose(cursors_of(result.split.fitting), result.split.fitting) {
+      identical(proposed, finding.pattern)
+    }
+  }
+
+  // The counts that come with it are those of its own trials, on each side.
+  claim every finding in result.findings {
+    finding.evidence.counts(
+      finding.pattern.tallies(result.split.fitting),
+      finding.pattern.tallies(result.split.withheld),
+    )
+  }
+
+  // Each stride is the one that was found for its own cursor.
+  claim every cursor, shown in result.strides {
+    identical(stride.find(cursor, result.split), shown)
+  }
+
   claim identical(result.split, evidence.split(runs))
 
   split = evidence.split(runs)
@@ -43,7 +84,7 @@ pub fn infer(runs: [Run]) -> Inference {
   }
 
   proposed = proposals.propose(cursors_of(split.fitting), split.fitting)
-  findings = without_unfounded(proposed.filter_map(each => pattern.confirm(each, split)))
+  findings = confirm_each(proposed, split)
   rejected_count = proposed.size - findings.size
   Inference { runs, split, cursors: cursors_of(runs), strides, findings, rejected_count }
 }

@@ -36,7 +36,7 @@ fn Pattern.trials(self, run: Run) -> Trials {
   }
 }
 
-fn Pattern.tallies(self, runs: [Run]) -> List<Tally> { runs.map(run => @trials(run).tally) }
+pub fn Pattern.tallies(self, runs: [Run]) -> List<Tally> { runs.map(run => @trials(run).tally) }
 
 pub fn Pattern.holds_on(self, runs: [Run]) -> Bool { evidence.holds(@tallies(runs), @min_trials()) }
 
@@ -60,6 +60,12 @@ pub fn confirm(take pattern: Pattern, split: Split) -> Finding? {
   claim (result is not none)
     == (old pattern.holds_on(split.fitting) and old pattern.holds_on(split.withheld))
   claim if result is some(finding) { identical(finding.pattern, old pattern) }
+  claim if result is some(finding) {
+    finding.evidence.counts(
+      finding.pattern.tallies(split.fitting),
+      finding.pattern.tallies(split.withheld),
+    )
+  }
 
   fitting = pattern.tallies(split.fitting)
   withheld = pattern.tallies(split.withheld)

@@ -59,6 +59,9 @@ fn common_divisor(moves: [Move]) -> Int {
 }
 
 fn tally(moves: [Move], bytes: StrideBytes) -> Tally {
+  claim result.passed == moves.count(move => (move.to.offset - move.from.offset) % bytes == 0)
+  claim result.passed + result.failed == moves.size
+
   passed = moves.count(move => move.distance() % bytes == 0)
   Tally { passed, failed: moves.size - passed }
 }
@@ -151,23 +154,39 @@ spec fn holds_whole_records(runs: [Run], cursor: Cursor, stride: Stride) -> Bool
   }
 }
 
+pub fn tallies(runs: [Run], cursor: Cursor, bytes: StrideBytes) -> List<Tally> {
+  runs.map(run => tally(inner_moves(run, cursor), bytes))
+}
+
+pub fn fit(cursor: Cursor, fitting: [Run]) -> StrideBytes? {
+  propose(fitting.map(run => inner_moves(run, cursor)))
+}
+
 // Fits a stride to the fitting runs, and returns it if it holds on the withheld ones.
 pub fn find(cursor: Cursor, split: Split) -> Stride? {
+  claim if result is some(stride) {
+    fit(cursor, split.fitting) == stride.bytes
+      and evidence.meets_the_bar(tallies(split.withheld, cursor, stride.bytes), 8)
+      and stride.evidence.counts(
+        tallies(split.fitting, cursor, stride.bytes),
+        tallies(split.withheld, cursor, stride.bytes),
+      )
+  }
+
   claim if result is some(stride) and stride.buffer_sign is none {
     holds_whole_records(split.fitting, cursor, stride)
       and holds_whole_records(split.withheld, cursor, stride)
   }
 
-  fitting = split.fitting.map(run => inner_moves(run, cursor))
-  bytes = try propose(fitting)
-
-  withheld = split.withheld.map(run => inner_moves(run, cursor))
+  bytes = try fit(cursor, split.fitting)
   confirmed = try evidence.confirm(
-    fitting.map(moves => tally(moves, bytes)),
-    withheld.map(moves => tally(moves, bytes)),
+    tallies(split.fitting, cursor, bytes),
+    tallies(split.withheld, cursor, bytes),
     usual_min_trials,
   )
 
+  fitting = split.fitting.map(run => inner_moves(run, cursor))
+  withheld = split.withheld.map(run => inner_moves(run, cursor))
   remainder = usual_remainder(fitting + withheld, bytes)
   is_even = ends_evenly(split.fitting, cursor, bytes, remainder)
     and ends_evenly(split.withheld, cursor, bytes, remainder)
