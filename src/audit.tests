@@ -3,6 +3,7 @@
 import ./account
 import ./inference
 import ./jobs
+import ./recount { history }
 import ./simulated { Machine }
 import ./trace { Line, Offset }
 
@@ -18,58 +19,164 @@ fn offset_in(lines: [Line], line_number: Int, file: Str) -> Text {
   "{position.1}"
 }
 
-// Returns how many rows of the account's tables it checked.
-fn audit(job: fn(edit Machine), seed: Int) -> Int {
-  traces = List.filled_by(3, index => simulated.trace_of(index + 1, seed, job))
-  runs = List.filled_by(3, index => simulated.load(index + 1, traces[index]))
+// The last third of the runs are the withheld ones.
+fn fitting_count(traces: [List<Line>]) -> Int { traces.size - max(traces.size / 3, 1) }
+
+// What the paragraphs so far were about. A finding about one file has it as both of these.
+data Subject { leader: Text = "", follower: Text = "", stride: Int = 0 }
+
+fn fitted_pace(traces: [List<Line>], subject: Subject) -> F64 {
+  paces = traces[..fitting_count(traces)]
+    .flat_map(
+      lines => recount.paces(history(lines, subject.leader), history(lines, subject.follower))
+    )
+    .sorted_by(pace => pace)
+  paces[paces.size / 2]
+}
+
+// Returns whether each trial passed, for each run. `trials` is the account's name for them.
+fn outcomes(traces: [List<Line>], subject: Subject, trials: Str) -> List<List<Bool>> {
+  pace = if trials.contains("pace") { fitted_pace(traces, subject) } else { 0.0 }
+  traces.map(lines => {
+    (leader, follower) = (history(lines, subject.leader), history(lines, subject.follower))
+    match trials {
+      "Differences that it divides, away from the file's ends" =>
+        recount.strides(leader, subject.stride)
+      "Moves forward, to new ground" => recount.scans(leader)
+      "Moves backward, to new ground" => recount.backward_scans(leader)
+      "Large steps back that were rewinds" => recount.rescans(leader)
+      "Stretches with large steps both ways" => recount.jumps(leader)
+      "Stretches in which both moved" => recount.together(leader, follower)
+      "Stretches within a fifth of that pace" =>
+        recount.paces(leader, follower).map(each => (each - pace).abs() < pace / 5.0)
+      "Advances that had a jump of their own" => recount.lookups(leader, follower)
+      "Advances that had a rewind of their own" => recount.rewinds(leader, follower)
+      "Runs in that order" => recount.later(leader, follower)
+      else => panic("recount.tests has no count of {trials}")
+    }
+  })
+}
+
+// Returns "9 of 10" or the like, after checking that those runs meet the bar in NOTES.md.
+fn good_score(by_run: [List<Bool>], min_trials: Int) -> Text {
+  all = by_run.flat_map(run => copy run)
+  expect all.size >= min_trials
+  for run in by_run + [all] {
+    if run.size >= min_trials { expect 10 * run.count(passed => passed) >= 9 * run.size }
+  }
+
+  "{all.count(passed => passed).with_commas()} of {all.size.with_commas()}"
+}
+
+fn check_score(traces: [List<Line>], subject: Subject, trials: Str, printed: Str) {
+  by_run = outcomes(traces, subject, trials)
+  (fitting, withheld) = (by_run[..fitting_count(traces)], by_run[fitting_count(traces)..])
+  min_trials = if trials is "Large steps back that were rewinds" | "Runs in that order" {
+    1
+  } else {
+    8
+  }
+
+  untried = match withheld.count(run => run.is_empty()) {
+    0 => ""
+    1 => " 1 withheld run had no trials."
+    else => panic("no test has more than two withheld runs")
+  }
+
+  expect printed
+    == " {good_score(fitting, min_trials)} in the fitting, and "
+      + "{good_score(withheld, min_trials)} withheld.{untried}"
+}
+
+// How much of an account was checked: rows of its tables, and which kinds of trial.
+data Checked { rows: Int = 0, trials: Set<Text> = Set() }
+
+fn audit(job: fn(edit Machine), seed: Int, run_count: Size = 3) -> Checked {
+  traces = List.filled_by(run_count, index => simulated.trace_of(index + 1, seed, job))
+  runs = List.filled_by(run_count, index => simulated.load(index + 1, traces[index]))
   text = account.write(inference.infer(runs))
 
-  var file = "", stride = 0, heading = List<Str>(), checked = 0
+  var subject = Subject {}, heading = List<Str>(), checked = Checked {}
   for line in text.lines() {
     words = line.words().list()
     match words {
-      ["###", name, ..] => file = copy name.trim_suffix(",")
+      ["###", name, ..] => subject = Subject {
+        leader: name.trim_suffix(","),
+        follower: name.trim_suffix(","),
+      }
+      [
+        "**Together:**" | "**Pace:**" | "**Lookup:**" | "**Rewind:**" | "**Order:**",
+        follower,
+        ..,
+      ] => {
+        leader = words.last_where(word => word.starts_with("`")) else panic("it names a leader")
+        subject = Subject { leader: leader.trim_suffix("."), follower }
+      }
       ["**Stride", "of", bytes, ..] => {
-        stride = number(bytes)
-        if stride % 512 == 0 { expect line.contains("a possible buffer size") }
+        subject.stride = number(bytes)
+        if subject.stride % 512 == 0 { expect line.contains("a possible buffer size") }
       }
       ["trace", ..] => heading = words
-      [name, place, ..] if name.starts_with("run-") and not heading.is_empty() => {
+      [name, use, ..] if name.starts_with("run-") and heading.is_empty() => expect use
+        == if number(name[4..5]) <= fitting_count(traces) { "fitting" } else { "withheld" }
+      [name, place, ..] if name.starts_with("run-") => {
         lines = traces[number(name[4..5]) - 1]
         if place.cut('-') is (first, some(second)) {
-          expect words[2] == offset_in(lines, number(first), file)
-          expect words[3] == offset_in(lines, number(second), file)
+          expect words[2] == offset_in(lines, number(first), subject.leader)
+          expect words[3] == offset_in(lines, number(second), subject.leader)
           difference = number(words[3]) - number(words[2])
-          expect number(words[4]) == difference and number(words[5]) * stride == difference
+          expect number(words[4]) == difference and number(words[5]) * subject.stride == difference
         } else {
-          expect name == "run-3.jsonl"
+          expect number(name[4..5]) > fitting_count(traces)
           for at in 3..words.size {
             expect words[at] == offset_in(lines, number(place), heading[at])
           }
         }
 
-        checked += 1
+        checked.rows += 1
       }
-      else => {}
+      else => if line.cut(':') is (trials, some(printed)) and printed.contains(" in the fitting") {
+        check_score(traces, subject, trials, printed)
+        _ = checked.trials.add(trials)
+      }
     }
   }
 
+  expect text.count(":**") == text.count(" in the fitting, and ")  // Each finding has its score.
   expect text.count("unused") == text.count("None of this shows that a file is unused")
   checked
 }
 
-test "what's quoted for a typical job is in its traces" (seed: Int) {
-  kind = each(0..4)
-  checked = audit(
-    machine => match kind {
-      0 => jobs.merge(edit machine, b_records: 600)
-      1 => jobs.concatenate(edit machine)
-      2 => jobs.lookups(edit machine, work: 10)
-      else => jobs.nested_loop(edit machine, stops_at_match: true)
-    },
-    seed,
-  )
-  expect checked >= 12
+fn typical_job(edit machine: Machine, kind: Int) {
+  match kind {
+    0 => jobs.merge(edit machine, b_records: 600)
+    1 => jobs.concatenate(edit machine)
+    2 => jobs.lookups(edit machine, work: 10)
+    3 => jobs.nested_loop(edit machine, stops_at_match: true)
+    else => jobs.backward_copy(edit machine)
+  }
+}
+
+test "what's quoted and counted for a typical job is in its traces" (seed: Int) {
+  kind = each(0..5)
+  expect audit(machine => typical_job(edit machine, kind), seed).rows >= 12
+}
+
+test "the typical jobs have every kind of trial counted again" {
+  var trials = Set<Text>()
+  for kind in 0..5 {
+    trials.add_all(audit(machine => typical_job(edit machine, kind), 1).trials)
+  }
+
+  expect trials.size == 10
+}
+
+test "what's counted is in the traces when one withheld run is of another job, or of none" {
+  (kind, other) = (each(0..5), each(0..6))
+  _ = audit(machine => {
+    if machine.run_number < 6 { return typical_job(edit machine, kind) }
+    if other < 5 { typical_job(edit machine, other) }
+  }, 1, run_count: 6)
 }
 
 type File = Int where 0 <= it < 3
@@ -115,5 +222,5 @@ test "offsets can be as large as Linux allows" {
         if step % 7 == 0 { Int.max_value() } else { machine.rng.below(1 << 62) },
       )
     }
-  }, 1) >= 12
+  }, 1).rows >= 12
 }

@@ -28,6 +28,14 @@ pub fn concatenate(edit machine: Machine) {
   }
 }
 
+pub fn backward_copy(edit machine: Machine) {
+  (input, out) = (machine.open("in", 4096 * 500), machine.create("out"))
+  for block in reverse 0..500 {
+    machine.seek(input, block * 4096)
+    machine.write(out, 4096)
+  }
+}
+
 pub fn lookups(edit machine: Machine, one_in: Int = 1, work: Int = 0) {
   orders = machine.open("orders", 600 * 80)
   customers = machine.open("customers", 100_000)

@@ -64,13 +64,8 @@ test "a table that's loaded first doesn't make the job a sort" {
 }
 
 test "a file that's copied backward" {
-  expect story_of(machine => {
-    (input, out) = (machine.open("in", 4096 * 500), machine.create("out"))
-    for block in reverse 0..500 {
-      machine.seek(input, block * 4096)
-      machine.write(out, 4096)
-    }
-  }) == ["`out` is written as the job reads `in`.", "`in` is scanned from back to front."]
+  expect story_of(machine => jobs.backward_copy(edit machine))
+    == ["`out` is written as the job reads `in`.", "`in` is scanned from back to front."]
 }
 
 test "a file on its own" {

@@ -1,0 +1,163 @@
+// Counts each kind of trial again, slowly, from a trace's own lines. It must share no code with the
+// analysis, or one slip would change both.
+import ./trace { Line }
+
+pub data Reading { line: Int, offset: Int, size: Int }
+data Step { from: Reading, to: Reading }
+
+fn Step.size(self) -> Int { @to.offset - @from.offset }
+
+// Every reading of one file in one run, and the steps between those that differ.
+pub type History { pub readonly readings: List<Reading>, steps: List<Step>, low: Int, high: Int }
+
+// `file` is in backticks, as the account has it.
+pub fn history(lines: [Line], file: Str) -> History {
+  var files = List<Text>(), readings = List<Reading>()
+  for at, line in lines {
+    if line is :cursor(cursor) { files.push("`{cursor.file}`") }
+    :sample(sample) = line else continue
+    for (index, offset, size) in sample.positions {
+      if files[index] == file { readings.push(Reading { line: at + 1, offset, size }) }
+    }
+  }
+
+  var changes = copy readings
+  changes.dedup_by(reading => reading.offset)
+  steps =
+    List.filled_by(max(changes.size - 1, 0), at => Step { from: changes[at], to: changes[at + 1] })
+  offsets = readings.map(reading => reading.offset)
+  History { readings, steps, low: offsets.min() else 0, high: offsets.max() else 0 }
+}
+
+fn History.is_large(self, distance: Int) -> Bool { distance > (@high - @low) / 16 }
+
+fn History.stretches(self, shortest: Int) -> List<[Step]> {
+  total = @steps.size
+  count = min(total / shortest, 20)
+  List.filled_by(count, at => @steps[total * at / count..total * (at + 1) / count])
+}
+
+// Each of the functions below returns whether each trial passed.
+
+pub fn strides(file: History, bytes: Int) -> List<Bool> {
+  end = file.readings.map(reading => reading.size).max() else 0
+  file.steps
+    .filter(step => 0 < step.from.offset < end and 0 < step.to.offset < end)
+    .map(step => step.size() % bytes == 0)
+}
+
+pub fn scans(file: History) -> List<Bool> {
+  List.filled_by(file.steps.size, at => {
+    step = file.steps[at]
+    step.size() > 0
+      and not file.steps[..at].any(old_step => file.is_large(old_step.from.offset - step.to.offset))
+  })
+}
+
+pub fn backward_scans(file: History) -> List<Bool> {
+  List.filled_by(file.steps.size, at => {
+    step = file.steps[at]
+    step.size() < 0
+      and not file.steps[..at].any(old_step => file.is_large(step.to.offset - old_step.to.offset))
+  })
+}
+
+fn History.goes_to_start(self, at: Int) -> Bool {
+  @steps.get(at) is some(step) and step.size() < 0 and step.to.offset - @low <= (@high - @low) / 4
+}
+
+pub fn rescans(file: History) -> List<Bool> {
+  if file.steps.size < 8 { return [] }
+
+  var outcomes = List<Bool>()
+  for at, step in file.steps {
+    if not file.is_large(-step.size()) { continue }
+    climbed = at >= 2 and file.steps[at - 2..at].all(earlier => earlier.size() > 0)
+    leaps = file.steps.get(at + 1) is some(next) and next.size() > (file.high - file.low) / 2
+    outcomes.push(file.goes_to_start(at) and climbed and not leaps)
+  }
+
+  if outcomes.is_empty() { [false] } else { outcomes }
+}
+
+fn History.is_rescanned(self) -> Bool {
+  outcomes = rescans(self)
+  not outcomes.is_empty() and 10 * outcomes.count(passed => passed) >= 9 * outcomes.size
+}
+
+pub fn jumps(file: History) -> List<Bool> {
+  is_rescanned = file.is_rescanned()
+  file.stretches(8).map(steps => {
+    steps.any(step => file.is_large(step.size()))
+      and steps.any(step => file.is_large(-step.size()))
+      and not is_rescanned
+  })
+}
+
+fn History.steps_during(self, stretch: [Step]) -> List<Step> {
+  @steps.filter(step => stretch[0].from.line < step.to.line <= stretch[stretch.size - 1].to.line)
+}
+
+pub fn together(leader: History, follower: History) -> List<Bool> {
+  leader.stretches(2).map(stretch => not follower.steps_during(stretch).is_empty())
+}
+
+// This one returns the follower's pace in each trial.
+pub fn paces(leader: History, follower: History) -> List<F64> {
+  leader.stretches(2).map(stretch => {
+    led = stretch.sum(step => step.size())
+    followed = follower.steps_during(stretch).sum(step => step.size())
+    if led > 0 { F64(followed) / F64(led) } else { 0.0 }
+  })
+}
+
+fn are_steady(steps: [Step]) -> Bool {
+  steps.all(
+    a => steps.all(b => a.size().sign() == b.size().sign() and a.size().abs() / 4 <= b.size().abs())
+  )
+}
+
+fn History.reads_on(self, at: Int) -> Bool {
+  for first in max(at - 4, 0)..min(at + 1, @steps.size - 4) {
+    if are_steady(@steps[first..first + 5]) { return true }
+  }
+
+  false
+}
+
+pub fn lookups(leader: History, follower: History) -> List<Bool> {
+  var unused = List<Int>(), outcomes = List<Bool>()
+  for at, step in follower.steps {
+    if not follower.reads_on(at) { unused.push(step.to.line) }
+  }
+
+  if follower.is_rescanned() { unused.clear() }
+  for at in 1..leader.steps.size {
+    jump = unused.find_where(line => leader.steps[at].from.line <= line <= leader.steps[at].to.line)
+    if jump is some(index) { _ = unused.remove(index) }
+    outcomes.push(jump is not none)
+  }
+
+  outcomes
+}
+
+pub fn rewinds(leader: History, follower: History) -> List<Bool> {
+  var last_used = -1, outcomes = List<Bool>()
+  for at in 1..leader.steps.size - 1 {
+    line = leader.steps[at].to.line
+    earlier = follower.steps.count(step => step.to.line < line)
+    is_simultaneous = follower.steps.any(step => step.to.line == line)
+    nearby = [earlier - 1, earlier, if is_simultaneous { earlier + 1 } else { earlier }]
+    rewind = nearby.first_where(index => index > last_used and follower.goes_to_start(index))
+    last_used = rewind else last_used
+    outcomes.push(rewind is not none)
+  }
+
+  outcomes
+}
+
+pub fn later(leader: History, follower: History) -> List<Bool> {
+  finish = leader.steps.last() else return []
+  if follower.steps.is_empty() { return [] }
+  [follower.readings.all(reading => reading.offset == 0 or reading.line >= finish.to.line)]
+}
