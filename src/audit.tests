@@ -3,7 +3,7 @@
 import ./account
 import ./inference
 import ./jobs
-import ./recount { history }
+import ./recount { history, name_of }
 import ./simulated { Machine }
 import ./trace { Line, Offset }
 
@@ -13,7 +13,7 @@ fn number(word: Str) -> Int {
 
 // Returns a file's offset at a line of a trace, as the account would print it.
 fn offset_in(lines: [Line], line_number: Int, file: Str) -> Text {
-  files = lines.filter_map(line => if line is :cursor(cursor) { "`{cursor.file}`" } else { none })
+  files = lines.filter_map(line => if line is :cursor(cursor) { name_of(cursor) } else { none })
   :sample(sample) = lines[line_number - 1] else panic("line {line_number} isn't a sample")
   position = sample.positions.first_where(each => files[each.0] == file) else return "-"
   "{position.1}"
@@ -88,13 +88,59 @@ fn check_score(traces: [List<Line>], subject: Subject, trials: Str, printed: Str
       + "{good_score(withheld, min_trials)} withheld.{untried}"
 }
 
+// No buffer would have this size, and each run's file ends where one of its records could.
+fn check_record_size(traces: [List<Line>], file: Str, bytes: Int) {
+  expect bytes < 500 and (bytes & (bytes - 1)) != 0
+  histories = traces.map(lines => history(lines, file))
+  for each in histories {
+    size = each.readings.map(reading => reading.size).max() else 0
+    expect size % bytes == 0
+      or histories.any(
+        other => other.readings.any(
+          reading => reading.offset > 0 and (size - reading.offset) % bytes == 0
+        )
+      )
+  }
+}
+
+// A file that has no section of its own is listed with the warning, and with how much it did move.
+fn check_unexplained(traces: [List<Line>], text: Str) {
+  (explained, rest) = text.cut_text("## Files that remain unexplained")
+  for line in traces.flat_map(lines => lines.filter(each => each is :cursor(_))) {
+    :cursor(cursor) = line else panic("those are cursors")
+    file = name_of(cursor)
+
+    // Unlike the real sampler, the simulated one declares a cursor that no sample may catch.
+    if traces.all(lines => history(lines, file).readings.is_empty()) { continue }
+
+    moves = traces.sum(lines => history(lines, file).move_count())
+    if explained.contains("### {file}, ") {
+      expect moves > 0
+      continue
+    }
+
+    list = rest else panic("{file} is left out")
+    row = list.lines().first_where(each => each.words().first() == file)
+      else panic("{file} is left out")
+    expect row.ends_with(match moves {
+      0 => ", and never seen to move"
+      1 => ", and seen to move 1 time"
+      else => ", and seen to move {moves.with_commas()} times"
+    })
+
+    expect list.contains("None of this shows that a file is unused.")
+  }
+
+  expect text.count("unused") == text.count("None of this shows that a file is unused")
+}
+
 // How much of an account was checked: rows of its tables, and which kinds of trial.
 data Checked { rows: Int = 0, trials: Set<Text> = Set() }
 
 fn audit(job: fn(edit Machine), seed: Int, run_count: Size = 3) -> Checked {
   traces = List.filled_by(run_count, index => simulated.trace_of(index + 1, seed, job))
   runs = List.filled_by(run_count, index => simulated.load(index + 1, traces[index]))
-  text = account.write(inference.infer(runs))
+  text = account.write(inference.infer(runs)).replace(" (opening 2)", "#2")
 
   var subject = Subject {}, heading = List<Str>(), checked = Checked {}
   for line in text.lines() {
@@ -114,7 +160,19 @@ fn audit(job: fn(edit Machine), seed: Int, run_count: Size = 3) -> Checked {
       }
       ["**Stride", "of", bytes, ..] => {
         subject.stride = number(bytes)
-        if subject.stride % 512 == 0 { expect line.contains("a possible buffer size") }
+        if not line.contains("a possible buffer size") {
+          check_record_size(traces, subject.leader, subject.stride)
+        }
+      }
+      ["In", name, "offsets", "from", low, "to", high, .., size, _] => {
+        readings = history(traces[number(name[4..5]) - 1], subject.leader).readings
+        offsets = readings.map(reading => reading.offset)
+        expect offsets.min() == number(low) and offsets.max() == number(high)
+        expect readings.map(reading => reading.size).max() == number(size)
+      }
+      ["-", ..] => for at in 1..words.size {
+        size = words[at].strip_prefix("(")?.strip_suffix("-byte") else continue
+        check_record_size(traces, words[at - 1], number(size))
       }
       ["trace", ..] => heading = words
       [name, use, ..] if name.starts_with("run-") and heading.is_empty() => expect use
@@ -143,7 +201,7 @@ fn audit(job: fn(edit Machine), seed: Int, run_count: Size = 3) -> Checked {
   }
 
   expect text.count(":**") == text.count(" in the fitting, and ")  // Each finding has its score.
-  expect text.count("unused") == text.count("None of this shows that a file is unused")
+  check_unexplained(traces, text)
   checked
 }
 
@@ -179,7 +237,7 @@ test "what's counted is in the traces when one withheld run is of another job, o
   }, 1, run_count: 6)
 }
 
-type File = Int where 0 <= it < 3
+type File = Int where 0 <= it < 4
 
 type Step =
   | advance(File, u16)
@@ -187,6 +245,7 @@ type Step =
   | seek(File, Offset)
   | jump(File, u16)
   | resize(File, Offset)
+  | close(File)
 
 fn take_step(edit machine: Machine, step: Step) {
   match step {
@@ -196,11 +255,12 @@ fn take_step(edit machine: Machine, step: Step) {
     :seek(file, offset) => machine.seek(file, offset)
     :jump(file, bytes) => machine.seek(file, bytes * machine.rng.below(1000))
     :resize(file, size) => machine.resize(file, size)
+    :close(file) => machine.close(file)
   }
 }
 
 fn repeat_steps(edit machine: Machine, steps: [Step], times: Int) {
-  for name in ["a", "b"] { _ = machine.open(name, 1 << 40) }
+  for name in ["a", "b", "a"] { _ = machine.open(name, 1 << 40) }
   _ = machine.create("c")
   machine.interval = 3
   for _ in 0..times {
@@ -210,6 +270,23 @@ fn repeat_steps(edit machine: Machine, steps: [Step], times: Int) {
 
 test "what's quoted for any job is in its traces" (steps: List<Step>, times: u8, seed: Int) {
   _ = audit(machine => repeat_steps(edit machine, steps, times), seed)
+}
+
+test "so is what's quoted for a file that's open twice, and is closed between passes" (seed: Int) {
+  checked = audit(machine => {
+    (outer, inner) = (machine.open("a", 60 * 80), machine.open("a", 60 * 80))
+    machine.interval = 4
+    while not machine.is_at_end(outer) {
+      machine.close(inner)
+      machine.work(10)
+      machine.read(outer, 80)
+      machine.work(10)
+      machine.seek(inner, 0)
+      machine.read_to_end(inner, 80)
+    }
+  }, seed)
+
+  expect checked.rows >= 12 and checked.trials.has("Advances that had a rewind of their own")
 }
 
 test "offsets can be as large as Linux allows" {

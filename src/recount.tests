@@ -10,11 +10,15 @@ fn Step.size(self) -> Int { @to.offset - @from.offset }
 // Every reading of one file in one run, and the steps between those that differ.
 pub type History { pub readonly readings: List<Reading>, steps: List<Step>, low: Int, high: Int }
 
-// `file` is in backticks, as the account has it.
+// Returns the account's name for a cursor, but as one word: a second opening is "`a`#2".
+pub fn name_of(cursor: trace.Cursor) -> Text {
+  if cursor.number == 1 { "`{cursor.file}`" } else { "`{cursor.file}`#{cursor.number}" }
+}
+
 pub fn history(lines: [Line], file: Str) -> History {
   var files = List<Text>(), readings = List<Reading>()
   for at, line in lines {
-    if line is :cursor(cursor) { files.push("`{cursor.file}`") }
+    if line is :cursor(cursor) { files.push(name_of(cursor)) }
     :sample(sample) = line else continue
     for (index, offset, size) in sample.positions {
       if files[index] == file { readings.push(Reading { line: at + 1, offset, size }) }
@@ -28,6 +32,8 @@ pub fn history(lines: [Line], file: Str) -> History {
   offsets = readings.map(reading => reading.offset)
   History { readings, steps, low: offsets.min() else 0, high: offsets.max() else 0 }
 }
+
+pub fn History.move_count(self) -> Int { @steps.size }
 
 fn History.is_large(self, distance: Int) -> Bool { distance > (@high - @low) / 16 }
 

@@ -13,6 +13,7 @@ pub type Machine {
   pub rng: random.Rng,
   pub readonly lines: List<Line>,
   positions: List<(Size, Offset, Offset)> = [],
+  closed: Set<Size> = Set(),
   now: Int = 0,
   next_sample: Int = 0,
   samples: Size = 0,
@@ -20,12 +21,20 @@ pub type Machine {
 
 pub fn Machine.open(edit self, file: Str, size: Offset, access: Access = :read) -> Size {
   index = @positions.size
-  @lines.push(:cursor(Cursor { file, access }))
+  number = 1
+    + @lines.count(line => line is :cursor(other) and other.file == file and other.access == access)
+  @lines.push(:cursor(Cursor { file, access, number }))
   @positions.push((index, 0, size))
   index
 }
 
 pub fn Machine.create(edit self, file: Str) -> Size { @open(file, 0, :write) }
+
+// A file stays closed until its next seek, read or write.
+pub fn Machine.close(edit self, file: Size) {
+  _ = @closed.add(file)
+  @work(1)
+}
 
 pub fn Machine.resize(edit self, file: Size, size: Offset) { @positions[file].2 = size }
 
@@ -36,13 +45,15 @@ pub fn Machine.is_at_end(self, file: Size) -> Bool { @offset(file) >= @positions
 pub fn Machine.work(edit self, micros: Int) {
   @now += micros
   while @next_sample <= @now {
-    @lines.push(:sample(trace.Sample { micros: @next_sample, positions: @positions }))
+    positions = @positions.filter(position => not @closed.has(position.0))
+    @lines.push(:sample(trace.Sample { micros: @next_sample, positions }))
     @samples += 1
     @next_sample += 1 + @interval / 2 + @rng.below(@interval)
   }
 }
 
 pub fn Machine.seek(edit self, file: Size, offset: Offset) {
+  _ = @closed.swap_remove(file)
   @positions[file].1 = offset
   @work(1)
 }
