@@ -47,5 +47,7 @@
 - SIGTERM, SIGHUP, SIGINT and SIGQUIT are passed to the job, and the recorder ends by that signal once
   the job has. At a terminal the last two aren't passed, since the terminal sends them to both.
 - SIGKILL to the recorder kills the job too, and leaves no trace of that run.
+- A run gets its number when it ends, after any trace that was copied in meanwhile. Until then it's
+  saved as `.next-run`, which `explain` ignores and the next run replaces.
 - A second recorder is refused while one is using the same folder of traces.
 - `explain` refuses a trace that's a copy of another, since that would confirm itself.

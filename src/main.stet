@@ -1,4 +1,5 @@
 import cli
+import exec
 import io
 import ./explain
 import ./record
@@ -25,6 +26,20 @@ Record is cli.Cli {
   traces as "--traces FOLDER"
   interval as "--every TIME"
 }
+
+// Only the draft is ever saved over, and it only becomes a trace once it has been saved whole.
+claim before io.save_with(path, _, _) { last record.draft_in(_) returned path }
+claim before io.rename_new(from, _, _) { last io.save_with(from, _, _) returned _ }
+
+// Apart from the job itself, nothing else changes a file, so no trace is replaced or removed.
+claim never uses files except [
+  files.read,
+  io.make_folders,
+  io.lock,
+  io.save_with,
+  io.rename_new,
+  exec.start,
+]
 
 const job_failed: u8 = 1
 const could_not_work: u8 = 2

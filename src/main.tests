@@ -1,5 +1,6 @@
 // These tests run the real main on a simulated machine, where a job opens no files.
 import exec { Script }
+import sim
 import server/scenarios { CommandResult, read_file, run_command, start_command, wait, write_file }
 
 with scenarios
@@ -15,6 +16,13 @@ fn with_tool(scene: fn()) {
     Exec.register("absent", Script { runnable: false })
     scene()
   })
+}
+
+fn is_whole(trace: Str) -> Bool {
+  text = read_file(trace) else return false
+  text.starts_with(`{"start":`)
+    and text.ends_with("}}\n")
+    and text.lines().last()?.starts_with(`{"end":`) == true
 }
 
 test "each run adds a trace, and the job gets its own arguments" {
@@ -68,6 +76,52 @@ test "a recorder that's killed leaves no half of a trace" {
     _ = recorder.wait_for_exit(1m)
     expect read_file("traces/run-1.jsonl") is none
     expect run_command("{record_job} job").stderr.starts_with("shape: run-1.jsonl: ")
+  })
+}
+
+test "a trace that's copied into the folder during a run isn't overwritten" {
+  with_tool(() => {
+    recorder = start_command("{record_job} job")
+    wait(500ms)
+    write_file("traces/run-1.jsonl", "from another machine")
+    expect recorder.wait_for_exit(1m) == 0
+    expect read_file("traces/run-1.jsonl") == "from another machine"
+    expect recorder.stderr().starts_with("shape: run-2.jsonl: ") and is_whole("traces/run-2.jsonl")
+  })
+}
+
+test "nor is one that arrives between any two of the recorder's file operations" {
+  with_tool(() => {
+    operation = each(1..=80)
+    (result, was_copied) = sim.pause_at_file_operation(
+      operation,
+      1m,
+      () => run_command("record --data data --traces traces --every 1h job"),
+      _ => {
+        is_free = read_file("traces/run-1.jsonl") is none
+        if is_free { write_file("traces/run-1.jsonl", "copied") }
+        is_free
+      },
+    )
+
+    if operation == 80 { expect was_copied is none }  // So no operation was left out.
+    expect result.exit_code == 0
+    if was_copied == true { expect read_file("traces/run-1.jsonl") == "copied" }
+    expect is_whole(if was_copied == true { "traces/run-2.jsonl" } else { "traces/run-1.jsonl" })
+  })
+}
+
+test "whatever fails, the old traces stay as they were, and a new one is whole or missing" {
+  with_tool(() => {
+    expect run_command("{record_job} job").exit_code == 0
+    first = read_file("traces/run-1.jsonl")
+    result = simulate(() => run_command("record --data data --traces traces --every 1h job"))
+
+    expect read_file("traces/run-1.jsonl") == first
+    expect is_whole("traces/run-2.jsonl")
+      or (read_file("traces/run-2.jsonl") is none and result.exit_code != 0)
+    expect run_command("{record_job} job").exit_code == 0
+    expect run_command("explain traces").exit_code == 0
   })
 }
 

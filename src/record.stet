@@ -110,18 +110,37 @@ fn next_run_number(traces: Path) -> Int {
   (io.list_names(traces).filter_map(name => trace.run_number(name)).max() else 0) + 1
 }
 
+// A run is saved under this name, which no trace has, until it's given its number.
+fn draft_in(traces: Path) -> Path { "{traces}/.next-run" }
+
+// Gives the draft the next name, and returns that. The lock only keeps out other recorders, and a
+// trace may be copied in at any time.
+fn publish(draft: Path, traces: Path) -> Text {
+  var number = next_run_number(traces)
+  loop {
+    name = trace.file_name(number)
+    io.rename_new(draft, "{traces}/{name}") catch io.Error { reason: :exists, .. } {
+      number += 1
+      continue
+    }
+
+    return name
+  }
+}
+
 pub type Outcome = recorded | job_failed | stopped(SignalKind)
 
 fn record_runs(job: Job, traces: Path, count: Int, queue: sockets.SignalQueue) -> Outcome {
   var stops = StopRequests { queue }
+  draft = draft_in(traces)
   for _ in 0..count {
-    name = trace.file_name(next_run_number(traces))
     data = data_folder.list(job.data, traces)
     if stops.next() is some(signal) { return :stopped(signal) }
 
     var ending: trace.End? = none
-    io.save_with("{traces}/{name}", add => ending = watch(job, data, edit stops, add))
+    io.save_with(draft, add => ending = watch(job, data, edit stops, add))
     end = ending else panic("a trace is only saved once its run has ended")
+    name = publish(draft, traces)
     io.print_error("shape: {name}: {counted(end.samples, "sample")}; the job {end.exit.describe()}")
 
     if (stops.first else stops.next()) is some(signal) { return :stopped(signal) }
@@ -137,7 +156,7 @@ pub fn record(job: Job, traces: Path, count: Int) -> Outcome {
   if job.input is some(input) and not io.exists(input) { fail io.error(input, :missing) }
   io.make_folders(traces)
 
-  // Two recorders would choose the same name for a trace.
+  // Two recorders would share one draft.
   _lock = io.lock("{traces}/", wait: 0s) catch io.Error { reason: :busy, .. } {
     fail error.other("another recorder is using that folder of traces")
   }

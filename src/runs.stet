@@ -114,6 +114,11 @@ pub fn Loader.add_encoded(edit self, encoded: [u8]) {
 }
 
 pub fn Loader.add(edit self, take line: trace.Line) {
+  // Only an end line finishes a trace, and nothing can follow it.
+  claim if succeeds {
+    old @end is none and (@end is not none) == (old line is :end(_))
+  }
+
   if @end is not none { fail @damage("there's more after the end") }
   if (line is :start(_)) != (@start is none) { fail @damage("a trace has one start, on line 1") }
 
@@ -151,6 +156,8 @@ fn Loader.add_position(edit self, index: Size, offset: Offset, size: Offset) {
 }
 
 pub fn Loader.finish(take self, number: Size) -> Run {
+  claim if old @end is none { fails }
+
   unfinished = @damage("the trace stops before its end")
   Loader { start, end, cursors, tracks, times, .. } = take self
   var by_cursor = Map<Cursor, Track>()
