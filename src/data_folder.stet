@@ -1,5 +1,7 @@
 // The folder of unexplained files. Naming them relative to it lets runs on different copies of the
 // data be compared.
+must only panic explicitly  // A panic while the job runs would kill it.
+
 import io
 import system
 import ./trace { DataFile }
@@ -27,7 +29,9 @@ fn DataFolder.add(edit self, entry: io.WalkEntry, traces_path: Str) {
     @links[path] = entry.name
   }
 
-  if stat.kind == :file { @files.push(DataFile { name: entry.name, size: stat.size }) }
+  if stat.kind != :file { return }
+  size = trace.Offset.of(stat.size) else panic("a file's size isn't negative")
+  @files.push(DataFile { name: entry.name, size })
 }
 
 // A part that can't be read, such as lost+found, needn't stop the job from being recorded.

@@ -1,6 +1,8 @@
 import cli
 import exec
 import io
+import sockets
+import unix
 import ./explain
 import ./record
 
@@ -40,6 +42,16 @@ claim never uses files except [
   io.rename_new,
   exec.start,
 ]
+
+// The job is never paused or killed by a signal of the recorder's own. It only gets one that the
+// recorder has just been sent, and those are all requests to stop.
+claim before Exec.signal(_, signal, _) { last sockets.SignalQueue.next returned some(signal) }
+
+claim before sockets.receive_signals(signals, _) {
+  signals.all(signal => signal is :int | :quit | :term | :hup)
+}
+
+claim never uses unix.ProcessControl
 
 const job_failed: u8 = 1
 const could_not_work: u8 = 2

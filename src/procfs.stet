@@ -1,5 +1,7 @@
 // What Linux's /proc says about a running job. The job isn't paused, so a process or a descriptor
 // can vanish between any two calls here, and is then left out.
+must only panic explicitly  // A panic while the job runs would kill it.
+
 import io
 import system
 import ./trace { Access, Offset }
@@ -11,6 +13,7 @@ pub data Info { offset: Offset, access: Access, inode: u64? }
 
 // A regular file that's open. `path` is none once the file has been deleted.
 pub data OpenFile { descriptor: Descriptor, stat: io.Stat, path: Text?, info: Info }
+  where stat.size >= 0
 
 // `is_partial` says that a live process was hidden, as a set-user-ID program is.
 pub data Snapshot {
@@ -72,6 +75,7 @@ fn Descriptor.open_file(self) -> OpenFile? {
   // It may even have gone to another file and back, and the path is then that other file's.
   if path is some(name) and leads_elsewhere(name, stat) { return none }
 
+  if stat.size < 0 { return none }  // A trace can't hold that, any more than a negative offset.
   OpenFile { descriptor: self, stat, path, info }
 }
 

@@ -1,4 +1,6 @@
 // Runs a job, and saves a trace of each run.
+must only panic explicitly  // A panic while the job runs would kill it.
+
 import error
 import exec
 import io
@@ -13,6 +15,7 @@ import ./wording { counted }
 
 // `words` is the program and then its arguments.
 pub data Job { words: List<Text>, input: Path?, data: Path, interval: Duration }
+  where words.size > 0
 
 fn Job.start(self) -> exec.Child {
   // The job shares this program's terminal and descriptors, as if the shell had started it.
@@ -81,6 +84,9 @@ fn watch(
   edit stops: StopRequests,
   add: fn([u8]) fails io.Error,
 ) -> trace.End {
+  // Once the job has started, it's waited for, whether or not its trace can be saved.
+  claim after exec.start returned :started(_) { exec.wait_for_end called }
+
   start = trace.Start { command: job.words, time: Clock.now(), data_files: data.files }
   add(Line.start(start).encode())
 
@@ -89,7 +95,8 @@ fn watch(
   child = job.start()
   {
     while not Exec.has_ended(child) {
-      micros = (Clock.monotonic() - began).micros()
+      micros = trace.Micros.of((Clock.monotonic() - began).micros())
+        else panic("this clock never goes back")
       for line in sampler.sample(Exec.pid(child), micros) { add(line.encode()) }
       pause(job.interval, child, edit stops)
     }
