@@ -46,18 +46,41 @@ The exit code is 0 on success, 1 if the job failed, and 2 for any other error.
   that works on the job's behalf.
 
 ## What's proved, and what's tested
-Proved:
-- A stride divides every offset difference that is cited for it.
-- A stride of 500 bytes or more, or a power of two, is marked as a possible buffer size.
+Proved, and where each proof stops:
+- A stride divides every offset difference that is cited for it. That the table prints those
+  differences is only tested.
+- A stride is marked as a possible buffer size if it's 500 bytes or more, or a power of two, or if
+  the file's size in any run is out of step with it. A marked stride is worded as a possible buffer
+  size, and gives the summary no record size. Working out a header's size, and putting those words
+  into the account, are only tested.
 - No run is both fitted and withheld, and two runs are enough to have one of each.
-- Every motion and relationship that's reported passed at least 9 in 10 of its trials on the
-  withheld runs. That each trial measures the right thing is only tested.
+- Every stride, motion and relationship that's found was proposed from the fitting runs alone, and
+  passed at least 9 in 10 of its trials on the withheld runs. It carries each side's own counts.
+  That each trial measures the right thing, that the counts are printed as they are, and that the
+  summary says no more than was found, are only tested.
+- The recorder sends the job no signal but a SIGINT, SIGQUIT, SIGTERM or SIGHUP that it has just
+  received. Once the job has started, the recorder waits for it, even if the trace can't be saved.
+  That doesn't hold if the recorder panics or is killed, which kills the job. Its code for watching
+  has no bad index or out-of-range number, but a counter, a library or a written `panic` isn't
+  covered.
+- The recorder only saves over its own draft. It renames that once it's been saved whole, by a call
+  that replaces nothing, and it removes no trace. What the job itself does to the traces isn't
+  covered. On a disk with neither hard links nor such a rename, a trace that arrives at that very
+  moment could be replaced.
+- A trace isn't accepted until its end line has been read, or if anything follows that. Passing
+  every line of the file to that check is only tested.
 
-Only tested, on simulated jobs and on real processes:
-- Sampling, saving traces, and leaving the job unharmed by a signal or a failed save.
-- That the right stride and kind of job are found, that strides hold on the withheld runs, and that
-  those runs have no say in what's proposed.
-- The account's text: that it shows the buffer flag, never calls a file unused, and quotes only
-  offsets that are in the traces at the lines that it names.
+Only tested:
+- That the right stride and kind of job are found, on simulated jobs and on real processes.
+- The account's text, by an audit that works from the traces' own lines. It checks each quoted
+  offset, counts each kind of trial again with separate code, and checks that every file that was
+  seen has a section or is listed with the warning that it may be in use. The audit has the same
+  definitions of the trials, so only the example jobs can show that one is wrong.
+- Sampling, including a descriptor that's closed or reused in the middle of a sample. Before Linux
+  5.14, one that goes to another file and back in that time can still get the wrong offset. A
+  process that /proc really hides is only tried on a fake disk.
+- That a signal is passed on, and that a new trace is whole or missing after a kill, a power loss or
+  a failing disk.
 
-Each trace is checked as it's read, and one that's malformed or unfinished is refused.
+Checked at run time: each trace is checked as it's read, and one that's malformed, or is a copy of
+another, is refused.
