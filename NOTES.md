@@ -23,8 +23,8 @@
 - A pattern needs 8 trials in the fitting runs and 8 in the withheld ones. A rescan, and the order of
   two files, need just 1, since a run may have only one.
 - One run with enough trials, of which under 9 in 10 pass, defeats a pattern whatever the others show.
-- A file that's never seen open in a run counts as still there. So a run in which the leader advances
-  without it counts against their relationship, unless that's only about their order.
+- A file that's never seen open in a run is taken to be motionless in it. So a run in which the other
+  file advances alone counts against their relationship, unless that's only about their order.
 - A move isn't a lookup's jump if it's one of 5 in a row that go the same way, the longest about 4
   times the shortest or less. Nothing is a jump in a run that would be called a rescan on its own.
 - A run in which a file makes 8 moves with no large step back defeats a rescan.

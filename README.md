@@ -67,8 +67,8 @@ Proved, and where each proof stops:
   that replaces nothing, and it removes no trace. What the job itself does to the traces isn't
   covered. On a disk with neither hard links nor such a rename, a trace that arrives at that very
   moment could be replaced.
-- A trace isn't accepted until its end line has been read, or if anything follows that. Passing
-  every line of the file to that check is only tested.
+- A trace is refused if it has no end line, or has anything after that line. Passing every line of
+  the file to that check is only tested.
 
 Only tested:
 - That the right stride and kind of job are found, on simulated jobs and on real processes.
