@@ -69,3 +69,12 @@ expect_exit 143 "$PROGRAM" record --data data --traces stopped --runs 2 sh -c '
 expect_text out 'cleaned up'
 expect_text stopped/run-1.jsonl '"exit":{"exited":3}'
 test ! -e stopped/run-2.jsonl
+
+# A signal that the job sends to its whole process group, which the recorder is in, is its own affair.
+expect_exit 0 setsid -w "$PROGRAM" record --data data --traces signaled sh -c '
+  trap "echo got it" USR1
+  kill -USR1 0
+  sleep 2.5
+  echo finished'
+printf 'got it\nfinished\n' | cmp - out
+expect_text signaled/run-1.jsonl '"exit":{"exited":0}'
