@@ -144,6 +144,23 @@ test "a request to stop goes to the job, whose run is recorded to its end and is
   })
 }
 
+test "no signal that can be caught cuts a run short, and only a request to stop reaches the job" {
+  signal = each(unix.SignalKind.all.filter(kind => kind.can_be_received and kind != :tstp))
+  with_tool(() => {
+    Exec.register("stubborn", Script { steps: [:sleep(10s)], ignores_signals: true })
+    recorder = start_command("{record_job} --runs 2 stubborn")
+    wait(500ms)
+    recorder.signal(signal)
+    exit_code = recorder.wait_for_exit(1m)
+    expect is_whole("traces/run-1.jsonl") and recorder.stderr().contains("exited with code 0")
+    if signal is :int | :quit | :term | :hup {
+      expect exit_code == signal.exit_code() and Exec.signals == [signal]
+    } else {
+      expect exit_code == 0 and Exec.signals.is_empty() and is_whole("traces/run-2.jsonl")
+    }
+  })
+}
+
 test "Ctrl-C at a terminal isn't sent to the job a second time" {
   with_tool(() => {
     recorder = start_command("{record_job} job", has_terminal: true)
