@@ -46,6 +46,7 @@
   any other, and shows how it ended.
 - SIGTERM, SIGHUP, SIGINT and SIGQUIT are passed to the job, and the recorder ends by that signal once
   the job has. At a terminal the last two aren't passed, since the terminal sends them to both.
+- The recorder ignores any other signal that would end it and can be caught, such as SIGUSR1.
 - SIGKILL to the recorder kills the job too, and leaves no trace of that run.
 - A run gets its number when it ends, after any trace that was copied in meanwhile. Until then it's
   saved as `.next-run`, which `explain` ignores and the next run replaces.

@@ -44,13 +44,9 @@ claim never uses files except [
 ]
 
 // The job is never paused or killed by a signal of the recorder's own. It only gets one that the
-// recorder has just been sent, and those are all requests to stop.
+// recorder has just been sent, and only if that's a request to stop.
 claim before Exec.signal(_, signal, _) { last sockets.SignalQueue.next returned some(signal) }
-
-claim before sockets.receive_signals(signals, _) {
-  signals.all(signal => signal is :int | :quit | :term | :hup)
-}
-
+claim before Exec.signal(_, signal, _) { signal is :int | :quit | :term | :hup }
 claim never uses unix.ProcessControl
 
 const job_failed: u8 = 1

@@ -42,14 +42,25 @@ fn wait_for_exit(child: exec.Child) -> Exit {
   }
 }
 
-// Signals that ask the recorder to stop. Dying of one would kill the job with no chance to clean
-// up, so the job is given the signal instead, and recording ends when the job does.
+// The recorder catches all the signals that it can, since dying of one would kill the job with no
+// chance to clean up. Ctrl-Z only suspends them both.
+fn signals_to_catch() -> List<SignalKind> {
+  SignalKind.all.filter(signal => signal.can_be_received and signal != :tstp)
+}
+
+// Signals that ask the recorder to stop. The job is given those, and recording ends when the job
+// does. Any other is dropped: if it was sent to the whole process group, the job has it already.
 type StopRequests { queue: read sockets.SignalQueue, first: SignalKind? = none }
 
 fn StopRequests.next(edit self) -> SignalKind? {
-  signal = try @queue.next(wait: 0s)
-  @first = @first else signal
-  signal
+  while @queue.next(wait: 0s) is some(signal) {
+    if signal is :int | :quit | :term | :hup {
+      @first = @first else signal
+      return signal
+    }
+  }
+
+  none
 }
 
 fn StopRequests.pass_on(edit self, child: exec.Child) {
@@ -168,8 +179,5 @@ pub fn record(job: Job, traces: Path, count: Int) -> Outcome {
     fail error.other("another recorder is using that folder of traces")
   }
 
-  sockets.receive_signals(
-    [:int, :quit, :term, :hup],
-    queue => record_runs(job, traces, count, queue),
-  )
+  sockets.receive_signals(signals_to_catch(), queue => record_runs(job, traces, count, queue))
 }
