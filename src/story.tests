@@ -72,3 +72,22 @@ test "a file on its own" {
   expect story_of(machine => machine.read_to_end(machine.open("a", 80_000), 80))
     == ["`a` (80-byte records) is scanned from front to back."]
 }
+
+test "two files that are matched with a third in turn aren't side by side with each other" {
+  master = each("a", "z")
+  story = story_of(machine => {
+    matched = machine.open(master, 2000 * 4096)
+    for name in ["m", "n"] {
+      file = machine.open(name, 1000 * 4096)
+      while not machine.is_at_end(file) {
+        machine.read(file, 4096)
+        machine.read(matched, 4096)
+      }
+    }
+  })
+
+  merges = story.filter(sentence => sentence.contains("side by side"))
+  expect merges.size == 2
+  expect merges[0].contains("2 sorted files: `m` and `{master}` are")
+  expect merges[1].contains("2 sorted files: `n` and `{master}` are")
+}
