@@ -91,3 +91,39 @@ test "two files that are matched with a third in turn aren't side by side with e
   expect merges[0].contains("2 sorted files: `m` and `{master}` are")
   expect merges[1].contains("2 sorted files: `n` and `{master}` are")
 }
+
+// The phases of a job during which it scans a file.
+type Phase = Int where 0 <= it < 4
+data Use { first: Phase, last: Phase }
+
+fn Use.covers(self, phase: Int) -> Bool { min(@first, @last) <= phase <= max(@first, @last) }
+
+test "files that are called side by side were all in use at once" (uses: [Use; 5]) {
+  story = story_of(machine => {
+    files = List.filled_by(uses.size, index => machine.open("{index}", 2000 * 80))
+    for phase in 0..4 {
+      for _ in 0..200 {
+        for file in files {
+          if uses[file].covers(phase) { machine.read(file, 80) }
+        }
+      }
+    }
+  })
+
+  groups = story
+    .filter(sentence => sentence.contains("side by side"))
+    .map(sentence => sentence.split('`').filter_map(part => part.to_int()))
+  for group in groups {
+    expect [0, 1, 2, 3].any(phase => group.all(file => uses[file].covers(phase)))
+  }
+
+  // Nor is a file left out of the merge if it's in use all the while that another is.
+  for inner in 0..uses.size {
+    for outer in 0..uses.size {
+      is_within = [0, 1, 2, 3].all(at => uses[outer].covers(at) or not uses[inner].covers(at))
+      if is_within and inner != outer {
+        expect groups.any(group => group.has(inner) and group.has(outer))
+      }
+    }
+  }
+}
