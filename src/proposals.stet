@@ -44,35 +44,39 @@ fn fit_pace(leader: Cursor, follower: Cursor, fitting: [Run]) -> Pattern? {
   fit(leader, :pace(try paces.get(paces.size / 2)), follower, fitting)
 }
 
-// Either scan may lead, since one file of a merge can run out long before the other.
-fn fit_scans(a: Cursor, b: Cursor, fitting: [Run]) -> List<Pattern> {
-  for (leader, follower) in [(a, b), (b, a)] {
-    together = fit(leader, :together, follower, fitting) else continue
-    return if fit_pace(leader, follower, fitting) is some(pace) {
-      [together, pace]
-    } else {
-      [together]
+fn fit_scans(leader: Cursor, follower: Cursor, fitting: [Run]) -> List<Pattern> {
+  together = fit(leader, :together, follower, fitting) else return []
+  if fit_pace(leader, follower, fitting) is some(pace) { [together, pace] } else { [together] }
+}
+
+// Ties inputs to inputs, and outputs to outputs. A merge of 50 files has 1,225 pairs, so a scan
+// that already follows another isn't tried as a leader.
+fn relate_peers(scans: [Mover], fitting: [Run]) -> List<Pattern> {
+  var patterns = List<Pattern>(), followers = Set<Cursor>()
+  for leader in scans {
+    if followers.has(leader.cursor) { continue }
+    for peer in scans {
+      if peer.is_output != leader.is_output or peer.cursor == leader.cursor { continue }
+      ties = fit_scans(leader.cursor, peer.cursor, fitting)
+      if not ties.is_empty() { _ = followers.add(peer.cursor) }
+      patterns.append(ties)
     }
   }
 
-  []
+  patterns
 }
 
-fn relate_scans(scans: [Mover], fitting: [Run]) -> List<Pattern> {
+// Either one may lead, since an input or an output can finish long before the other.
+fn relate_outputs(scans: [Mover], fitting: [Run]) -> List<Pattern> {
   var patterns = List<Pattern>()
-  for index, scan in scans {
-    // Among inputs, or among outputs, one tie each is enough. A merge of 50 files has 1,225 pairs.
-    for earlier in scans[..index] {
-      if earlier.is_output != scan.is_output { continue }
-      ties = fit_scans(earlier.cursor, scan.cursor, fitting)
-      patterns.extend(ties)
-      if not ties.is_empty() { break }
-    }
-
+  for output in scans {
+    if not output.is_output { continue }
     for input in scans {
-      if scan.is_output and not input.is_output {
-        patterns.append(fit_scans(input.cursor, scan.cursor, fitting))
-      }
+      if input.is_output { continue }
+      ties = fit_scans(input.cursor, output.cursor, fitting)
+      patterns.append(
+        if ties.is_empty() { fit_scans(output.cursor, input.cursor, fitting) } else { ties }
+      )
     }
   }
 
@@ -109,7 +113,8 @@ pub fn propose(cursors: [Cursor], fitting: [Run]) -> List<Pattern> {
   movers = cursors.filter_map(cursor => fit_motion(cursor, fitting))
   scans = movers.filter(mover => mover.motion is :scan | :backward_scan)
   var patterns = movers.map(mover => Pattern.moves(mover.cursor, mover.motion))
-  patterns.append(relate_scans(scans, fitting))
+  patterns.append(relate_peers(scans, fitting))
+  patterns.append(relate_outputs(scans, fitting))
   for driver in scans {
     if driver.is_output { continue }
     patterns.append(movers.filter_map(driven => fit_driver(driver.cursor, driven, fitting)))

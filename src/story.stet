@@ -34,24 +34,21 @@ fn with_records(inference: Inference, cursor: Cursor) -> Text {
   "{label(cursor)} ({size}-byte records)"
 }
 
-// Returns the groups of scanned inputs that advance together.
+// Returns the groups of scanned inputs that advance together. Each is a leader and its followers,
+// which all move while it does. Two files that only share a follower may be read in turn.
 fn input_groups(inference: Inference) -> List<List<Cursor>> {
-  var groups = List<List<Cursor>>()
+  var by_leader = Map<Cursor, List<Cursor>>()
   for finding in inference.findings {
     :related(leader, :together, follower) = finding.pattern else continue
-    pair = [leader, follower]
-    if pair.any(each => is_output(inference, each) or motion_of(inference, each) != :scan) {
-      continue
-    }
-
-    if edit groups.first_where(group => pair.any(each => group.has(each))) is some(group) {
-      for each in pair { _ = group.push_unique(each) }
-    } else {
-      groups.push([leader, follower])
-    }
+    if is_output(inference, leader) or is_output(inference, follower) { continue }
+    by_leader.get_or_insert(leader, [leader]).push(follower)
   }
 
-  groups
+  groups = by_leader.map((_, group) => group.filter(each => motion_of(inference, each) == :scan))
+  groups.filter(group => {
+    group.size >= 2
+      and not groups.any(other => other.size > group.size and group.all(each => other.has(each)))
+  })
 }
 
 fn merge_sentence(inference: Inference, group: [Cursor]) -> Text {
