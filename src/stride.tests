@@ -97,6 +97,15 @@ test "the withheld run has no say in which stride is proposed" {
   ) is none
 }
 
+test "a header isn't reported if the withheld run has another, however short that run is" {
+  stride = stride_of(machine => {
+    (header, records) = if machine.run_number == 3 { (20, 200) } else { (50, 4000) }
+    scan(edit machine, header + records * 120, 120, header)
+  }) else panic("there's a stride")
+
+  expect stride.bytes == 120 and stride.remainder is none
+}
+
 test "an offset that flips between two places shows no stride" {
   expect stride_of(machine => {
     file = machine.open("a", 1000)
