@@ -158,6 +158,20 @@ pub fn tallies(runs: [Run], cursor: Cursor, bytes: StrideBytes) -> List<Tally> {
   runs.map(run => tally(inner_moves(run, cursor), bytes))
 }
 
+// Counts the offsets that fall this far past a multiple of the stride.
+fn remainder_tallies(
+  runs: [Run],
+  cursor: Cursor,
+  bytes: StrideBytes,
+  remainder: Int,
+) -> List<Tally> {
+  runs.map(run => {
+    moves = inner_moves(run, cursor)
+    passed = moves.count(move => move.to.offset % bytes == remainder)
+    Tally { passed, failed: moves.size - passed }
+  })
+}
+
 pub fn fit(cursor: Cursor, fitting: [Run]) -> StrideBytes? {
   propose(fitting.map(run => inner_moves(run, cursor)))
 }
@@ -171,6 +185,12 @@ pub fn find(cursor: Cursor, split: Split) -> Stride? {
         tallies(split.fitting, cursor, stride.bytes),
         tallies(split.withheld, cursor, stride.bytes),
       )
+  }
+
+  // A header has to hold on each side too, and neither can outvote the other.
+  claim if result is some(stride) and stride.remainder is some(header) {
+    evidence.meets_the_bar(remainder_tallies(split.fitting, cursor, stride.bytes, header), 8)
+      and evidence.meets_the_bar(remainder_tallies(split.withheld, cursor, stride.bytes, header), 8)
   }
 
   claim if result is some(stride) and stride.buffer_sign is none {
