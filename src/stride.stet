@@ -120,20 +120,35 @@ fn cite(run: Run, moves: [Move], bytes: StrideBytes) -> List<Citation> {
   [first_citation, Citation { run: run.number, move: last }]
 }
 
-fn usual_remainder(moves_by_run: [List<Move>], bytes: StrideBytes) -> Int? {
+// Counts the offsets that fall this far past a multiple of the stride.
+fn remainder_tallies(
+  runs: [Run],
+  cursor: Cursor,
+  bytes: StrideBytes,
+  remainder: Int,
+) -> List<Tally> {
+  runs.map(run => {
+    moves = inner_moves(run, cursor)
+    passed = moves.count(move => move.to.offset % bytes == remainder)
+    Tally { passed, failed: moves.size - passed }
+  })
+}
+
+// Returns the commonest remainder in the fitting runs, if it holds on the withheld ones too.
+fn usual_remainder(split: Split, cursor: Cursor, bytes: StrideBytes) -> Int? {
   var counts = Map<Int, Int>()
-  for moves in moves_by_run {
-    for move in moves { counts.increment(move.to.offset % bytes) }
+  for run in split.fitting {
+    for move in inner_moves(run, cursor) { counts.increment(move.to.offset % bytes) }
   }
 
-  entries = counts.entry_list()
-  commonest = try entries.max_by(entry => entry.value)
-  others = entries.sum(entry => entry.value) - commonest.value
-  if evidence.holds([Tally { passed: commonest.value, failed: others }], 1) {
-    commonest.key
-  } else {
-    none
-  }
+  commonest = (try counts.entry_list().max_by(entry => entry.value)).key
+  _ = try evidence.confirm(
+    remainder_tallies(split.fitting, cursor, bytes, commonest),
+    remainder_tallies(split.withheld, cursor, bytes, commonest),
+    usual_min_trials,
+  )
+
+  commonest
 }
 
 fn ends_evenly(runs: [Run], cursor: Cursor, bytes: StrideBytes, remainder: Int?) -> Bool {
@@ -156,20 +171,6 @@ spec fn holds_whole_records(runs: [Run], cursor: Cursor, stride: Stride) -> Bool
 
 pub fn tallies(runs: [Run], cursor: Cursor, bytes: StrideBytes) -> List<Tally> {
   runs.map(run => tally(inner_moves(run, cursor), bytes))
-}
-
-// Counts the offsets that fall this far past a multiple of the stride.
-fn remainder_tallies(
-  runs: [Run],
-  cursor: Cursor,
-  bytes: StrideBytes,
-  remainder: Int,
-) -> List<Tally> {
-  runs.map(run => {
-    moves = inner_moves(run, cursor)
-    passed = moves.count(move => move.to.offset % bytes == remainder)
-    Tally { passed, failed: moves.size - passed }
-  })
 }
 
 pub fn fit(cursor: Cursor, fitting: [Run]) -> StrideBytes? {
@@ -205,15 +206,13 @@ pub fn find(cursor: Cursor, split: Split) -> Stride? {
     usual_min_trials,
   )
 
-  fitting = split.fitting.map(run => inner_moves(run, cursor))
-  withheld = split.withheld.map(run => inner_moves(run, cursor))
-  remainder = usual_remainder(fitting + withheld, bytes)
+  remainder = usual_remainder(split, cursor, bytes)
   is_even = ends_evenly(split.fitting, cursor, bytes, remainder)
     and ends_evenly(split.withheld, cursor, bytes, remainder)
 
   var cited = List<Citation>()
-  for at, run in split.fitting { cited.append(cite(run, fitting[at], bytes)) }
-  for at, run in split.withheld { cited.append(cite(run, withheld[at], bytes)) }
+  for run in split.fitting { cited.append(cite(run, inner_moves(run, cursor), bytes)) }
+  for run in split.withheld { cited.append(cite(run, inner_moves(run, cursor), bytes)) }
 
   Stride { bytes, remainder, buffer_sign: buffer_sign(bytes, is_even), cited, evidence: confirmed }
 }
