@@ -208,6 +208,18 @@ test "a withheld run that makes a single pass defeats a rescan" {
   }, run_count: 6).is_empty()
 }
 
+test "so does one that rewinds after its single pass, and reads no more" {
+  expect found(machine => {
+    file = machine.open("a", 16_000)
+    for _ in 0..(if machine.run_number == 3 { 1 } else { 2 }) {
+      machine.read_to_end(file, 80)
+      machine.seek(file, 0)
+    }
+
+    machine.work(100)
+  }).is_empty()
+}
+
 test "a withheld nested loop confirms neither a lookup nor jumps" (seed: Int) {
   (passes, samples_per_pass) = each((20, 15), (40, 8), (100, 10))
   expect found(machine => jobs.short_nested_loop(edit machine, passes, samples_per_pass), seed)
