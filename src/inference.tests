@@ -220,6 +220,28 @@ test "so does one that rewinds after its single pass, and reads no more" {
   }).is_empty()
 }
 
+type HeaderRecords = Int where 0 <= it <= 20
+
+test "a rescan takes two passes in the withheld run, whatever it reads at the start afterward" (
+  header: HeaderRecords,
+  reopens: Bool,
+  seed: Int,
+) {
+  passes = each(1, 2, 3)
+  expect found(machine => {
+    file = machine.open("a", 400 * 80)
+    for _ in 0..(if machine.run_number == 3 { passes } else { 2 }) {
+      machine.read_to_end(file, 80)
+      if reopens { machine.close(file) }
+      machine.seek(file, 0)
+      machine.work(20)
+    }
+
+    for _ in 0..header { machine.read(file, 80) }
+    machine.work(20)
+  }, seed).has("a rescan") == (passes > 1)
+}
+
 test "a withheld nested loop confirms neither a lookup nor jumps" (seed: Int) {
   (passes, samples_per_pass) = each((20, 15), (40, 8), (100, 10))
   expect found(machine => jobs.short_nested_loop(edit machine, passes, samples_per_pass), seed)
