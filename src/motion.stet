@@ -51,17 +51,25 @@ fn is_rewind(track: Track, index: Int) -> Bool {
   returns_to_start(track, track.move(index)) and ends_a_climb and not leaps_back
 }
 
-// Each large step back has to be a rewind.
+// Whether the cursor ever gets a large step past where this move left it.
+fn goes_on_after(track: Track, index: Int) -> Bool {
+  landing = track.move(index).to.offset
+  track.points[index + 1..].any(point => point.offset - landing > small_step(track))
+}
+
+// Each large step back has to be a rewind. One that no pass follows shows nothing either way.
 fn rescan_trials(track: Track) -> Trials {
   var trials = Trials {}
   if track.move_count() < usual_min_trials { return trials }
 
   for index in 0..track.move_count() {
     move = track.move(index)
-    if -move.distance() > small_step(track) { trials.add(is_rewind(track, index), move.to.line) }
+    if -move.distance() <= small_step(track) { continue }
+    passed = is_rewind(track, index)
+    if not passed or goes_on_after(track, index) { trials.add(passed, move.to.line) }
   }
 
-  // A run that gets all this way with no such step counts against there being a second pass.
+  // A run that gets all this way with no trial counts against there being a second pass.
   if trials.tally.trials() == 0 { trials.add(false, track.last_move_line()) }
   trials
 }

@@ -80,7 +80,10 @@ pub fn rescans(file: History) -> List<Bool> {
     if not file.is_large(-step.size()) { continue }
     climbed = at >= 2 and file.steps[at - 2..at].all(earlier => earlier.size() > 0)
     leaps = file.steps.get(at + 1) is some(next) and next.size() > (file.high - file.low) / 2
-    outcomes.push(file.goes_to_start(at) and climbed and not leaps)
+    is_rewind = file.goes_to_start(at) and climbed and not leaps
+    furthest = file.steps[at..].map(later_step => later_step.to.offset).max() else 0
+    if is_rewind and not file.is_large(furthest - step.to.offset) { continue }
+    outcomes.push(is_rewind)
   }
 
   if outcomes.is_empty() { [false] } else { outcomes }
