@@ -109,6 +109,17 @@ test "files that are read in turn don't advance together" (seed: Int) {
     == ["a together out", "a pace 1.0 out", "b together out", "b pace 1.0 out", "a later b"]
 }
 
+test "an order is defeated by a withheld run that reads the later file first, in one gulp" {
+  expect not found(machine => {
+    b = machine.open("b", 400 * 80)
+    machine.close(b)
+    a = machine.open("a", 400 * 80)
+    if machine.run_number == 6 { machine.seek(b, 400 * 80) }
+    machine.read_to_end(a, 80)
+    machine.read_to_end(b, 80)
+  }, run_count: 6).has("a later b")
+}
+
 test "a lookup for every order, whether samples are sparse or dense" (seed: Int) {
   work = each(0, 7, 40)
   expect relations(machine => jobs.lookups(edit machine, work: work), seed)
