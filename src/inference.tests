@@ -120,6 +120,20 @@ test "an order is defeated by a withheld run that reads the later file first, in
   }, run_count: 6).has("a later b")
 }
 
+test "an order stands just if each run keeps to it, however quickly either file is read" {
+  (odd_run, is_reversed) = (each(1, 5, 6), each(false, true))
+  steps = [each(80, 400 * 80), each(80, 400 * 80)]
+  expect found(machine => {
+    is_odd = machine.run_number == odd_run
+    for at, name in if is_odd and is_reversed { ["b", "a"] } else { ["a", "b"] } {
+      file = machine.open(name, 400 * 80)
+      machine.read_to_end(file, if is_odd { steps[at] } else { 80 })
+      machine.work(50)
+      machine.close(file)
+    }
+  }, run_count: 6).has("a later b") == not is_reversed
+}
+
 test "a lookup for every order, whether samples are sparse or dense" (seed: Int) {
   work = each(0, 7, 40)
   expect relations(machine => jobs.lookups(edit machine, work: work), seed)
