@@ -166,7 +166,7 @@ pub fn rewinds(leader: History, follower: History) -> List<Bool> {
 }
 
 pub fn later(leader: History, follower: History) -> List<Bool> {
-  finish = leader.steps.last() else return []
-  if follower.steps.is_empty() { return [] }
-  [follower.readings.all(reading => reading.offset == 0 or reading.line >= finish.to.line)]
+  if [leader, follower].any(file => file.readings.all(reading => reading.offset == 0)) { return [] }
+  finish = leader.steps.last()?.to.line else leader.readings[0].line
+  [follower.readings.all(reading => reading.offset == 0 or reading.line >= finish)]
 }

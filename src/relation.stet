@@ -102,10 +102,10 @@ fn rewind_trials(leader: Track, follower: Track) -> Trials {
 }
 
 fn later_trials(leader: Track, follower: Track) -> Trials {
+  // A file that's first seen past its start has already been started, even if it moves no more.
   var trials = Trials {}
-  if leader.move_count() == 0 or follower.move_count() == 0 { return trials }
+  if leader.highest == 0 or follower.highest == 0 { return trials }
 
-  // A file that's first seen past its start has already been started.
   started = follower.points[if follower.points[0].offset == 0 { 1 } else { 0 }].line
   trials.add(leader.last_move_line() <= started, started)
   trials
