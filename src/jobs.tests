@@ -73,3 +73,14 @@ pub fn short_nested_loop(edit machine: Machine, passes: Int, samples_per_pass: I
     machine.read_to_end(customers, 100)
   }
 }
+
+// Goes through the prices once for each batch of 1 to `largest_batch` orders.
+pub fn batched_loop(edit machine: Machine, largest_batch: Int, order_size: Int = 80) {
+  orders = machine.open("orders", 40 * largest_batch * order_size)
+  prices = machine.open("prices", 200 * 40)
+  while not machine.is_at_end(orders) {
+    machine.read(orders, order_size * (1 + machine.rng.below(largest_batch)))
+    machine.seek(prices, 0)
+    machine.read_to_end(prices, 40)
+  }
+}

@@ -36,6 +36,13 @@ test "a nested loop" {
   ]
 }
 
+test "a pass for each batch of orders isn't one for every order" {
+  expect story_of(machine => jobs.batched_loop(edit machine, largest_batch: 6)) == [
+    "Probably a nested loop: `prices` (40-byte records) is gone through again whenever the job "
+      + "reads on in `orders` (80-byte records), which may be by several records at a time.",
+  ]
+}
+
 test "a sort, whose buffer size isn't called a record size" {
   expect story_of(machine => {
     machine.read_to_end(machine.open("in", 4096 * 500, :read_write), 4096)
