@@ -43,6 +43,23 @@ test "a pass for each batch of orders isn't one for every order" {
   ]
 }
 
+type Batch = Int where 1 <= it <= 8
+
+test "a pass is for every record just if the job takes one at a time, in every run" (
+  fitting_batch: Batch,
+  withheld_batch: Batch,
+  reads_blocks: Bool,
+) {
+  story = story_of(machine => {
+    batch = if machine.run_number == 3 { withheld_batch } else { fitting_batch }
+    jobs.batched_loop(edit machine, batch, order_size: if reads_blocks { 4096 } else { 80 })
+  })
+
+  expect story.size == 1 and story[0].starts_with("Probably a nested loop")
+  expect story[0].contains("every record")
+    == (fitting_batch == 1 and withheld_batch == 1 and not reads_blocks)
+}
+
 test "a sort, whose buffer size isn't called a record size" {
   expect story_of(machine => {
     machine.read_to_end(machine.open("in", 4096 * 500, :read_write), 4096)
