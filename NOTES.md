@@ -35,6 +35,8 @@
   both its files to be confirmed.
 - Files are called a merge only if they all move while one of them advances. A file that's matched
   with two others in turn is in two merges.
+- A nested loop is only said to be for every record if 9 in 10 of the outer file's moves are one
+  record long, on each side of the split.
 - A motion is only fitted for a file that was open in more than half of the fitting runs.
 - A stride is at least 2 bytes, and ignores moves to or from either end of the file. It's also
   flagged as a possible buffer size if the file doesn't end on a whole stride.

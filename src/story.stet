@@ -3,6 +3,7 @@ import ./inference { Inference }
 import ./motion { Motion }
 import ./proposals
 import ./relation { Relation }
+import ./stride
 import ./trace { Cursor }
 import ./wording { counted, label, listed }
 
@@ -27,6 +28,11 @@ fn record_size(inference: Inference, cursor: Cursor) -> Int? {
 
   stride = try inference.strides.get(cursor)
   if stride.buffer_sign is none { stride.bytes } else { none }
+}
+
+fn reads_single_records(inference: Inference, cursor: Cursor) -> Bool {
+  record_size(inference, cursor) is some(size)
+    and stride.is_single_step(cursor, inference.split, size)
 }
 
 fn with_records(inference: Inference, cursor: Cursor) -> Text {
@@ -86,8 +92,11 @@ fn relation_sentence(
   match relation {
     :lookup =>
       "Probably {action} in {driven} for every record of {driver}, as far as samples can tell."
-    :rewind =>
+    :rewind if reads_single_records(inference, leader) =>
       "Probably a nested loop: {driven} is gone through again for every record of {driver}."
+    :rewind =>
+      "Probably a nested loop: {driven} is gone through again whenever the job reads on in "
+        + "{driver}, which may be by several records at a time."
     :together => match motion_of(inference, follower) {
       some(:jumps) => "Probably {action} in {driven} for some of the records of {driver}."
       some(:rescan) => "{driven} is gone through again and again while {driver} is scanned."

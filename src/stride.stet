@@ -120,6 +120,14 @@ fn cite(run: Run, moves: [Move], bytes: StrideBytes) -> List<Citation> {
   [first_citation, Citation { run: run.number, move: last }]
 }
 
+fn count_moves(runs: [Run], cursor: Cursor, passes: fn(Move) -> Bool) -> List<Tally> {
+  runs.map(run => {
+    moves = inner_moves(run, cursor)
+    passed = moves.count(passes)
+    Tally { passed, failed: moves.size - passed }
+  })
+}
+
 // Counts the offsets that fall this far past a multiple of the stride.
 fn remainder_tallies(
   runs: [Run],
@@ -127,11 +135,7 @@ fn remainder_tallies(
   bytes: StrideBytes,
   remainder: Int,
 ) -> List<Tally> {
-  runs.map(run => {
-    moves = inner_moves(run, cursor)
-    passed = moves.count(move => move.to.offset % bytes == remainder)
-    Tally { passed, failed: moves.size - passed }
-  })
+  count_moves(runs, cursor, move => move.to.offset % bytes == remainder)
 }
 
 // Returns the commonest remainder in the fitting runs, if it holds on the withheld ones too.
@@ -215,4 +219,11 @@ pub fn find(cursor: Cursor, split: Split) -> Stride? {
   for run in split.withheld { cited.append(cite(run, inner_moves(run, cursor), bytes)) }
 
   Stride { bytes, remainder, buffer_sign: buffer_sign(bytes, is_even), cited, evidence: confirmed }
+}
+
+// Whether the cursor advances by just this many bytes at a time, on both sides of the split.
+pub fn is_single_step(cursor: Cursor, split: Split, bytes: Int) -> Bool {
+  [split.fitting, split.withheld].all(runs => {
+    evidence.holds(count_moves(runs, cursor, move => move.distance() == bytes), usual_min_trials)
+  })
 }
