@@ -92,6 +92,16 @@ test "a file that's copied backward" {
     == ["`out` is written as the job reads `in`.", "`in` is scanned from back to front."]
 }
 
+test "a file that's copied to the back of its output first" {
+  expect story_of(machine => {
+    (input, out) = (machine.open("in", 4096 * 500), machine.open("out", 4096 * 500, :write))
+    for block in reverse 0..500 {
+      machine.read(input, 4096)
+      machine.seek(out, block * 4096)
+    }
+  }) == ["`in` is scanned from front to back.", "`out` is scanned from back to front."]
+}
+
 test "a file on its own" {
   expect story_of(machine => machine.read_to_end(machine.open("a", 80_000), 80))
     == ["`a` (80-byte records) is scanned from front to back."]
