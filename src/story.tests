@@ -102,6 +102,33 @@ test "a file that's copied to the back of its output first" {
   }) == ["`in` is scanned from front to back.", "`out` is scanned from back to front."]
 }
 
+data Walk { access: trace.Access, way: Motion }
+
+test "the summary names every file whose way of moving was confirmed" (walks: [Walk; 3]) {
+  runs = simulated.runs(3, machine => {
+    files = List.filled_by(walks.size, at => machine.open("{at}", 400 * 80, walks[at].access))
+    for step in 0..400 {
+      for file in files {
+        machine.seek(
+          file,
+          80 * match walks[file].way {
+            :scan => step
+            :backward_scan => 399 - step
+            :rescan => step % 100
+            :jumps => machine.rng.below(400)
+          },
+        )
+      }
+    }
+  })
+
+  inferred = inference.infer(runs)
+  story = sentences(inferred).join("\n")
+  for cursor in inferred.cursors {
+    expect story.contains("`{cursor.file}`") == (inferred.motion_finding(cursor) is not none)
+  }
+}
+
 test "a file on its own" {
   expect story_of(machine => machine.read_to_end(machine.open("a", 80_000), 80))
     == ["`a` (80-byte records) is scanned from front to back."]
