@@ -136,10 +136,13 @@ table motion_phrase(motion: Motion) -> Str {
 // Says how a cursor moves, unless another sentence implies that.
 fn motion_sentence(inference: Inference, cursor: Cursor) -> Text? {
   motion = try motion_of(inference, cursor)
+
+  // A tie to a backward scan may have no sentence.
   is_tied = inference.findings.any(finding => {
     finding.pattern is :related(leader, relation, follower)
       and relation is not :later
       and (leader == cursor or follower == cursor)
+      and [leader, follower].all(each => motion_of(inference, each) != :backward_scan)
   })
 
   is_implied = match motion {
