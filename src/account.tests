@@ -1,3 +1,4 @@
+import system
 import ./jobs
 import ./simulated { Machine }
 
@@ -91,6 +92,33 @@ test "many work files outside the data folder share a row, and data files never 
 
   expect account.contains("`/tmp/`   30 files open here, and never seen to move\n")
   expect account.count("`part-") == 10
+}
+
+test "the reader and the writer of one file are told apart" {
+  account = account_of(machine => {
+    (input, out) = (machine.open("a", 4096 * 500), machine.open("a", 4096 * 500, :write))
+    for _ in 0..500 {
+      machine.read(input, 4096)
+      machine.write(out, 4096)
+    }
+  })
+
+  expect account.contains("- `a` (writing) is written as the job reads `a` (reading).\n")
+  expect account.contains("`a` (writing) moves all the while that `a` (reading) advances.")
+  expect account.contains("  `a` (reading)  `a` (writing)\n")
+  expect account.contains("    `a` (reading)  |")
+    and account.contains("### `a`, open for writing\n")
+}
+
+test "so are two names in Latin-1, and a name can't break out of its quotes" {
+  account = account_of(machine => {
+    for name in [[u8(0xe4)], [u8(0xf6)]] { _ = machine.open(system.decode_file_name(name), 10) }
+    _ = machine.open("a` **b**", 10)
+    machine.work(100)
+  })
+
+  expect account.contains("`\\xe4`") and account.contains("`\\xf6`")
+  expect account.contains("`a\\x60 **b**`")
 }
 
 test "a mapped file is listed as that" {
