@@ -121,6 +121,43 @@ test "so are two names in Latin-1, and a name can't break out of its quotes" {
   expect account.contains("`a\\x60 **b**`")
 }
 
+const name_parts: List<Text> = [
+  "a",
+  "`",
+  "\\",
+  "\n",
+  "\t",
+  "\\x0a",
+  "\u{10fee4}",
+  "\u{10fef6}",
+  "\u{e4}",
+  "\u{fffd}",
+  "\u{200e}",
+]
+
+type NamePart = Int where 0 <= it < 11
+
+data Opening { name: [NamePart; 2], access: trace.Access }
+
+test "no two cursors have the same label, and each name stays in its quotes" (
+  openings: [Opening; 6],
+) {
+  account = account_of(machine => {
+    files = openings.map(each => {
+      machine.open(each.name.map(part => copy name_parts[part]).join(""), 8000, each.access)
+    })
+
+    for _ in 0..50 {
+      for file in files { machine.read(file, 80) }
+    }
+  }, run_count: 1)
+
+  labels =
+    account.lines().filter(line => line.ends_with("|")).map(row => copy row.cut('|').0.trim())
+  expect Set.of(labels).size == openings.size
+  expect labels.all(each => each.count("`") == 2)
+}
+
 test "a mapped file is listed as that" {
   var runs = simulated.runs(2, machine => machine.work(1000))
   runs[0].start.data_files = [trace.DataFile { name: "rates", size: 800 }]
