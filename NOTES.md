@@ -42,6 +42,8 @@
   flagged as a possible buffer size if the file doesn't end on a whole stride.
 - A file that's open for both reading and writing counts as an output if it grew.
 - Descriptors on one file count as one until they're seen at different offsets.
+- A file that's opened for more than one purpose is labeled with each, as in "`a` (writing)". In a
+  name, a backtick, a backslash or a byte that can't be printed is shown as in `\xe4`.
 - Only regular files are sampled. One that's outside the data folder goes by its absolute path, or by
   the name of a link to it in that folder. Over 5 unexplained ones in a folder share a row.
 - A descriptor is left out of a sample if it's seen to change files during it, or if its path leads

@@ -1,4 +1,5 @@
 // Writes the proposed account of a job, in Markdown. Each function returns paragraphs.
+import printf
 import ./evidence { usual_min_trials }
 import ./excerpt
 import ./inference { Inference }
@@ -9,14 +10,14 @@ import ./runs { Run }
 import ./story
 import ./stride { Stride }
 import ./trace { Cursor }
-import ./wording { columns, counted, label, listed, quoted, rounded, score }
+import ./wording { columns, counted, label, listed, quoted, rounded, score, short_label }
 
 fn run_row(run: Run, use: Str) -> List<Text> {
   [
     trace.file_name(run.number),
     use,
     counted(run.end.samples, "sample"),
-    "{quoted(run.start.command.join(" "))} {run.end.exit.describe()}",
+    "`{printf.replace_control_chars(run.start.command.join(" "))}` {run.end.exit.describe()}",
   ]
 }
 
@@ -124,8 +125,10 @@ table relation_trials(relation: Relation) -> Str {
 fn finding_paragraphs(inference: Inference, finding: Finding) -> List<Text> {
   (meaning, trials) = match finding.pattern {
     :moves(_, motion) => (copy motion_meaning(motion), motion_trials(motion))
-    :related(leader, relation, follower) =>
-      (relation_meaning(label(leader), relation, label(follower)), relation_trials(relation))
+    :related(leader, relation, follower) => (
+      relation_meaning(label(inference, leader), relation, label(inference, follower)),
+      relation_trials(relation),
+    )
   }
 
   // A pace comes right after its pair's `together`, whose excerpt shows it too.
@@ -137,7 +140,7 @@ fn finding_paragraphs(inference: Inference, finding: Finding) -> List<Text> {
   [
     meaning,
     score(finding.evidence, trials),
-    excerpt.around(run, finding.pattern.cursors(), finding.example_line),
+    excerpt.around(inference, run, finding.pattern.cursors(), finding.example_line),
   ]
 }
 
@@ -153,7 +156,7 @@ fn file_sections(inference: Inference) -> List<Text> {
   var paragraphs = List<Text>()
   for cursor in inference.cursors {
     if not inference.explains(cursor) { continue }
-    paragraphs.push("### {label(cursor)}, open for {cursor.access.purpose}")
+    paragraphs.push("### {short_label(cursor)}, open for {cursor.access.purpose}")
     paragraphs.push(reach(inference.runs, cursor))
     match inference.motion_finding(cursor) {
       some(finding) => paragraphs.append(finding_paragraphs(inference, finding))
@@ -200,7 +203,7 @@ fn unexplained_cursor_rows(inference: Inference) -> List<List<Text>> {
 
     for cursor in cursors {
       seen = "open for {cursor.access.purpose}, and {movement(inference.runs, [cursor])}"
-      rows.push([label(cursor), seen])
+      rows.push([short_label(cursor), seen])
     }
   }
 
@@ -257,7 +260,7 @@ fn chart_section(inference: Inference) -> List<Text> {
     inference.explains(cursor) or (is_busy and not trace.is_outside(cursor.file))
   })
 
-  chart = excerpt.chart(run, cursors) else return []
+  chart = excerpt.chart(inference, run, cursors) else return []
   section("Offsets over time", [
     "This is {trace.file_name(run.number)}, from left to right. A low bar is the start of a file, "
       + "a full one is the furthest offset seen, and a gap means that it wasn't open.",

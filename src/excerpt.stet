@@ -1,5 +1,6 @@
 // Shows parts of a trace, in support of a finding.
 import unicode
+import ./inference { Inference }
 import ./runs { Run, Track }
 import ./trace { Cursor }
 import ./wording { columns, label }
@@ -8,7 +9,7 @@ const points_each_side = 2
 
 // Returns a table of the cursors' offsets, at their last moves before `line` and their first from
 // it on. A dash means that a file hadn't been seen yet, or was closed.
-pub fn around(run: Run, cursors: [Cursor], line: Size) -> Text {
+pub fn around(inference: Inference, run: Run, cursors: [Cursor], line: Size) -> Text {
   tracks = cursors.map(cursor => run.tracks.get(cursor) else panic("a trial saw it in this run"))
   var lines = List<Size>()
   for track in tracks {
@@ -21,7 +22,7 @@ pub fn around(run: Run, cursors: [Cursor], line: Size) -> Text {
   lines.dedup()
 
   var rows: List<List<Text>> = [["trace", "line", "ms"]]
-  rows[0].append(cursors.map(cursor => label(cursor)))
+  rows[0].append(cursors.map(cursor => label(inference, cursor)))
   for shown in lines {
     milliseconds = F64(run.micros_at(shown)) / 1000.0
     var row: List<Text> = [trace.file_name(run.number), "{shown}", milliseconds.to_fixed(2)]
@@ -49,7 +50,7 @@ fn bar(track: Track, line: Size) -> Text {
 }
 
 // Draws each cursor's offset at even intervals through a run. Returns none if it has none of them.
-pub fn chart(run: Run, cursors: [Cursor]) -> Text? {
+pub fn chart(inference: Inference, run: Run, cursors: [Cursor]) -> Text? {
   duration = F64(run.micros_at(run.times.size))
   lines = List.filled_by(chart_width, column => {
     time = duration * (F64(column) + 0.5) / F64(chart_width)
@@ -58,7 +59,7 @@ pub fn chart(run: Run, cursors: [Cursor]) -> Text? {
 
   rows = cursors.filter_map(cursor => {
     track = try run.tracks.get(cursor)
-    row: List<Text> = [label(cursor), "|{lines.map(line => bar(track, line)).join("")}|"]
+    row: List<Text> = [label(inference, cursor), "|{lines.map(line => bar(track, line)).join("")}|"]
     row
   })
 

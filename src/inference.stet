@@ -98,3 +98,10 @@ pub fn Inference.motion_finding(self, cursor: Cursor) -> read Finding? {
 pub fn Inference.explains(self, cursor: Cursor) -> Bool {
   @strides.has(cursor) or @motion_finding(cursor) is not none
 }
+
+// Whether this cursor's file was opened for another purpose too.
+pub fn Inference.has_other_access(self, cursor: Cursor) -> Bool {
+  first = @cursors.partition_point(other => other.file < cursor.file)
+  end = @cursors.partition_point(other => other.file <= cursor.file)
+  @cursors[first..end].any(other => other.access != cursor.access)
+}

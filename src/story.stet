@@ -36,8 +36,8 @@ fn reads_single_records(inference: Inference, cursor: Cursor) -> Bool {
 }
 
 fn with_records(inference: Inference, cursor: Cursor) -> Text {
-  size = record_size(inference, cursor) else return label(cursor)
-  "{label(cursor)} ({size}-byte records)"
+  size = record_size(inference, cursor) else return label(inference, cursor)
+  "{label(inference, cursor)} ({size}-byte records)"
 }
 
 // Returns the groups of scanned inputs that advance together. Each is a leader and its followers,
@@ -116,7 +116,7 @@ fn relation_sentence(
 fn output_sentence(inference: Inference, output: Cursor) -> Text? {
   if not is_output(inference, output) or motion_of(inference, output) != :scan { return none }
 
-  inputs = sources(inference, output).map(input => label(input))
+  inputs = sources(inference, output).map(input => label(inference, input))
   manner = if inputs.is_empty() {
     "from front to back"
   } else {

@@ -1,15 +1,35 @@
 // Small pieces of the account's English.
-import printf
+import system
 import unicode
 import ./evidence { Evidence }
+import ./inference { Inference }
 import ./trace { Cursor }
 
-// The job chooses its files' names, which could otherwise forge lines or drive the terminal.
-pub fn quoted(name: Str) -> Text { "`{printf.replace_control_chars(name)}`" }
+// The job chooses its files' names, which could otherwise forge lines, drive the terminal or end
+// their quotes. Unlike a placeholder, an escape keeps two names apart.
+pub fn quoted(name: Str) -> Text {
+  var text = "`"
+  for char in name.chars {
+    if char.is_unsafe_to_print() or char is '`' | '\\' {
+      for byte in system.raw_name_bytes("{char}") { text.add("\\x{Int(byte).hex(2)}") }
+    } else {
+      text.push_char(char)
+    }
+  }
 
-pub fn label(cursor: Cursor) -> Text {
+  text + "`"
+}
+
+// For a heading or a row that goes on to say what the file is open for.
+pub fn short_label(cursor: Cursor) -> Text {
   name = quoted(cursor.file)
   if cursor.number == 1 { name } else { "{name} (opening {cursor.number})" }
+}
+
+// Returns a name that no other cursor has.
+pub fn label(inference: Inference, cursor: Cursor) -> Text {
+  if not inference.has_other_access(cursor) { return short_label(cursor) }
+  "{short_label(cursor)} ({cursor.access.purpose})"
 }
 
 pub fn counted(count: Int, noun: Str) -> Text {
@@ -45,5 +65,5 @@ pub fn columns(rows: [List<Text>], alignments: [unicode.Align] = []) -> Text {
 
 expect listed(["a"]) == "a" and listed(["a", "b", "c"]) == "a, b and c"
 expect counted(1, "byte") == "1 byte" and counted(4096, "byte") == "4,096 bytes"
-expect quoted("a\n# b") == "`a\u{fffd}# b`"
+expect quoted("a\n# b") == "`a\\x0a# b`"
 expect [0.0123, 1.0, 26.4, 512.0].map(rounded) == ["0.012", "1.0", "26", "512"]
