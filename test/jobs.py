@@ -1,8 +1,10 @@
 """Small batch jobs whose shapes are known. `make` creates their files, in the folder data."""
+import ctypes
 import mmap
 import os
 import random
 import sys
+import threading
 import time
 
 ORDER, CUSTOMER, PRICE, LINE, HEADER = 80, 120, 36, 133, 50
@@ -98,6 +100,19 @@ def reuse():
     while time.monotonic() < end:
         os.dup2(numbers.fileno(), 9)
         os.dup2(many.fileno(), 9)
+
+
+def outlive():
+    """Ends its first thread, as a main that calls pthread_exit does, and reads in another."""
+    def work():
+        time.sleep(0.2)
+        numbers = raw("numbers")
+        numbers.read(1000)
+        time.sleep(0.5)
+        os._exit(0)
+
+    threading.Thread(target=work).start()
+    ctypes.CDLL(None).pthread_exit(None)
 
 
 globals()[sys.argv[1]]()

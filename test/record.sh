@@ -41,6 +41,10 @@ if grep -q '^ino:' /proc/self/fdinfo/0; then
   expect_no_text reused/run-1.jsonl '"file":"many","access":"read","number":2'
 fi
 
+# A process is still followed once its first thread has ended.
+expect_exit 0 "$PROGRAM" record --data data --traces outlived python3 "$here/jobs.py" outlive
+expect_text outlived/run-1.jsonl ',1000,5000]'
+
 # Each run reads --input from its start, and an argument needn't be UTF-8.
 expect_exit 0 "$PROGRAM" record --data data --traces input --runs 2 --input data/numbers \
   sh -c 'read a; printf "%s%s " "$a" "$0"' "$(printf '\377')"
