@@ -35,3 +35,13 @@ pub fn close(pid: Int, number: Int) {
   io.remove("/proc/{pid}/fd/{number}")
   io.remove("/proc/{pid}/fdinfo/{number}")
 }
+
+// A thread has a folder of its own too, though /proc doesn't list it.
+pub fn add_thread(pid: Int, thread: Int, children: Str = "") {
+  add_process(thread)
+  io.make_folders("/proc/{pid}/task/{thread}")
+  io.save("/proc/{pid}/task/{thread}/children", children)
+}
+
+// Leaves a thread with no command line, as Linux does from when it starts to exit.
+pub fn end_thread(thread: Int) { io.save("/proc/{thread}/cmdline", "") }

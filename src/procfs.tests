@@ -27,6 +27,26 @@ test "a snapshot covers descendants, and passes over one that has exited" {
   expect not snapshot(10).is_partial
 }
 
+test "a process's files and children are seen once, as long as any of its threads is alive" {
+  add_process(10)
+  add_process(20)
+  fake_proc.add_thread(10, 11)
+  fake_proc.add_thread(10, 12, children: "20 ")
+  open(20, 3, "b", 160)
+
+  survivors = each(1..8)  // A bit for each thread.
+  for bit, thread in [10, 11, 12] {
+    if (survivors >> bit) % 2 == 1 {
+      open(thread, 3, "a", 80)
+    } else {
+      fake_proc.end_thread(thread)
+      if each(false, true) { Fs.denied.push("/proc/{thread}/fd") }  // As it is for all but root.
+    }
+  }
+
+  expect positions(10) == ["/data/a read 80", "/data/b read 160"] and not snapshot(10).is_partial
+}
+
 test "only regular files count" {
   add_process(10)
   file_details.make_symlink("/proc", "/proc/10/fd/3")
