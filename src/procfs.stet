@@ -131,8 +131,14 @@ fn insist<T: Owned>(look: fn() -> T fails io.Error) -> T {
   look()
 }
 
-// Adds a process's files, and returns its children.
-fn Snapshot.add_process(edit self, pid: Int, with_mappings: Bool) -> List<Int> {
+// Threads share their descriptors and mappings, but /proc only shows those under the id of one that
+// hasn't ended. That's usually the first, whose id is the process's.
+fn live_thread(pid: Int, threads: [Int]) -> Int {
+  if threads.size == 1 or is_alive(pid) { return pid }
+  threads.first_where(thread => is_alive(thread)) else pid
+}
+
+fn Snapshot.add_files(edit self, pid: Int, with_mappings: Bool) {
   for number in insist(() => list_numbers("/proc/{pid}/fd")) {
     file = insist(() => Descriptor { pid, number }.open_file()) catch e {
       @note_failure(pid, e)
@@ -143,8 +149,15 @@ fn Snapshot.add_process(edit self, pid: Int, with_mappings: Bool) -> List<Int> {
   }
 
   if with_mappings { @mapped_paths.append(insist(() => mapped_paths(pid))) }
+}
 
-  list_numbers("/proc/{pid}/task").flat_map(thread => {
+// Adds a process's files, and returns its children.
+fn Snapshot.add_process(edit self, pid: Int, with_mappings: Bool) -> List<Int> {
+  threads = insist(() => list_numbers("/proc/{pid}/task"))
+  live = live_thread(pid, threads)
+  @add_files(live, with_mappings) catch e { @note_failure(live, e) }
+
+  threads.flat_map(thread => {
     insist(() => thread_children(pid, thread)) catch io.Error { reason: :missing, .. } { [] }
   })
 }
