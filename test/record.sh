@@ -26,6 +26,12 @@ expect_exit 0 "$PROGRAM" record --data data --traces deleted \
   sh -c 'exec 3> data/work; rm data/work; printf 1234567 >&3; sleep 0.5'
 expect_text deleted/run-1.jsonl ',7,7]'
 
+# An input that's deleted before any sample sees it open still goes by its name.
+seq 1000 1999 > data/consumed
+expect_exit 0 "$PROGRAM" record --data data --traces consumed --every 200ms \
+  sh -c 'sleep 0.02; exec 3< data/consumed; rm data/consumed; read a <&3; sleep 0.7'
+expect_text consumed/run-1.jsonl '{"cursor":{"file":"consumed",'
+
 # A file that's closed as it's being sampled wasn't hidden by the system.
 expect_exit 0 "$PROGRAM" record --data data --traces reopened --every 50us \
   python3 "$here/jobs.py" reopen
