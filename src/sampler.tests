@@ -1,3 +1,4 @@
+import file_details
 import system { FakeDisk }
 import ./fake_proc { add_process, close, open, seek }
 
@@ -96,6 +97,25 @@ test "a file that's deleted while it's open keeps its name" {
   sampler.holders.clear()
   expect sampler.assign_cursors(deleted).map(holder => copy holder.cursor.file)
     == ["(deleted file 1)"]
+}
+
+test "a deleted file is given a data file's name just if it is that file" {
+  io.make_folders("/data/sub")
+  names = ["a", "b", "sub/c"]
+  for name in names { io.save(system.any_path("/data/{name}"), "12345") }
+  var sampler = new_sampler()
+
+  name = each(names)
+  file_details.make_symlink(system.any_path("/data/{name}"), "/proc/10/fd/3")
+  seek(10, 3, 0)
+  var file = OpenFile { ..procfs.snapshot(10).files[0], path: none }
+
+  // A work file may get the inode of a data file that has been removed.
+  is_reused = each(false, true)
+  if is_reused { file.stat.modified.seconds += 1 }
+
+  expect sampler.assign_cursors([file])[0].cursor.file
+    == if is_reused { "(deleted file 1)" } else { name }
 }
 
 test "data files that are mapped into memory are noted, and libraries aren't" {
