@@ -46,6 +46,8 @@
   name, a backtick, a backslash or a byte that can't be printed is shown as in `\xe4`.
 - Only regular files are sampled. One that's outside the data folder goes by its absolute path, or by
   the name of a link to it in that folder. Over 5 unexplained ones in a folder share a row.
+- A file that's deleted before it's sampled keeps its name if it was in the data folder when the run
+  began, and is unchanged. Any other is called "(deleted file N)".
 - A descriptor is left out of a sample if it's seen to change files during it, or if its path leads
   the recorder to a different file.
 - A sample only counts as hidden if /proc refuses the same thing 32 times in a row.

@@ -11,6 +11,7 @@ pub type DataFolder {
   // /proc reports where a link leads, so this has each link's name, by its target's real path.
   links: Map<Text, Text> = Map(),
   pub readonly files: List<DataFile> = [],
+  listed: Map<(Int, Int), (Text, io.Stat)> = Map(),  // Each of `files`, by device and inode.
 }
 
 // Returns the rest of `path`, if that's below `folder`.
@@ -32,6 +33,7 @@ fn DataFolder.add(edit self, entry: io.WalkEntry, traces_path: Str) {
   if stat.kind != :file { return }
   size = trace.Offset.of(stat.size) else panic("a file's size isn't negative")
   @files.push(DataFile { name: entry.name, size })
+  @listed[(stat.device, stat.inode)] = (entry.name, stat)
 }
 
 // A part that can't be read, such as lost+found, needn't stop the job from being recorded.
@@ -59,4 +61,11 @@ pub fn DataFolder.name_of(self, path: Str) -> Text {
   }
 
   path
+}
+
+// Returns the name that a deleted file was listed by. A new file can be given a removed one's
+// inode, so it has to be unchanged too.
+pub fn DataFolder.former_name(self, stat: io.Stat) -> Text? {
+  (name, listed) = try @listed.get((stat.device, stat.inode))
+  if listed == stat { name } else { none }
 }

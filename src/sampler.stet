@@ -39,6 +39,7 @@ fn have_separate_offsets(a: OpenFile, b: OpenFile) -> Bool {
 
 fn Sampler.name_of(edit self, file: OpenFile) -> Text {
   if file.path is some(path) { return @data.name_of(path) }
+  if @data.former_name(file.stat) is some(name) { return name }
   next = @deleted_files.size + 1
   "(deleted file {@deleted_files.get_or_insert((file.stat.device, file.stat.inode), next)})"
 }
