@@ -102,6 +102,18 @@ def reuse():
         os.dup2(many.fileno(), 9)
 
 
+def share():
+    """Keeps going back to a header, through a descriptor that its parent has too."""
+    file = os.open("data/many", os.O_RDONLY)
+    if os.fork():
+        os.wait()
+        return
+    end = time.monotonic() + 1
+    while time.monotonic() < end:
+        os.lseek(file, 0, os.SEEK_SET)
+        os.lseek(file, ORDER * random.randrange(1, 1000), os.SEEK_SET)
+
+
 def outlive():
     """Ends its first thread, as a main that calls pthread_exit does, and reads in another."""
     def work():

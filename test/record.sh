@@ -16,6 +16,12 @@ expect_text shared/run-1.jsonl '{"cursor":{"file":"numbers","access":"read","num
 expect_text shared/run-1.jsonl ',10,5000]'
 expect_no_text shared/run-1.jsonl '"number":2'
 
+# It is still one cursor if its offset keeps leaving one place and coming back.
+expect_exit 0 "$PROGRAM" record --data data --traces header --every 100us \
+  python3 "$here/jobs.py" share
+expect_text header/run-1.jsonl '"file":"many","access":"read","number":1'
+expect_no_text header/run-1.jsonl '"file":"many","access":"read","number":2'
+
 # A file that's opened twice has two.
 expect_exit 0 "$PROGRAM" record --data data --traces twice \
   sh -c 'exec 3< data/numbers 4< data/numbers; read a <&3; sleep 0.5'
