@@ -1,4 +1,5 @@
 import file_details
+import random
 import system { FakeDisk }
 import ./fake_proc { add_process, close, open, seek }
 
@@ -73,6 +74,43 @@ test "a shared offset that moves between readings is still one cursor" {
   }
 
   expect not have_separate_offsets(a, b)
+}
+
+type Way = still | scanning | jumping | revisiting
+
+// Returns the offset at a step, where each step is one reading of either descriptor.
+fn Way.offset(self, step: Int, edit rng: random.Rng) -> Int {
+  match self {
+    :still => 40_040
+    :scanning => 80 * step
+    :jumping => 80 * rng.below(1000)
+    :revisiting => 80 * rng.below(2) * rng.below(1000)
+  }
+}
+
+// Whether two descriptors are called separate, if readings of them in turn give these offsets.
+fn are_called_separate(offset_at: fn(Int) -> Int) -> Bool {
+  (a, b) = open_in_both()
+  for step in 0..100 {
+    Fs.read.answer_next(:ok(copy "pos: {offset_at(step)}\nflags: 0\nino: {a.stat.inode}".bytes))
+  }
+
+  have_separate_offsets(a, b)
+}
+
+test "a shared offset is one cursor, however it moves" (way: Way, seed: Int) {
+  var rng = random.new(seed)
+  expect not are_called_separate(step => way.offset(step, edit rng))
+}
+
+test "two offsets are told apart if one is still, or keeps ahead of the other" (seed: Int) {
+  var rng = random.new(seed)
+  (way, side) = (each(Way.scanning, Way.jumping, Way.revisiting), each(0, 1))
+  is_ahead = each(false, true)
+  expect are_called_separate(step => {
+    if step % 2 == side { return way.offset(step, edit rng) }
+    if is_ahead { 80_000 + 80 * step } else { Way.still.offset(step, edit rng) }
+  })
 }
 
 test "a descriptor that has gone on to another file isn't a second opening of the first" {
