@@ -41,7 +41,8 @@
 - A stride is at least 2 bytes, and ignores moves to or from either end of the file. It's also
   flagged as a possible buffer size if the file doesn't end on a whole stride.
 - A file that's open for both reading and writing counts as an output if it grew.
-- Descriptors on one file count as one until they're seen at different offsets.
+- Descriptors on one file count as one until 48 readings in a row show them at different offsets,
+  with one standing still or staying ahead.
 - A file that's opened for more than one purpose is labeled with each, as in "`a` (writing)". In a
   name, a backtick, a backslash or a byte that can't be printed is shown as in `\xe4`.
 - Only regular files are sampled. One that's outside the data folder goes by its absolute path, or by

@@ -26,15 +26,38 @@ fn is_same_use(a: OpenFile, b: OpenFile) -> Bool {
   a.stat.is_same_file(b.stat) and a.info.access == b.info.access
 }
 
-// Descriptors share one offset after a dup or a fork, and /proc doesn't say which do. Two reads of
-// a shared offset can differ too, if the job is moving it. So two descriptors only count as
-// separate once one has stood still on both sides of a different reading from the other.
-fn have_separate_offsets(a: OpenFile, b: OpenFile) -> Bool {
-  (a1, b1) = (a.current_offset(), b.current_offset())
-  (a2, b2) = (a.current_offset(), b.current_offset())
+// Takes readings of two descriptors in turn. They look separate if they never agree, and either one
+// stands still or one stays ahead.
+fn look_separate(readings: [Offset]) -> Bool {
+  var is_still = [true, true], stays_ahead = true
+  for at in 1..readings.size {
+    if readings[at] == readings[at - 1] { return false }
+    if at < 2 { continue }
+    if readings[at] != readings[at - 2] { is_still[at % 2] = false }
+    if (readings[at] > readings[at - 1]) == (readings[at - 1] > readings[at - 2]) {
+      stays_ahead = false
+    }
+  }
 
-  // One that has just been closed or reused shows nothing either way.
-  [a1, b1, a2, b2].all(offset => offset is not none) and b1 != a2 and (a1 == a2 or b1 == b2)
+  is_still[0] or is_still[1] or stays_ahead
+}
+
+// One offset that jumps at random looks separate for this long less than once in a billion tries.
+const readings_to_separate = 48
+
+// Descriptors share one offset after a dup or a fork, and /proc doesn't say which do. Two reads of
+// a shared offset can differ too, if the job is moving it, and it may well come back to one place.
+fn have_separate_offsets(a: OpenFile, b: OpenFile) -> Bool {
+  var readings = List<Offset>()
+  for turn in 0..readings_to_separate {
+    offset = if turn % 2 == 0 { a.current_offset() } else { b.current_offset() }
+
+    // One that has just been closed or reused shows nothing either way.
+    readings.push(offset else return false)
+    if not look_separate(readings) { return false }
+  }
+
+  true
 }
 
 fn Sampler.name_of(edit self, file: OpenFile) -> Text {
