@@ -153,6 +153,16 @@ test "two files that are matched with a third in turn aren't side by side with e
   expect merges[1].contains("2 sorted files: `n` and `{master}` are")
 }
 
+test "a merge isn't lost because the file that's named first starts a little early" {
+  expect story_of(machine => {
+    files = ["a", "b", "c"].map(name => machine.open(name, 4096 * 1000))
+    for _ in 0..(if machine.run_number == 3 { 240 } else { 160 }) { machine.read(files[0], 4096) }
+    for _ in 0..400 {
+      for file in files { machine.read(file, 4096) }
+    }
+  }).any(sentence => sentence.contains("3 sorted files"))
+}
+
 // The phases of a job during which it scans a file.
 type Phase = Int where 0 <= it < 4
 data Use { first: Phase, last: Phase }
