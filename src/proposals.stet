@@ -49,34 +49,50 @@ fn fit_scans(leader: Cursor, follower: Cursor, fitting: [Run]) -> List<Pattern> 
   if fit_pace(leader, follower, fitting) is some(pace) { [together, pace] } else { [together] }
 }
 
-// Ties inputs to inputs, and outputs to outputs. A merge of 50 files has 1,225 pairs, so a scan
-// that already follows another isn't tried as a leader.
-fn relate_peers(scans: [Mover], fitting: [Run]) -> List<Pattern> {
-  var patterns = List<Pattern>(), followers = Set<Cursor>()
-  for leader in scans {
-    if followers.has(leader.cursor) { continue }
-    for peer in scans {
-      if peer.is_output != leader.is_output or peer.cursor == leader.cursor { continue }
-      ties = fit_scans(leader.cursor, peer.cursor, fitting)
-      if not ties.is_empty() { _ = followers.add(peer.cursor) }
-      patterns.append(ties)
+fn leads(leader: Cursor, follower: Cursor, fitting: [Run]) -> Bool {
+  leader != follower and fit(leader, :together, follower, fitting) is not none
+}
+
+fn failures(leader: Cursor, follower: Cursor, fitting: [Run]) -> Int {
+  Pattern.related(leader, :together, follower).tallies(fitting).sum(tally => tally.failed)
+}
+
+// A leader that outlasts its follower may only just pass, and then fail on other data. So it gives
+// way if their tie fails less the other way around, by more than one trial in each run.
+fn gives_way(leader: Cursor, follower: Cursor, fitting: [Run]) -> Bool {
+  leads(follower, leader, fitting)
+    and failures(leader, follower, fitting) - failures(follower, leader, fitting) > fitting.size
+}
+
+// Ties inputs to inputs, or outputs to outputs. A merge of 50 files has 1,225 pairs, so a scan that
+// already follows another isn't tried as a leader.
+fn relate_peers(peers: [Cursor], fitting: [Run]) -> List<Pattern> {
+  var patterns = List<Pattern>(), untried = Set.of(peers)
+  for leader in peers {
+    if not untried.swap_remove(leader) { continue }
+    followers = peers.filter(peer => leads(leader, peer, fitting))
+    if followers.any(peer => untried.has(peer) and gives_way(leader, peer, fitting)) { continue }
+    for follower in followers {
+      _ = untried.swap_remove(follower)
+      patterns.append(fit_scans(leader, follower, fitting))
     }
   }
 
   patterns
 }
 
-// Either one may lead, since an input or an output can finish long before the other.
-fn relate_outputs(scans: [Mover], fitting: [Run]) -> List<Pattern> {
-  var patterns = List<Pattern>()
-  for output in scans {
-    if not output.is_output { continue }
-    for input in scans {
-      if input.is_output { continue }
-      ties = fit_scans(input.cursor, output.cursor, fitting)
-      patterns.append(
-        if ties.is_empty() { fit_scans(output.cursor, input.cursor, fitting) } else { ties }
-      )
+fn relate_scans(scans: [Mover], fitting: [Run]) -> List<Pattern> {
+  inputs = scans.filter(scan => not scan.is_output).map(scan => copy scan.cursor)
+  outputs = scans.filter(scan => scan.is_output).map(scan => copy scan.cursor)
+  var patterns = relate_peers(inputs, fitting) + relate_peers(outputs, fitting)
+  for output in outputs {
+    // Either one may lead, since an input or an output can finish long before the other.
+    for input in inputs {
+      if leads(input, output, fitting) and not gives_way(input, output, fitting) {
+        patterns.append(fit_scans(input, output, fitting))
+      } else {
+        patterns.append(fit_scans(output, input, fitting))
+      }
     }
   }
 
@@ -113,8 +129,7 @@ pub fn propose(cursors: [Cursor], fitting: [Run]) -> List<Pattern> {
   movers = cursors.filter_map(cursor => fit_motion(cursor, fitting))
   scans = movers.filter(mover => mover.motion is :scan | :backward_scan)
   var patterns = movers.map(mover => Pattern.moves(mover.cursor, mover.motion))
-  patterns.append(relate_peers(scans, fitting))
-  patterns.append(relate_outputs(scans, fitting))
+  patterns.append(relate_scans(scans, fitting))
   for driver in scans {
     if driver.is_output { continue }
     patterns.append(movers.filter_map(driven => fit_driver(driver.cursor, driven, fitting)))
