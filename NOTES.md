@@ -9,6 +9,15 @@
 - **May a stride have exceptions?** It divides every difference that is cited for it. Up to 1 in 10
   of a file's differences may be left uncited, and the account says how many were. Otherwise one
   stray seek would hide a record size.
+- **When is a lookup "for every record"?** The summary says so, "as far as samples can tell", if
+  each sampled advance has a jump. A job that reads through a buffer and looks up 1 record in 10
+  gets those words too. Demanding advances of one record would deny them to nearly every real job.
+- **Should a run wait for work that's left in the background?** It doesn't, so that work isn't
+  sampled, and with `--runs` several copies of it can change the same files at once. Waiting would
+  never end for a job that starts a daemon.
+- **Should a trace hold the files' final sizes?** It has only the sampled ones, so an output that's
+  written through a 300-byte buffer is said to have 300-byte records. That bends rule 2. Its final
+  size would usually give it away, but traces that are already saved don't have that.
 
 ## Rules that must always hold
 1. A stride that I'm shown divides every offset difference that is cited for it.
@@ -39,7 +48,7 @@
   record long, on each side of the split.
 - A motion is only fitted for a file that was open in more than half of the fitting runs.
 - A stride is at least 2 bytes, and ignores moves to or from either end of the file. It's also
-  flagged as a possible buffer size if the file doesn't end on a whole stride.
+  flagged as a possible buffer size if the file, as it was sampled, doesn't end on a whole stride.
 - A file that's open for both reading and writing counts as an output if it grew.
 - Descriptors on one file count as one until 48 readings in a row show them at different offsets,
   with one standing still or staying ahead.

@@ -42,17 +42,25 @@ The exit code is 0 on success, 1 if the job failed, and 2 for any other error.
 - A library's buffer hides the records inside it. A stride that may be a buffer's is flagged.
 - pread, pwrite and memory mappings move no offset, so a still file is never called unused.
 - Rescans that are quicker than a few samples look like lookups. Try a shorter `--every`.
+- A lookup "for every record" means one for each advance that was sampled. If the job reads many
+  records at a time, it may be looking up only some of them.
+- An output's last write is seldom sampled, so an output buffer of an unusual size, under 500 bytes,
+  can pass for a record.
+- Two openings of one file count as one for as long as both jump about without a pause.
 - It follows the job and its descendants, but not a process whose parent has exited, or a server
-  that works on the job's behalf.
+  that works on the job's behalf. A run ends when the command does, so if that leaves its work in
+  the background, `--runs` starts the next copy while the last is still going.
 
 ## What's proved, and what's tested
 Proved, and where each proof stops:
 - A stride divides every offset difference that is cited for it. That the table prints those
   differences is only tested.
 - A stride is marked as a possible buffer size if it's 500 bytes or more, or a power of two, or if
-  the file's size in any run is out of step with it. A marked stride is worded as a possible buffer
-  size, and gives the summary no record size. Working out a header's size, and putting those words
-  into the account, are only tested.
+  the largest size sampled in any run is out of step with it. A marked stride is worded as a
+  possible buffer size, and gives the summary no record size. Putting those words into the account
+  is only tested.
+- A header's size is only given if 9 in 10 offsets agree with it, both in the fitting runs and in
+  the withheld ones. Finding it is only tested.
 - No run is both fitted and withheld, and two runs are enough to have one of each.
 - Every stride, motion and relationship that's found was proposed from the fitting runs alone, and
   passed at least 9 in 10 of its trials on the withheld runs. It carries each side's own counts.
@@ -60,9 +68,9 @@ Proved, and where each proof stops:
   summary says no more than was found, are only tested.
 - The recorder sends the job no signal but a SIGINT, SIGQUIT, SIGTERM or SIGHUP that it has just
   received. Once the job has started, the recorder waits for it, even if the trace can't be saved.
-  That doesn't hold if the recorder panics or is killed, which kills the job. Its code for watching
-  has no bad index or out-of-range number, but a counter, a library or a written `panic` isn't
-  covered.
+  That doesn't hold if the recorder panics or is killed, which kills the job. That it survives each
+  signal that can be caught is only tested. Its code for watching has no bad index or out-of-range
+  number, but a counter, a library or a written `panic` isn't covered.
 - The recorder only saves over its own draft. It renames that once it's been saved whole, by a call
   that replaces nothing, and it removes no trace. What the job itself does to the traces isn't
   covered. On a disk with neither hard links nor such a rename, a trace that arrives at that very
