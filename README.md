@@ -60,7 +60,7 @@ Proved, and where each proof stops:
   possible buffer size, and gives the summary no record size. Putting those words into the account
   is only tested.
 - A header's size is only given if 9 in 10 offsets agree with it, both in the fitting runs and in
-  the withheld ones. Finding it is only tested.
+  the withheld ones. Finding it, and counting those offsets, are only tested.
 - No run is both fitted and withheld, and two runs are enough to have one of each.
 - Every stride, motion and relationship that's found was proposed from the fitting runs alone, and
   passed at least 9 in 10 of its trials on the withheld runs. It carries each side's own counts.
