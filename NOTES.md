@@ -12,9 +12,6 @@
 - **When is a lookup "for every record"?** The summary says so, "as far as samples can tell", if
   each sampled advance has a jump. A job that reads through a buffer and looks up 1 record in 10
   gets those words too. Demanding advances of one record would deny them to nearly every real job.
-- **Should a run wait for work that's left in the background?** It doesn't, so that work isn't
-  sampled, and with `--runs` several copies of it can change the same files at once. Waiting would
-  never end for a job that starts a daemon.
 - **Should a trace hold the files' final sizes?** It has only the sampled ones, so an output that's
   written through a 300-byte buffer is said to have 300-byte records. That bends rule 2. Its final
   size would usually give it away, but traces that are already saved don't have that.
@@ -27,6 +24,9 @@
 5. Every offset that the account quotes is in the trace, at the line that it names.
 6. Watching doesn't harm the job: it isn't paused, and it isn't killed because a trace can't be saved.
 7. A trace that I already have is never overwritten, and half a trace is never taken for a whole one.
+8. One `record` never has two runs of my job going at once, and never kills work that the job left
+   behind.
+9. The traces that I already have still open.
 
 ## Other rules
 - A pattern needs 8 trials in the fitting runs and 8 in the withheld ones. A rescan, and the order of
@@ -63,10 +63,19 @@
 - A sample only counts as hidden if /proc refuses the same thing 32 times in a row.
 - A run that fails or is interrupted is saved and is the last of that `record`. `explain` uses it like
   any other, and shows how it ended.
-- SIGTERM, SIGHUP, SIGINT and SIGQUIT are passed to the job, and the recorder ends by that signal once
-  the job has. At a terminal the last two aren't passed, since the terminal sends them to both.
+- SIGTERM, SIGHUP, SIGINT and SIGQUIT are requests to stop. They're passed to the command alone, and
+  the recorder ends by that signal once the command has. At a terminal the last two aren't passed,
+  since the terminal sends them to both.
+- Work that's left in the background is waited for even if the command failed, or the trace can't be
+  saved. The recorder says that it's waiting once in each such run, but not if it has already been
+  asked to stop.
+- A trace has `"left_running":true` just if a request to stop ended its run while work remained. Its
+  row in the account, and the recorder's own line about it, end with ", and left work running".
+- A child that the recorder already had, such as the `tee` of `2> >(tee log)`, is neither sampled nor
+  waited for.
 - The recorder ignores any other signal that would end it and can be caught, such as SIGUSR1.
-- SIGKILL to the recorder kills the job too, and leaves no trace of that run.
+- SIGKILL to the recorder kills the command too, but not what that started, and leaves no trace of
+  that run.
 - A run gets its number when it ends, after any trace that was copied in meanwhile. Until then it's
   saved as `.next-run`, which `explain` ignores and the next run replaces.
 - A second recorder is refused while one is using the same folder of traces.

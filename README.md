@@ -28,6 +28,11 @@ a file `run-N.jsonl`. Record at least two, since the last third are withheld fro
 used to check it. Runs on different data make the best check: call `record` for each, with the same
 `--traces`.
 
+A run lasts until the command and every process descended from it have ended, and all of them are
+sampled. Its exit is the command's own. If the job starts a daemon, end the wait with Ctrl-C or
+SIGTERM: the recorder saves the trace, starts no more runs, and sends the daemon nothing. A terminal
+does send Ctrl-C to any work that's still in the recorder's process group.
+
 | Option of `record` | Meaning |
 |-|-|
 | `--data FOLDER` | The job's files, which are named relative to this folder |
@@ -47,9 +52,9 @@ The exit code is 0 on success, 1 if the job failed, and 2 for any other error.
 - An output's last write is seldom sampled, so an output buffer of an unusual size, under 500 bytes,
   can pass for a record.
 - Two openings of one file count as one for as long as both jump about without a pause.
-- It follows the job and its descendants, but not a process whose parent has exited, or a server
-  that works on the job's behalf. A run ends when the command does, so if that leaves its work in
-  the background, `--runs` starts the next copy while the last is still going.
+- It follows the job and its descendants, but not a server that works on the job's behalf. If the
+  recorder is started with children of its own, as by `helper & exec shape ...`, a process that they
+  leave without a parent during a run is taken for the job's.
 
 ## What's proved, and what's tested
 Proved, and where each proof stops:
@@ -67,10 +72,13 @@ Proved, and where each proof stops:
   That each trial measures the right thing, that the counts are printed as they are, and that the
   summary says no more than was found, are only tested.
 - The recorder sends the job no signal but a SIGINT, SIGQUIT, SIGTERM or SIGHUP that it has just
-  received. Once the job has started, the recorder waits for it, even if the trace can't be saved.
-  That doesn't hold if the recorder panics or is killed, which kills the job. That it survives each
-  signal that can be caught is only tested. Its code for watching has no bad index or out-of-range
-  number, but a counter, a library or a written `panic` isn't covered.
+  received, and sends that to the command alone, never to work that was left behind. Once the
+  command has started, the recorder waits for it, even if the trace can't be saved. That doesn't
+  hold if the recorder panics or is killed, which kills the command. That it survives each signal
+  that can be caught is only tested. Its code for watching has no bad index or out-of-range number,
+  but a counter, a library or a written `panic` isn't covered.
+- No run starts until the last one's command has ended, and a check has then found none of its work
+  left. That the check finds every process is only tested, on families of real ones.
 - The recorder only saves over its own draft. It renames that once it's been saved whole, by a call
   that replaces nothing, and it removes no trace. What the job itself does to the traces isn't
   covered. On a disk with neither hard links nor such a rename, a trace that arrives at that very

@@ -5,4 +5,4 @@ limits src/main.stet
   may read anything
   may edit $--traces
   may run anything
-  only src/record may use programs
+  only src/record, src/orphans may use programs

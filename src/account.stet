@@ -17,7 +17,7 @@ fn run_row(run: Run, use: Str) -> List<Text> {
     trace.file_name(run.number),
     use,
     counted(run.end.samples, "sample"),
-    "`{printf.replace_control_chars(run.start.command.join(" "))}` {run.end.exit.describe()}",
+    "`{printf.replace_control_chars(run.start.command.join(" "))}` {run.end.describe()}",
   ]
 }
 

@@ -4,6 +4,7 @@ import io
 import sockets
 import unix
 import ./explain
+import ./orphans
 import ./record
 
 // Works out how a program uses its data files, by sampling its position in each of them.
@@ -48,6 +49,22 @@ claim never uses files except [
 claim before Exec.signal(_, signal, _) { last sockets.SignalQueue.next returned some(signal) }
 claim before Exec.signal(_, signal, _) { signal is :int | :quit | :term | :hup }
 claim never uses unix.ProcessControl
+
+// Only the command gets that signal. Nothing here can signal or kill the work that it leaves
+// behind.
+claim before Exec.signal(_, _, to_group) { not to_group }
+claim before exec.start(_, options) { options.group is :inherit }
+claim never uses Exec.signal_adopted
+claim never uses Exec.take_adopted
+
+// No run starts until each earlier one's command, and then all that it left behind, has ended.
+claim before exec.start(_, _) {
+  after exec.start returned :started(_) { exec.wait_for_end called }
+}
+
+claim before exec.start(_, _) {
+  after exec.wait_for_end returned _ { orphans.Orphans.have_all_ended returned true }
+}
 
 const job_failed: u8 = 1
 const could_not_work: u8 = 2

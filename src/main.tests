@@ -1,7 +1,9 @@
 // These tests run the real main on a simulated machine, where a job opens no files.
-import exec { Script }
+import exec { Orphan, Script }
 import sim
-import server/scenarios { CommandResult, read_file, run_command, start_command, wait, write_file }
+import server/scenarios {
+  CommandResult, HostProcess, read_file, run_command, start_command, wait, write_file,
+}
 
 with scenarios
 
@@ -140,7 +142,7 @@ test "a request to stop goes to the job, whose run is recorded to its end and is
     recorder.signal(:term)
     expect recorder.wait_for_exit(1m) == 143
     expect Exec.signals == [:term] and Exec.calls.size == 1
-    expect recorder.stderr().contains("the job exited with code 0")
+    expect recorder.stderr().ends_with("the job exited with code 0\n")
   })
 }
 
@@ -168,6 +170,53 @@ test "Ctrl-C at a terminal isn't sent to the job a second time" {
     recorder.signal(:int)
     expect recorder.wait_for_exit(1m) == 130
     expect Exec.signals.is_empty()
+  })
+}
+
+// Starts a recorder, whose first run leaves a process in the background.
+fn start_with_orphan(arguments: Str) -> HostProcess {
+  recorder = start_command("{record_job} {arguments}")
+  wait(500ms)
+  Exec.orphans = [Orphan { pid: 77, is_running: true }]
+  recorder
+}
+
+test "a run lasts until its background work has ended, and keeps the command's exit" {
+  with_tool(() => {
+    recorder = start_with_orphan("--runs 2 job")
+    wait(1m)
+    expect Exec.calls.size == 1 and read_file("traces/run-1.jsonl") is none
+
+    Exec.orphans = [Orphan { pid: 77, code: 9 }]
+    expect recorder.wait_for_exit(2s) == 0 and Exec.calls.size == 2 and Exec.orphans.is_empty()
+    expect recorder.stderr().count("waiting") == 1 and not recorder.stderr().contains("left work")
+  })
+}
+
+test "a request to stop ends the wait, whenever it comes, and the work is left running" {
+  (signal, is_early) = (each(unix.SignalKind.int, :quit, :term, :hup), each(false, true))
+  with_tool(() => {
+    recorder = start_with_orphan("--runs 2 job")
+    if not is_early { wait(1m) }
+    recorder.signal(signal)
+    expect recorder.wait_for_exit(1s) == signal.exit_code() and Exec.calls.size == 1
+    expect Exec.signals == if is_early { [signal] } else { [] }
+    expect Exec.orphans.size == 1 and Exec.orphans[0].is_running
+    expect recorder.stderr().contains("waiting") == not is_early
+    expect read_file("traces/run-1.jsonl")?.contains(`"left_running":true`) == true
+    expect run_command("explain traces").stdout.contains(", and left work running\n")
+  })
+}
+
+test "no other signal ends the wait" {
+  with_tool(() => {
+    recorder = start_with_orphan("job")
+    wait(1m)
+    recorder.signal(each(unix.SignalKind.usr1, :alrm, :chld))
+    wait(1m)
+    expect read_file("traces/run-1.jsonl") is none
+    Exec.orphans = []
+    expect recorder.wait_for_exit(1s) == 0
   })
 }
 

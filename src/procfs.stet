@@ -162,10 +162,10 @@ fn Snapshot.add_process(edit self, pid: Int, with_mappings: Bool) -> List<Int> {
   })
 }
 
-// Returns the regular files that a process and its descendants have open, parents first.
-pub fn snapshot(root_pid: Int, with_mappings: Bool = false) -> Snapshot {
+// Returns the regular files that these processes and their descendants have open, parents first.
+pub fn snapshot(roots: [Int], with_mappings: Bool = false) -> Snapshot {
   var seen = Snapshot {}, waiting = Deque<Int>()
-  waiting.push_back(root_pid)
+  for pid in roots { waiting.push_back(pid) }
   while waiting.pop_front() is some(pid) {
     children = seen.add_process(pid, with_mappings) catch e {
       seen.note_failure(pid, e)

@@ -5,7 +5,7 @@ import ./fake_proc { add_process, open }
 with Fs, Disk, FileInfo, FileControl = FakeDisk.new()
 
 fn positions(pid: Int) -> List<Text> {
-  snapshot(pid).files.map(file => "{file.path else "?"} {file.info.access} {file.info.offset}")
+  snapshot([pid]).files.map(file => "{file.path else "?"} {file.info.access} {file.info.offset}")
 }
 
 test "fdinfo gives the offset, the access and the inode" {
@@ -24,7 +24,7 @@ test "a snapshot covers descendants, and passes over one that has exited" {
   open(13, 1, "b", 160, flags: "0100001")
   open(99, 3, "other", 240)
   expect positions(10) == ["/data/a read 80", "/data/b write 160"]
-  expect not snapshot(10).is_partial
+  expect not snapshot([10]).is_partial
 }
 
 test "a process's files and children are seen once, as long as any of its threads is alive" {
@@ -44,7 +44,7 @@ test "a process's files and children are seen once, as long as any of its thread
     }
   }
 
-  expect positions(10) == ["/data/a read 80", "/data/b read 160"] and not snapshot(10).is_partial
+  expect positions(10) == ["/data/a read 80", "/data/b read 160"] and not snapshot([10]).is_partial
 }
 
 test "only regular files count" {
@@ -64,10 +64,10 @@ test "an offset that belongs to another inode isn't given to this file" {
 test "a live process that can't be read makes the snapshot partial" {
   add_process(10)
   Fs.denied = ["/proc/10/fd"]
-  expect snapshot(10).is_partial
+  expect snapshot([10]).is_partial
 
   io.save("/proc/10/cmdline", "")
-  expect not snapshot(10).is_partial
+  expect not snapshot([10]).is_partial
 }
 
 test "a descriptor that's refused as it's closed or reopened doesn't count as hidden" {
@@ -78,7 +78,7 @@ test "a descriptor that's refused as it's closed or reopened doesn't count as hi
   is_closed = each(false, true)
   if is_closed { Fs.read.answer_next(:failed(:missing)) }
 
-  seen = snapshot(10)
+  seen = snapshot([10])
   expect not seen.is_partial and seen.files.size == if is_closed { 0 } else { 1 }
 }
 
@@ -86,7 +86,7 @@ test "a process that's refused for a moment doesn't count as hidden" {
   add_process(10)
   open(10, 3, "a", 80)
   Fs.list.answer_next(:failed(:denied))
-  seen = snapshot(10)
+  seen = snapshot([10])
   expect not seen.is_partial and seen.files.size == 1
 }
 
@@ -95,7 +95,7 @@ test "a descriptor that's always refused is hidden, and the others are still sam
   open(10, 3, "a", 80)
   open(10, 4, "b", 160)
   Fs.denied = ["/proc/10/fdinfo/3"]
-  expect snapshot(10).is_partial and positions(10) == ["/data/b read 160"]
+  expect snapshot([10]).is_partial and positions(10) == ["/data/b read 160"]
 }
 
 // A job that swaps the files on descriptors 3 and 4, between some of the calls that look at them.

@@ -8,6 +8,7 @@ import sockets
 import system
 import unix { SignalKind }
 import ./data_folder
+import ./orphans { Orphans }
 import ./procfs
 import ./sampler { Sampler }
 import ./trace { Exit, Line }
@@ -48,7 +49,7 @@ fn signals_to_catch() -> List<SignalKind> {
   SignalKind.all.filter(signal => signal.can_be_received and signal != :tstp)
 }
 
-// Signals that ask the recorder to stop. The job is given those, and recording ends when the job
+// Signals that ask the recorder to stop. The command is given those, and recording ends when it
 // does. Any other is dropped: if it was sent to the whole process group, the job has it already.
 type StopRequests { queue: read sockets.SignalQueue, first: SignalKind? = none }
 
@@ -62,6 +63,8 @@ fn StopRequests.next(edit self) -> SignalKind? {
 
   none
 }
+
+fn StopRequests.has_come(edit self) -> Bool { (@first else @next()) is not none }
 
 fn StopRequests.pass_on(edit self, child: exec.Child) {
   while @next() is some(signal) {
@@ -78,17 +81,51 @@ fn StopRequests.pass_on(edit self, child: exec.Child) {
 const longest_sleep = 50ms
 
 // The wait varies at random, or a job with a steady beat could always be caught at the same step.
-fn pause(interval: Duration, child: exec.Child, edit stops: StopRequests) {
+fn pause(interval: Duration, should_wake: fn() -> Bool) {
   var left = interval / 2 + interval / 100 * Random.below(100)
   loop {
     _ = Timer.sleep(min(left, longest_sleep))
-    stops.pass_on(child)
     left -= longest_sleep
-    if left <= 0s or Exec.has_ended(child) { return }
+    if should_wake() or left <= 0s { return }
   }
 }
 
-// Runs the job to its end, and passes each line of its trace to `add`.
+data Ending { exit: Exit, left_running: Bool }
+
+// Runs the job until all its processes have ended, or until its command has and the recorder has
+// been asked to stop. Meanwhile `sample` is given the processes that all the others descend from.
+fn run_job(job: Job, edit stops: StopRequests, sample: fn([Int])) -> Ending {
+  claim if succeeds and result.left_running { stops.first is not none }
+
+  var orphans = Orphans.adopt()
+  child = job.start()
+  while not Exec.has_ended(child) {
+    sample([Exec.pid(child)] + (orphans.running() else []))
+    pause(job.interval, () => {
+      stops.pass_on(child)
+      _ = orphans.reap()
+      Exec.has_ended(child)
+    })
+  }
+
+  exit = wait_for_exit(child)
+  var has_announced = false
+  while not orphans.have_all_ended() {
+    if stops.has_come() { return Ending { exit, left_running: true } }
+    if not has_announced { io.print_error(waiting_message) }
+    has_announced = true
+    sample(orphans.running() else [])
+    pause(job.interval, () => stops.has_come() or orphans.have_all_ended())
+  }
+
+  Ending { exit, left_running: false }
+}
+
+const waiting_message =
+  "shape: waiting for work that the job left in the background; to stop without it, press Ctrl-C "
+    + "or send the recorder SIGTERM"
+
+// Runs the job, and passes each line of its trace to `add`.
 fn watch(
   job: Job,
   take data: data_folder.DataFolder,
@@ -101,25 +138,24 @@ fn watch(
   start = trace.Start { command: job.words, time: Clock.now(), data_files: data.files }
   add(Line.start(start).encode())
 
-  var sampler = Sampler.new(data)
+  var sampler = Sampler.new(data), unsaved: io.Error? = none
   began = Clock.monotonic()
-  child = job.start()
-  {
-    while not Exec.has_ended(child) {
-      micros = trace.Micros.of((Clock.monotonic() - began).micros())
-        else panic("this clock never goes back")
-      for line in sampler.sample(Exec.pid(child), micros) { add(line.encode()) }
-      pause(job.interval, child, edit stops)
+  ending = run_job(job, edit stops, roots => {
+    if unsaved is not none { return }
+    micros =
+      trace.Micros.of((Clock.monotonic() - began).micros()) else panic("this clock never goes back")
+    for line in sampler.sample(roots, micros) {
+      add(line.encode()) catch failure {
+        // Failing now would kill the job, which may be halfway through changing its files.
+        Log.line("shape: the trace can't be saved, but the job is left to finish")
+        unsaved = failure
+        return
+      }
     }
-  } catch failure {
-    // Dropping the child would kill the job, which may be halfway through changing its files.
-    Log.line("shape: the trace can't be saved, but the job is left to finish")
-    while not Exec.has_ended(child) { pause(longest_sleep, child, edit stops) }
-    _ = wait_for_exit(child)
-    fail failure
-  }
+  })
 
-  end = sampler.end(wait_for_exit(child))
+  if unsaved is some(failure) { fail failure }
+  end = trace.End { ..sampler.end(ending.exit), left_running: ending.left_running }
   add(Line.end(end).encode())
   end
 }
@@ -159,7 +195,7 @@ fn record_runs(job: Job, traces: Path, count: Int, queue: sockets.SignalQueue) -
     io.save_with(draft, add => ending = watch(job, data, edit stops, add))
     end = ending else panic("a trace is only saved once its run has ended")
     name = publish(draft, traces)
-    io.print_error("shape: {name}: {counted(end.samples, "sample")}; the job {end.exit.describe()}")
+    io.print_error("shape: {name}: {counted(end.samples, "sample")}; the job {end.describe()}")
 
     if (stops.first else stops.next()) is some(signal) { return :stopped(signal) }
     if end.exit != :exited(0) { return :job_failed }

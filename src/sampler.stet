@@ -102,9 +102,9 @@ fn Sampler.assign_cursors(edit self, files: [OpenFile]) -> List<Holder> {
 // Listing a process's mappings is slow, and they tend to last.
 const samples_per_look_at_mappings = 32
 
-// Samples the job, and returns the lines to add to its trace.
-pub fn Sampler.sample(edit self, pid: Int, micros: trace.Micros) -> List<Line> {
-  seen = procfs.snapshot(pid, @samples % samples_per_look_at_mappings == 0)
+// Samples these processes and their descendants, and returns the lines to add to the trace.
+pub fn Sampler.sample(edit self, roots: [Int], micros: trace.Micros) -> List<Line> {
+  seen = procfs.snapshot(roots, @samples % samples_per_look_at_mappings == 0)
   @samples += 1
   if seen.is_partial { @hidden_samples += 1 }
   for path in seen.mapped_paths {

@@ -15,7 +15,7 @@ fn new_sampler() -> Sampler {
 
 // Takes a sample, and shows each of its lines in short.
 fn Sampler.next(edit self) -> List<Text> {
-  @sample(10, 0).map(line => match line {
+  @sample([10], 0).map(line => match line {
     :cursor(cursor) => "{cursor.file} {cursor.access} {cursor.number}"
     :sample(sample) => sample.positions.map(((index, offset, _)) => "{index}@{offset}").join(" ")
     :start(_) | :end(_) => panic("a sample has neither")
@@ -63,7 +63,7 @@ fn open_in_both() -> (OpenFile, OpenFile) {
     fake_proc.show_inode(pid, 3)
   }
 
-  files = procfs.snapshot(10).files
+  files = procfs.snapshot([10]).files
   (files[0], files[1])
 }
 
@@ -129,7 +129,7 @@ test "a file that's deleted while it's open keeps its name" {
   var sampler = new_sampler()
   open(10, 3, "work", 80)
   expect sampler.next() == ["work read 1", "0@80"]
-  deleted = procfs.snapshot(10).files.map(file => OpenFile { ..file, path: none })
+  deleted = procfs.snapshot([10]).files.map(file => OpenFile { ..file, path: none })
   expect sampler.assign_cursors(deleted).map(holder => copy holder.cursor.file) == ["work"]
 
   sampler.holders.clear()
@@ -146,7 +146,7 @@ test "a deleted file is given a data file's name just if it is that file" {
   name = each(names)
   file_details.make_symlink(system.any_path("/data/{name}"), "/proc/10/fd/3")
   seek(10, 3, 0)
-  var file = OpenFile { ..procfs.snapshot(10).files[0], path: none }
+  var file = OpenFile { ..procfs.snapshot([10]).files[0], path: none }
 
   // A work file may get the inode of a data file that has been removed.
   is_reused = each(false, true)

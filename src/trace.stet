@@ -30,8 +30,15 @@ pub type Exit = exited(Int) | killed(Int)
 
 // `samples` counts those that weren't written too. In `hidden_samples` of them, the system refused
 // to show one of the job's processes. `mapped` has the data files that were seen mapped into
-// memory.
-pub data End { exit: Exit, samples: Size, hidden_samples: Size = 0, mapped: List<Text> = [] }
+// memory. `exit` is the command's own, and `left_running` says that the recorder was stopped before
+// the work that the command left behind had ended.
+pub data End {
+  exit: Exit,
+  samples: Size,
+  hidden_samples: Size = 0,
+  mapped: List<Text> = [],
+  left_running: Bool = false,
+}
 
 // A trace has one `start` first and one `end` last. Cursors are indexed from 0, in the order of
 // their `cursor` lines.
@@ -41,11 +48,15 @@ pub Line is Json { is_saved = true }
 
 pub fn Line.encode(self) -> Text { "{json.encode(self)}\n" }
 
-pub fn Exit.describe(self) -> Text {
+fn Exit.describe(self) -> Text {
   match self {
     :exited(code) => "exited with code {code}"
     :killed(signal) => "was killed by signal {signal}"
   }
+}
+
+pub fn End.describe(self) -> Text {
+  "{@exit.describe()}{if @left_running { ", and left work running" } else { "" }}"
 }
 
 pub fn file_name(run_number: Int) -> Text { "run-{run_number}.jsonl" }
