@@ -30,6 +30,11 @@ explain buffered
 expect_text out '**Stride of 4,096 bytes:** a possible buffer size'
 expect_no_text out '-byte records'
 
+explain spool
+expect_text out '**Stride of 300 bytes:** a possible buffer size'
+expect_text out 'in a file of up to 700,070 bytes'
+expect_no_text out '-byte records'
+
 explain still
 expect_text out 'open for reading, and never seen to move'
 expect_text out 'mapped into memory'

@@ -71,6 +71,15 @@ def buffered():
             pass
 
 
+def spool():
+    """Writes 10,001 records of 70 bytes through a buffer of 300."""
+    text = b"r" * 70 * 10001
+    with raw("out.dat", "wb") as out:
+        for at in range(0, len(text), 300):
+            time.sleep(0.0002)
+            out.write(text[at:at + 300])
+
+
 def still():
     """Uses two files heavily, and moves neither offset."""
     customers = raw("customers.dat")
