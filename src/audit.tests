@@ -88,12 +88,24 @@ fn check_score(traces: [List<Line>], subject: Subject, trials: Str, printed: Str
       + "{good_score(withheld, min_trials)} withheld.{untried}"
 }
 
+// Returns the size that a run left the file with, if its trace has that and this cursor can write.
+fn final_size(lines: [Line], file: Str) -> Int? {
+  :end(end) = lines[lines.size - 1] else panic("a trace ends with its end")
+  for line in lines {
+    if line is :cursor(cursor) and name_of(cursor) == file and cursor.access != :read {
+      return end.final_sizes.first_where(each => each.name == cursor.file)?.size
+    }
+  }
+
+  none
+}
+
 // No buffer would have this size, and each run's file ends where one of its records could.
 fn check_record_size(traces: [List<Line>], file: Str, bytes: Int) {
   expect bytes < 500 and (bytes & (bytes - 1)) != 0
   histories = traces.map(lines => history(lines, file))
-  for each in histories {
-    size = each.readings.map(reading => reading.size).max() else 0
+  sampled_sizes = histories.map(each => each.readings.map(reading => reading.size).max() else 0)
+  for size in sampled_sizes + traces.filter_map(lines => final_size(lines, file)) {
     expect size % bytes == 0
       or histories.any(
         other => other.readings.any(
@@ -165,10 +177,12 @@ fn audit(job: fn(edit Machine), seed: Int, run_count: Size = 3) -> Checked {
         }
       }
       ["In", name, "offsets", "from", low, "to", high, .., size, _] => {
-        readings = history(traces[number(name[4..5]) - 1], subject.leader).readings
+        lines = traces[number(name[4..5]) - 1]
+        readings = history(lines, subject.leader).readings
         offsets = readings.map(reading => reading.offset)
         expect offsets.min() == number(low) and offsets.max() == number(high)
-        expect readings.map(reading => reading.size).max() == number(size)
+        sizes = readings.map(reading => Int(reading.size))
+        expect (sizes + [final_size(lines, subject.leader) else 0]).max() == number(size)
       }
       ["-", ..] => for at in 1..words.size {
         size = words[at].strip_prefix("(")?.strip_suffix("-byte") else continue

@@ -71,13 +71,24 @@ pub fn Machine.write(edit self, file: Size, bytes: Int) {
   @read(file, bytes)
 }
 
+fn Machine.final_sizes(self) -> List<trace.DataFile> {
+  var sizes = Map<Text, Offset>()
+  cursors = @lines.filter_map(line => if line is :cursor(cursor) { copy cursor } else { none })
+  for index, cursor in cursors {
+    if cursor.access != :read { sizes[cursor.file] = @positions[index].2 }
+  }
+
+  sizes.map((name, size) => trace.DataFile { name, size })
+}
+
 // Returns the lines of one run's trace.
 pub fn trace_of(run_number: Size, seed: Int, job: fn(edit Machine)) -> List<Line> {
   start = trace.Start { command: ["job"], time: Moment.from_seconds(run_number), data_files: [] }
   rng = random.new(seed *% 1000 +% run_number)
   var machine = Machine { run_number, rng, lines: [:start(start)] }
   job(edit machine)
-  machine.lines + [:end(trace.End { exit: :exited(0), samples: machine.samples })]
+  end = trace.End { exit: :exited(0), samples: machine.samples, final_sizes: machine.final_sizes() }
+  machine.lines + [:end(end)]
 }
 
 pub fn load(number: Size, lines: [Line]) -> Run {

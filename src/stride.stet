@@ -173,6 +173,18 @@ spec fn holds_whole_records(runs: [Run], cursor: Cursor, stride: Stride) -> Bool
   }
 }
 
+// Each size that one of these runs left the file with is a whole number of records, after any
+// header.
+spec fn ends_on_whole_records(runs: [Run], file: Str, stride: Stride) -> Bool {
+  every run in runs {
+    every final in run.end.final_sizes {
+      if final.name == file {
+        final.size % stride.bytes == 0 or stride.remainder == final.size % stride.bytes
+      }
+    }
+  }
+}
+
 pub fn tallies(runs: [Run], cursor: Cursor, bytes: StrideBytes) -> List<Tally> {
   runs.map(run => tally(inner_moves(run, cursor), bytes))
 }
@@ -201,6 +213,12 @@ pub fn find(cursor: Cursor, split: Split) -> Stride? {
   claim if result is some(stride) and stride.buffer_sign is none {
     holds_whole_records(split.fitting, cursor, stride)
       and holds_whole_records(split.withheld, cursor, stride)
+  }
+
+  // An output's last write is seldom sampled, so its final size has to be in step too.
+  claim if result is some(stride) and stride.buffer_sign is none and cursor.access is not :read {
+    ends_on_whole_records(split.fitting, cursor.file, stride)
+      and ends_on_whole_records(split.withheld, cursor.file, stride)
   }
 
   bytes = try fit(cursor, split.fitting)

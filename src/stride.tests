@@ -62,6 +62,52 @@ test "an uneven end in any one run flags the stride, even if that run is withhel
   expect stride?.bytes == 300 and stride?.buffer_sign == BufferSign.uneven_end
 }
 
+type Header = Int where 0 <= it < 300
+
+// What a run's trace says of the size that it left the file with.
+type Ending =
+  | unrecorded
+  | in_step(strides: u16)
+  | without_header(strides: u16)
+  | arbitrary(size: u32)
+
+test "a writer's stride is flagged just if a final size is out of step, and a reader's never is" (
+  access: trace.Access,
+  header: Header,
+  endings: [Ending; 3],
+) {
+  var runs = simulated.runs(3, machine => {
+    file = machine.open("a", header + 200 * 300, access)
+    machine.read(file, header)
+    machine.read_to_end(file, 300)
+  })
+
+  cursor = Cursor { file: "a", access }
+  for edit run in runs {
+    run.end.final_sizes = [trace.DataFile { name: "other", size: 7 }]
+  }
+
+  before = find(cursor, evidence.split(runs)) else panic("there's a stride")
+  expect before.bytes == 300 and before.buffer_sign is none
+
+  var is_uneven = false
+  for at, ending in endings {
+    size: Int = match ending {
+      :unrecorded => continue
+      :in_step(strides) => header + 300 * strides
+      :without_header(strides) => 300 * strides
+      :arbitrary(bytes) => bytes
+    }
+
+    runs[at].end.final_sizes.push(trace.DataFile { name: "a", size })
+    if size % 300 != 0 and size % 300 != header { is_uneven = true }
+  }
+
+  after = find(cursor, evidence.split(runs)) else panic("there's still a stride")
+  expect (after.buffer_sign is not none) == (is_uneven and access != :read)
+  expect after.evidence == before.evidence and after.cited == before.cited
+}
+
 test "one stray offset doesn't hide the stride, and isn't cited" {
   stride = stride_of(machine => {
     file = machine.open("a", 80_000)

@@ -30,13 +30,15 @@ pub type Exit = exited(Int) | killed(Int)
 
 // `samples` counts those that weren't written too. In `hidden_samples` of them, the system refused
 // to show one of the job's processes. `mapped` has the data files that were seen mapped into
-// memory. `exit` is the command's own, and `left_running` says that the recorder was stopped before
+// memory, and `final_sizes` the files that were seen open for writing and were still there at the
+// end. `exit` is the command's own, and `left_running` says that the recorder was stopped before
 // the work that the command left behind had ended.
 pub data End {
   exit: Exit,
   samples: Size,
   hidden_samples: Size = 0,
   mapped: List<Text> = [],
+  final_sizes: List<DataFile> = [],
   left_running: Bool = false,
 }
 
