@@ -12,9 +12,6 @@
 - **When is a lookup "for every record"?** The summary says so, "as far as samples can tell", if
   each sampled advance has a jump. A job that reads through a buffer and looks up 1 record in 10
   gets those words too. Demanding advances of one record would deny them to nearly every real job.
-- **Should a trace hold the files' final sizes?** It has only the sampled ones, so an output that's
-  written through a 300-byte buffer is said to have 300-byte records. That bends rule 2. Its final
-  size would usually give it away, but traces that are already saved don't have that.
 
 ## Rules that must always hold
 1. A stride that I'm shown divides every offset difference that is cited for it.
@@ -26,7 +23,8 @@
 7. A trace that I already have is never overwritten, and half a trace is never taken for a whole one.
 8. One `record` never has two runs of my job going at once, and never kills work that the job left
    behind.
-9. The traces that I already have still open.
+9. An output's stride is never called a record size if its recorded final size is out of step with it.
+10. The traces that I already have still open.
 
 ## Other rules
 - A pattern needs 8 trials in the fitting runs and 8 in the withheld ones. A rescan, and the order of
@@ -48,7 +46,12 @@
   record long, on each side of the split.
 - A motion is only fitted for a file that was open in more than half of the fitting runs.
 - A stride is at least 2 bytes, and ignores moves to or from either end of the file. It's also
-  flagged as a possible buffer size if the file, as it was sampled, doesn't end on a whole stride.
+  flagged as a possible buffer size if the file doesn't end on a whole stride, with or without its
+  header, in any run. That goes by its largest sampled size, and for a cursor that can write, by its
+  final size too. "In a file of up to N bytes" gives the larger of those, and no trial uses the second.
+- A trace's `final_sizes` has each file that was seen open for writing, or for reading and writing,
+  wherever it is. One that has been removed, renamed or replaced by another file since it was last
+  seen, or that can't be looked at, is left out. If work was left running, it's the size at that time.
 - A file that's open for both reading and writing counts as an output if it grew.
 - Descriptors on one file count as one until 48 readings in a row show them at different offsets,
   with one standing still or staying ahead.

@@ -49,8 +49,10 @@ The exit code is 0 on success, 1 if the job failed, and 2 for any other error.
 - Rescans that are quicker than a few samples look like lookups. Try a shorter `--every`.
 - A lookup "for every record" means one for each advance that was sampled. If the job reads many
   records at a time, it may be looking up only some of them.
-- An output's last write is seldom sampled, so an output buffer of an unusual size, under 500 bytes,
-  can pass for a record.
+- An output's buffer can still pass for a record if its size is under 500 bytes and isn't a power of
+  two, and no run has a final size that's out of step with it. The output may happen to end on a
+  whole buffer, or the job may remove, rename or replace it before the run ends. Older traces have no
+  final sizes at all.
 - Two openings of one file count as one for as long as both jump about without a pause.
 - It follows the job and its descendants, but not a server that works on the job's behalf. If the
   recorder is started with children of its own, as by `helper & exec shape ...`, a process that they
@@ -61,9 +63,10 @@ Proved, and where each proof stops:
 - A stride divides every offset difference that is cited for it. That the table prints those
   differences is only tested.
 - A stride is marked as a possible buffer size if it's 500 bytes or more, or a power of two, or if
-  the largest size sampled in any run is out of step with it. A marked stride is worded as a
-  possible buffer size, and gives the summary no record size. Putting those words into the account
-  is only tested.
+  the largest size sampled in any run is out of step with it. For a cursor that can write, so it is
+  if a final size in any trace is out of step. A marked stride is worded as a possible buffer size,
+  and gives the summary no record size. Recording the final sizes, and putting those words into the
+  account, are only tested.
 - A header's size is only given if 9 in 10 offsets agree with it, both in the fitting runs and in
   the withheld ones. Finding it, and counting those offsets, are only tested.
 - No run is both fitted and withheld, and two runs are enough to have one of each.

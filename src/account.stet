@@ -148,8 +148,9 @@ fn finding_paragraphs(inference: Inference, finding: Finding) -> List<Text> {
 fn reach(runs: [Run], cursor: Cursor) -> Text {
   run = runs.last_where(each => each.tracks.has(cursor)) else panic("a cursor comes from a run")
   track = run.tracks.get(cursor) else panic("this run has it")
+  size = run.end_sizes(cursor).max() else panic("a track has a size")
   "In {trace.file_name(run.number)}, offsets from {track.lowest.with_commas()} to "
-    + "{track.highest.with_commas()} were seen, in a file of up to {counted(track.largest_size, "byte")}."
+    + "{track.highest.with_commas()} were seen, in a file of up to {counted(size, "byte")}."
 }
 
 fn file_sections(inference: Inference) -> List<Text> {

@@ -85,6 +85,12 @@ pub fn OpenFile.current_offset(self) -> Offset? {
   if info.inode == @info.inode { info.offset } else { none }
 }
 
+// Returns the file's size now, or none if it's no longer at its path or can't be looked at.
+pub fn OpenFile.current_size(self) -> Offset? {
+  stat = try (io.stat(system.any_path(try @path)) catch _ { none })
+  if stat.kind == :file and stat.is_same_file(@stat) { Offset.of(stat.size) } else { none }
+}
+
 fn list_numbers(folder: Path) -> List<Int> {
   io.list_names(folder).filter_map(name => name.to_int()).sorted()
 }

@@ -92,6 +92,24 @@ pub data Run {
 
 pub fn Run.micros_at(self, line: Size) -> Int { @times[line - 1] }
 
+// Returns where this cursor's file was found to end: its largest sampled size, and its final size
+// if the cursor can write.
+pub fn Run.end_sizes(self, cursor: Cursor) -> List<Offset> {
+  claim if @tracks.get(cursor) is some(track) { result.has(track.largest_size) }
+  claim every file in @end.final_sizes {
+    if file.name == cursor.file and cursor.access is not :read { result.has(file.size) }
+  }
+
+  var sizes = List<Offset>()
+  if @tracks.get(cursor) is some(track) { sizes.push(track.largest_size) }
+  if cursor.access is :read { return sizes }
+  for file in @end.final_sizes {
+    if file.name == cursor.file { sizes.push(file.size) }
+  }
+
+  sizes
+}
+
 pub data Damage { line: Int, problem: Text }
 
 // Builds a Run from a trace, a line at a time.

@@ -16,6 +16,7 @@ pub type Sampler {
   deleted_files: Map<(Int, Int), Int> = Map(),  // Numbers them, by device and inode.
   last_positions: List<(Size, Offset, Offset)> = [],
   mapped: Set<Text> = Set(),
+  written: Map<Text, OpenFile> = Map(),  // The last file that was open for writing, by its name.
   samples: Size = 0,
   hidden_samples: Size = 0,
 }
@@ -93,6 +94,7 @@ fn Sampler.assign_cursors(edit self, files: [OpenFile]) -> List<Holder> {
 
     var cursor = Cursor { file: @name_of(file), access: file.info.access }
     while holders.any(other => other.cursor == cursor) { cursor.number += 1 }
+    if cursor.access != :read and file.path is not none { @written[cursor.file] = file }
     holders.push(Holder { file, cursor })
   }
 
@@ -129,5 +131,14 @@ pub fn Sampler.sample(edit self, roots: [Int], micros: trace.Micros) -> List<Lin
 }
 
 pub fn Sampler.end(self, exit: trace.Exit) -> trace.End {
-  trace.End { exit, samples: @samples, hidden_samples: @hidden_samples, mapped: @mapped.keys() }
+  trace.End {
+    exit,
+    samples: @samples,
+    hidden_samples: @hidden_samples,
+    mapped: @mapped.keys(),
+    final_sizes: @written.filter_map((name, file) => trace.DataFile {
+      name,
+      size: try file.current_size(),
+    }),
+  }
 }

@@ -156,6 +156,32 @@ test "a deleted file is given a data file's name just if it is that file" {
     == if is_reused { "(deleted file 1)" } else { name }
 }
 
+type Fate = grown | emptied | removed | replaced | hidden
+
+test "a file has a final size just if it was open for writing, and is still there to be seen" {
+  (access, fate) = (each(trace.Access.all), each(Fate.all))
+  var sampler = new_sampler()
+  for number in [3, 4] { open(11, number, "a", number, flags: "0{Int(access)}") }
+
+  _ = sampler.next()
+  for number in [3, 4] { close(11, number) }
+  _ = sampler.next()
+
+  match fate {
+    :grown => io.open_to_write("/data/a").resize(870)
+    :emptied => io.open_to_write("/data/a").resize(0)
+    :removed => io.remove("/data/a")
+    :replaced => io.save("/data/a", "another file")
+    :hidden => FileInfo.stat.answer_next(:failed(:denied))
+  }
+
+  expect sampler.end(:exited(0)).final_sizes == match fate {
+    :grown if access != :read => [trace.DataFile { name: "a", size: 870 }]
+    :emptied if access != :read => [trace.DataFile { name: "a", size: 0 }]
+    else => []
+  }
+}
+
 test "data files that are mapped into memory are noted, and libraries aren't" {
   var sampler = new_sampler()
   io.save(

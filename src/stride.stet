@@ -157,9 +157,7 @@ fn usual_remainder(split: Split, cursor: Cursor, bytes: StrideBytes) -> Int? {
 
 fn ends_evenly(runs: [Run], cursor: Cursor, bytes: StrideBytes, remainder: Int?) -> Bool {
   runs.all(run => {
-    track = run.tracks.get(cursor) else return true
-    left_over = track.largest_size % bytes
-    left_over == 0 or left_over == remainder
+    run.end_sizes(cursor).all(size => size % bytes == 0 or size % bytes == remainder)
   })
 }
 

@@ -31,6 +31,22 @@ expect_text twice/run-1.jsonl '"file":"numbers","access":"read","number":2'
 expect_exit 0 "$PROGRAM" record --data data --traces deleted \
   sh -c 'exec 3> data/work; rm data/work; printf 1234567 >&3; sleep 0.5'
 expect_text deleted/run-1.jsonl ',7,7]'
+expect_no_text deleted/run-1.jsonl '{"name":"work"'
+
+# An output's final size is recorded wherever it is, whatever its name, and whoever wrote last.
+mkdir elsewhere
+ln -s ../elsewhere/linked data/link
+: > elsewhere/linked
+expect_exit 0 "$PROGRAM" record --data data --traces sizes sh -c '
+  exec 3> data/plain 4<> elsewhere/both 5> data/link 6> "data/$0" 7< data/numbers
+  sleep 0.5
+  (sleep 0.2; printf 1 >&3; printf 12 >&4; printf 123 >&5; printf 1234 >&6) &' "$(printf '\344')"
+tail -n 1 sizes/run-1.jsonl > end
+expect_text end '{"name":"plain","size":1}'
+expect_text end '/elsewhere/both","size":2}'
+expect_text end '{"name":"link","size":3}'
+expect_text end '"size":4}'
+expect_no_text end numbers
 
 # An input that's deleted before any sample sees it open still goes by its name.
 seq 1000 1999 > data/consumed
