@@ -4,7 +4,7 @@ import system { FakeDisk }
 with Fs, Disk, FileInfo, FileControl = FakeDisk.new()
 
 // `more` is any further fields of the end line.
-fn save_run(number: Int, cursors: [Str], positions: [Text], more: Str = "") {
+fn save_run(number: Int, cursors: [Text], positions: [Text], more: Str = "") {
   var lines: List<Text> = [
     `{"start":{"command":["job"],"time":"2027-01-0` + "{number}" + `T00:00:00Z","data_files":[]}}`,
   ]
@@ -110,4 +110,42 @@ test "a final size may have a header" {
   expect account.contains("- `out` (300-byte records) is written from front to back.\n")
   expect account.contains("from 920 to 6,020 were seen, in a file of up to 6,320 bytes.\n")
   expect account.contains("handled together. Offsets fall 20 bytes past its multiples")
+}
+
+// Each run's steps through three cursors, in records. Each cursor repeats its three steps.
+const steps = [[[2, 3, 3], [2, 1, 2], [2, 2, 1]], [[3, 1, 1], [3, 2, 3], [3, 3, 2]]]
+
+// Explains two runs that scan these cursors side by side, and returns the summary.
+fn summary_of_scans(cursors: [Text]) -> Text {
+  for at, run in steps {
+    var offsets = List.filled_by(cursors.size, index => 700 * index), positions = List<Text>()
+    for sample in 0..17 {
+      for index in 0..cursors.size { offsets[index] += 70 * run[index][sample % 3] }
+      positions.push(
+        List.filled_by(cursors.size, index => "[{index},{offsets[index]},14000]").join(",")
+      )
+    }
+
+    save_run(at + 1, cursors, positions)
+  }
+
+  explain("traces").lines().filter(line => line.starts_with("- ")).join("\n")
+}
+
+const two_openings: List<Text> = [
+  `{"file":"a","access":"read","number":1}`,
+  `{"file":"a","access":"read","number":2}`,
+]
+
+test "one file that's scanned through two openings isn't called two" {
+  expect summary_of_scans(two_openings)
+    == "- Probably one file compared or merged with itself: `a` (70-byte records) and `a` (opening "
+      + "2) (70-byte records) are scanned side by side."
+}
+
+test "nor is it counted twice beside another" {
+  expect summary_of_scans(two_openings + [`{"file":"b","access":"read","number":1}`])
+    == "- Probably a merge or a match of 2 sorted files: `a` (70-byte records), `a` (opening 2) "
+      + "(70-byte records) and `b` (70-byte records) are scanned side by side. Offsets can't show "
+      + "that they're sorted, so they may just be paired by position."
 }
