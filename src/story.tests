@@ -198,3 +198,28 @@ test "files that are called side by side were all in use at once" (uses: [Use; 5
     }
   }
 }
+
+type FileNumber = Int where 0 <= it < 3
+data Opening { file: FileNumber, can_write: Bool }
+
+test "a merge counts each file once, however it's opened" (openings: [Opening; 5]) {
+  used = openings[..each(2..=5)]
+  story = story_of(machine => {
+    cursors = used.map(opening => {
+      machine.open("{opening.file}", 300 * 80, if opening.can_write { :read_write } else { :read })
+    })
+
+    for _ in 0..300 {
+      for cursor in cursors { machine.read(cursor, 80) }
+    }
+  })
+
+  files = [0, 1, 2].count(file => used.any(opening => opening.file == file))
+  expect story.size == 1 and story[0].count("`") == 2 * used.size
+  if files == 1 {
+    expect story[0].starts_with("Probably one file compared or merged with itself: ")
+    expect story[0].ends_with(" are scanned side by side.")
+  } else {
+    expect story[0].starts_with("Probably a merge or a match of {files} sorted files: ")
+  }
+}
