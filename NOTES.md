@@ -42,6 +42,8 @@
   both its files to be confirmed.
 - Files are called a merge only if they all move while one of them advances. A file that's matched
   with two others in turn is in two merges.
+- A merge counts different files, by their names in the trace, and lists every opening. If they're
+  all of one file, that's "one file compared or merged with itself".
 - A nested loop is only said to be for every record if 9 in 10 of the outer file's moves are one
   record long, on each side of the split.
 - A motion is only fitted for a file that was open in more than half of the fitting runs.

@@ -59,7 +59,12 @@ fn input_groups(inference: Inference) -> List<List<Cursor>> {
 
 fn merge_sentence(inference: Inference, group: [Cursor]) -> Text {
   inputs = listed(group.map(cursor => with_records(inference, cursor)))
-  "Probably a merge or a match of {counted(group.size, "sorted file")}: {inputs} are scanned side "
+  files = Set.of(group.map(cursor => copy cursor.file))
+  if files.size == 1 {
+    return "Probably one file compared or merged with itself: {inputs} are scanned side by side."
+  }
+
+  "Probably a merge or a match of {counted(files.size, "sorted file")}: {inputs} are scanned side "
     + "by side. Offsets can't show that they're sorted, so they may just be paired by position."
 }
 
