@@ -1,17 +1,7 @@
 # Notes
 
 ## Open questions about the spec
-- **What is withheld?** The spec doesn't say. Whole runs are: the last third of them, and at least
-  one. Neighboring samples of one run are too alike to check each other. So one run alone confirms
-  nothing.
-- **When does a relationship "hold"?** Sampling misses events, so it needn't pass every trial. It has
-  to pass 9 in 10 on the withheld runs, and the account prints the counts.
-- **May a stride have exceptions?** It divides every difference that is cited for it. Up to 1 in 10
-  of a file's differences may be left uncited, and the account says how many were. Otherwise one
-  stray seek would hide a record size.
-- **When is a lookup "for every record"?** The summary says so, "as far as samples can tell", if
-  each sampled advance has a jump. A job that reads through a buffer and looks up 1 record in 10
-  gets those words too. Demanding advances of one record would deny them to nearly every real job.
+None.
 
 ## Rules that must always hold
 1. A stride that I'm shown divides every offset difference that is cited for it.
@@ -27,6 +17,13 @@
 10. The traces that I already have still open.
 
 ## Other rules
+- Whole runs are withheld: the last third of them, and at least one. So one run alone confirms
+  nothing.
+- A pattern holds if it passes 9 in 10 of its trials on the withheld runs, and the account prints
+  the counts.
+- Up to 1 in 10 of a file's differences may go uncited for its stride, and the account counts them.
+- A lookup is "for every record, as far as samples can tell" if each sampled advance has a jump, even
+  if the job reads through a buffer and looks up only some of its records.
 - A pattern needs 8 trials in the fitting runs and 8 in the withheld ones. A rescan, and the order of
   two files, need just 1, since a run may have only one.
 - One run with enough trials, of which under 9 in 10 pass, defeats a pattern whatever the others show.

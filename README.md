@@ -58,6 +58,11 @@ The exit code is 0 on success, 1 if the job failed, and 2 for any other error.
   recorder is started with children of its own, as by `helper & exec shape ...`, a process that they
   leave without a parent during a run is taken for the job's.
 
+## Other limits
+- `explain` is slow on thousands of scanned files, since it tries them in pairs. It takes about 3 s
+  for 2,000, and a minute for 8,000.
+- The job doesn't inherit variables whose names begin with `STET_`, or an ignored SIGPIPE.
+
 ## What's proved, and what's tested
 Proved, and where each proof stops:
 - A stride divides every offset difference that is cited for it. That the table prints those
