@@ -49,8 +49,8 @@ None.
   header, in any run. That goes by its largest sampled size, and for a cursor that can write, by its
   final size too. "In a file of up to N bytes" gives the larger of those, and no trial uses the second.
 - A trace's `final_sizes` has each file that was seen open for writing, or for reading and writing,
-  wherever it is. One that has been removed, renamed or replaced by another file since it was last
-  seen, or that can't be looked at, is left out. If work was left running, it's the size at that time.
+  wherever it is. One is left out if it can't be looked at, or if its path no longer leads to the inode
+  that was last seen there, as after a rename. If work was left running, it's the size at that time.
 - A file that's open for both reading and writing counts as an output if it grew.
 - Descriptors on one file count as one until 48 readings in a row show them at different offsets,
   with one standing still or staying ahead.
