@@ -5,7 +5,8 @@ None.
 
 ## Rules that must always hold
 1. A stride that I'm shown divides every offset difference that is cited for it.
-2. A stride that could be a buffer's size is never passed off as a record size.
+2. A stride that could be a buffer's size is never passed off as a record size. A length that's said
+   to come from the file's sizes may equal it, and the stride stays flagged.
 3. I'm never told that a file is unused, however still its offset was.
 4. I'm only told of a relationship that held on samples that played no part in finding it.
 5. Every offset that the account quotes is in the trace, at the line that it names.
@@ -14,7 +15,11 @@ None.
 8. One `record` never has two runs of my job going at once, and never kills work that the job left
    behind.
 9. An output's stride is never called a record size if its recorded final size is out of step with it.
+   As in rule 2, a length that comes from its sizes may equal it.
 10. The traces that I already have still open.
+11. Every size that's shown for a length is in step with it, and a possible block size is never called
+    a record.
+12. A length or a match is never confirmed just by sizes that the fitting already had.
 
 ## Other rules
 - Whole runs are withheld: the last third of them, and at least one. So one run alone confirms
@@ -81,4 +86,24 @@ None.
 - A run gets its number when it ends, after any trace that was copied in meanwhile. Until then it's
   saved as `.next-run`, which `explain` ignores and the next run replaces.
 - A second recorder is refused while one is using the same folder of traces.
-- `explain` refuses a trace that's a copy of another, since that would confirm itself.
+- `explain` and `sizes` refuse a trace that's a copy of another, since that would confirm itself.
+- A file's size in a run is its final size if a sample shows it open for writing, or for both. It then
+  has none if the trace lacks that, or the job failed or left work running. If it's only seen open for
+  reading, it's the largest size sampled, and otherwise its size when the run began. Zero is none.
+- A file's length is the greatest common divisor of the differences between its fitting sizes. Its
+  verdict is the first of these that applies:
+  1. "too few sizes", unless the fitting runs have 4 different ones, and a withheld run has a new one.
+  2. "no length confirmed", if the length is under 10, or any withheld size is out of step.
+  3. "a possible block size", if it's 500 or more, or a power of two.
+  4. Records of that length, and any bytes that are left over.
+- Only a file with verdict 4 has counts: its size over its length, rounded down. Two files are
+  compared over the runs where both have one.
+- A file is tried against just one other: the first earlier one by name whose count differs from its
+  own by a constant in those fitting runs, over 4 different counts. One with fewer is passed over. The
+  match is reported if it holds in all those withheld runs, and one of them has a count that this file
+  had in no fitting run, shared or not.
+- `sizes` lists by name every file that a trace has as a data file, open or mapped. One that goes by
+  an absolute path needs verdict 3 or 4, and a "(deleted file N)" doesn't.
+- Where a cursor's stride gives no record size and its file has verdict 4, the summary gives that
+  length "by its sizes", and the cursor's section points to `shape sizes`. That never makes a nested
+  loop "for every record", or gives an unexplained file a section.
