@@ -1,0 +1,53 @@
+// How large each file was in each run.
+import ./evidence { Split }
+import ./runs { Run }
+import ./trace { Offset }
+
+// An empty file says nothing about its records, so it counts as having no size.
+pub type FileSize = Int where it >= 1
+
+// A file's size in each run, on each side of the split.
+pub data History { file: Text, fitting: List<FileSize?>, withheld: List<FileSize?> }
+
+// Has every file that the run names, with 0 for one whose size isn't known.
+fn sizes_in(run: Run) -> Map<Text, Offset> {
+  var sampled = Map<Text, Offset>(), written = Set<Text>()
+  for cursor, track in run.tracks {
+    sampled[cursor.file] = max(sampled.get(cursor.file) else 0, track.largest_size)
+    if cursor.access is not :read { _ = written.add(cursor.file) }
+  }
+
+  // Each of these sources overrides the ones before it.
+  var sizes = Map<Text, Offset>()
+  for file in run.end.mapped { sizes[file] = 0 }
+  for file in run.start.data_files { sizes[file.name] = file.size }
+  for file, size in sampled {
+    sizes[file] = if written.has(file) { 0 } else { size }
+  }
+
+  // A job that didn't finish may have left half a record.
+  if run.end.exit == :exited(0) and not run.end.left_running {
+    for file in run.end.final_sizes {
+      if written.has(file.name) { sizes[file.name] = file.size }
+    }
+  }
+
+  sizes
+}
+
+fn sizes_of(file: Str, by_run: [Map<Text, Offset>]) -> List<FileSize?> {
+  by_run.map(sizes => FileSize.of(try sizes.get(file)))
+}
+
+// Returns a history for each file of any run, in order of name.
+pub fn histories(split: Split) -> List<History> {
+  (fitting, withheld) = (split.fitting.map(sizes_in), split.withheld.map(sizes_in))
+  var files = Set<Text>()
+  for sizes in fitting { files.extend(sizes.keys()) }
+  for sizes in withheld { files.extend(sizes.keys()) }
+  files.keys().sorted().map(file => History {
+    file,
+    fitting: sizes_of(file, fitting),
+    withheld: sizes_of(file, withheld),
+  })
+}
