@@ -39,6 +39,9 @@ fn buffer_sign(bytes: StrideBytes, ends_evenly: Bool) -> BufferSign? {
   if ends_evenly { none } else { :uneven_end }
 }
 
+// Whether a buffer or a block could have this size, wherever the file ends.
+pub fn is_usual_buffer_size(bytes: StrideBytes) -> Bool { buffer_sign(bytes, true) is not none }
+
 // Leaves out moves to or from either end of the file, since a header or a last short read can put
 // those out of step.
 fn inner_moves(run: Run, cursor: Cursor) -> List<Move> {
