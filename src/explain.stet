@@ -1,10 +1,12 @@
-// Reads a folder of traces, and returns the account.
+// Reads a folder of traces, and returns the account or the report on sizes.
 import error
 import io
 import system
 import ./account
+import ./evidence
 import ./inference
 import ./runs { Damage, Loader, Run }
+import ./size_report
 import ./trace
 
 fn load_run(traces: Path, number: Size) -> Run {
@@ -20,7 +22,7 @@ fn load_run(traces: Path, number: Size) -> Run {
 
 fn is_copy(a: Run, b: Run) -> Bool { a.start == b.start and a.times == b.times }
 
-pub fn explain(traces: Path) -> Text {
+fn load_runs(traces: Path) -> List<Run> {
   numbers = io.list_names(traces).filter_map(name => trace.run_number(name)).sorted()
   if numbers.is_empty() { fail error.other("that folder has no traces") }
 
@@ -36,5 +38,15 @@ pub fn explain(traces: Path) -> Text {
     runs.push(run)
   }
 
+  runs
+}
+
+pub fn explain(traces: Path) -> Text {
+  runs = load_runs(traces)
   account.write(inference.infer(runs))
+}
+
+pub fn sizes(traces: Path) -> Text {
+  runs = load_runs(traces)
+  size_report.write(evidence.split(runs))
 }

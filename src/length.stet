@@ -10,6 +10,11 @@ pub type Length = Int where it >= shortest_length
 // `extra` is what each size has left over, as from a header.
 pub type Verdict = too_few_sizes | unconfirmed | blocks(Length) | records(Length, extra: Int)
 
+// Returns how many records a file of this size has, or none if it isn't known to have records.
+pub fn Verdict.count(self, size: FileSize) -> Int? {
+  if self is :records(bytes, _) { size / bytes } else { none }
+}
+
 // How many different sizes it takes to fit a length.
 pub const min_different_sizes = 4
 

@@ -11,6 +11,7 @@ import ./record
 type Shape =
   | record(program: cli.Setting, arguments: cli.Rest, Record)  // run a job, and save its trace
   | explain(traces: cli.File)  // print an account of the job, from a folder of traces
+  | sizes(traces: cli.File)  // print the record lengths that the files' sizes suggest
 
 type RunCount = Int where it >= 1, "has to be at least 1"
 
@@ -90,6 +91,10 @@ fn run(command: Shape) -> u8 {
     }
     :explain(traces) => {
       io.write_stdout(explain.explain(traces.path()))
+      0
+    }
+    :sizes(traces) => {
+      io.write_stdout(explain.sizes(traces.path()))
       0
     }
   }

@@ -229,19 +229,37 @@ test "explain reads what record saved" {
   })
 }
 
-test "explain refuses an empty folder, a copied trace and a damaged one" {
+test "sizes reads what record saved" {
   with_tool(() => {
-    expect run_command("explain data")
+    for count in [1, 2, 5, 7, 3] {
+      write_file("data/orders.dat", "x".repeat(120 * count))
+      expect run_command("{record_job} job").exit_code == 0
+    }
+
+    result = run_command("sizes traces")
+    expect result.exit_code == 0
+      and result.stdout.lines()[..3] == [
+        "`orders.dat`: 120-byte records",
+        "  fitting: 120 (1), 240 (2), 600 (5), 840 (7)",
+        "  withheld: 360 (3)",
+      ]
+  })
+}
+
+test "explain and sizes refuse an empty folder, a copied trace and a damaged one" {
+  command = each("explain", "sizes")
+  with_tool(() => {
+    expect run_command("{command} data")
       == CommandResult { exit_code: 2, stderr: "shape: that folder has no traces\n" }
 
     _ = run_command("{record_job} job")
     first = read_file("traces/run-1.jsonl") else panic("it was saved")
     write_file("traces/run-2.jsonl", first)
-    expect run_command("explain traces")
+    expect run_command("{command} traces")
       == CommandResult { exit_code: 2, stderr: "shape: run 2 is a copy of run 1\n" }
 
     write_file("traces/run-2.jsonl", first.lines()[0])
-    expect run_command("explain traces") == CommandResult {
+    expect run_command("{command} traces") == CommandResult {
       exit_code: 2,
       stderr: "shape: run 2, line 2: the trace stops before its end\n",
     }

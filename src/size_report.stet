@@ -1,0 +1,43 @@
+// Writes what each file's sizes say about its records.
+import ./evidence { Split }
+import ./length { Verdict }
+import ./sizes { FileSize }
+import ./trace
+import ./wording { counted, quoted }
+
+fn describe(verdict: Verdict) -> Text {
+  match verdict {
+    :too_few_sizes => "too few sizes"
+    :unconfirmed => "no length confirmed"
+    :blocks(bytes) => "steps of {counted(bytes, "byte")}, a possible block size"
+    :records(bytes, 0) => "{bytes}-byte records"
+    :records(bytes, extra) => "{bytes}-byte records, and {counted(extra, "byte")} more"
+  }
+}
+
+fn size_list(sizes: [FileSize?], verdict: Verdict) -> Text {
+  sizes
+    .map(each => {
+      size = each else return "-"
+      if verdict.count(size) is some(count) { "{size} ({count})" } else { "{size}" }
+    })
+    .join(", ")
+}
+
+const caveat = "A length may be a few records. More runs on different data make that less likely."
+
+pub fn write(split: Split) -> Text {
+  var text = ""
+  for history in sizes.histories(split) {
+    verdict = length.judge(history)
+    has_length = verdict is :blocks(_) | :records(..)
+    if trace.is_outside(history.file) and not has_length { continue }
+
+    text.add("{quoted(history.file)}: {describe(verdict)}\n")
+    if not has_length { continue }
+    text.add("  fitting: {size_list(history.fitting, verdict)}\n")
+    text.add("  withheld: {size_list(history.withheld, verdict)}\n")
+  }
+
+  "{text}{caveat}\n"
+}
