@@ -10,12 +10,14 @@ pub type Length = Int where it >= shortest_length
 // `extra` is what each size has left over, as from a header.
 pub type Verdict = too_few_sizes | unconfirmed | blocks(Length) | records(Length, extra: Int)
 
+pub type Count = Int where it >= 0
+
 // Returns how many records a file of this size has, or none if it isn't known to have records.
-pub fn Verdict.count(self, size: FileSize) -> Int? {
+pub fn Verdict.count(self, size: FileSize) -> Count? {
   if self is :records(bytes, _) { size / bytes } else { none }
 }
 
-// How many different sizes it takes to fit a length.
+// How many different sizes it takes to fit a length, or a match between two files.
 pub const min_different_sizes = 4
 
 fn different(sizes: [FileSize?]) -> Set<FileSize> { Set.of(sizes.filter_map(size => size)) }

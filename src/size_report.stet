@@ -1,4 +1,5 @@
 // Writes what each file's sizes say about its records.
+import ./counts { Counts, Match }
 import ./evidence { Split }
 import ./length { Verdict }
 import ./sizes { FileSize }
@@ -24,10 +25,16 @@ fn size_list(sizes: [FileSize?], verdict: Verdict) -> Text {
     .join(", ")
 }
 
+fn describe_match(found: Match) -> Text {
+  same = "as many records as {quoted(found.other)}"
+  if found.difference == 0 { return same }
+  "{same}, {if found.difference > 0 { "plus" } else { "less" }} {found.difference.abs()}"
+}
+
 const caveat = "A length may be a few records. More runs on different data make that less likely."
 
 pub fn write(split: Split) -> Text {
-  var text = ""
+  var text = "", earlier = List<Counts>()
   for history in sizes.histories(split) {
     verdict = length.judge(history)
     has_length = verdict is :blocks(_) | :records(..)
@@ -37,6 +44,10 @@ pub fn write(split: Split) -> Text {
     if not has_length { continue }
     text.add("  fitting: {size_list(history.fitting, verdict)}\n")
     text.add("  withheld: {size_list(history.withheld, verdict)}\n")
+
+    own = counts.of(history, verdict) else continue
+    if counts.find_match(own, earlier) is some(found) { text.add("  {describe_match(found)}\n") }
+    earlier.push(own)
   }
 
   "{text}{caveat}\n"
