@@ -164,9 +164,17 @@ fn file_sections(inference: Inference) -> List<Text> {
       none => paragraphs.push("No one way of moving through it was confirmed.")
     }
 
-    match inference.strides.get(cursor) {
-      some(stride) => paragraphs.append(stride_paragraphs(stride))
-      none => paragraphs.push("No common stride was confirmed. Its records may vary in size.")
+    suggested = story.suggested_size(inference, cursor)
+    if inference.strides.get(cursor) is some(stride) {
+      paragraphs.append(stride_paragraphs(stride))
+    } else if suggested is none {
+      paragraphs.push("No common stride was confirmed. Its records may vary in size.")
+    } else {
+      paragraphs.push("No common stride was confirmed.")
+    }
+
+    if suggested is some(size) {
+      paragraphs.push("Its sizes suggest {size}-byte records: see `shape sizes`.")
     }
   }
 

@@ -187,3 +187,68 @@ test "a scan that stops early says how far it got" {
 
   expect account.contains("offsets from 0 to 40,000 were seen, in a file of up to 1,000,000 bytes")
 }
+
+// How many records a file has in this run, of five on different data.
+fn tonight(machine: Machine) -> Int { 400 + [0, 1, 3, 7, 4][machine.run_number - 1] }
+
+test "a length from the sizes may equal a flagged stride, which stays flagged" {
+  account = account_of(machine => {
+    out = machine.create("out")
+    for _ in 0..tonight(machine) { machine.write(out, 300) }
+    machine.write(out, 70)
+  }, run_count: 5)
+
+  expect account.contains("- `out` (300-byte records, by its sizes) is written from front to back.")
+  expect account.contains("**Stride of 300 bytes:** a possible buffer size")
+  expect account.ends_with("\n\nIts sizes suggest 300-byte records: see `shape sizes`.\n")
+}
+
+test "a stride's own record size isn't replaced by a length from the sizes" {
+  account = account_of(machine => {
+    machine.read_to_end(machine.open("a", 160 * tonight(machine)), 80)
+  }, run_count: 5)
+
+  expect account.contains("- `a` (80-byte records) is") and not account.contains("ts sizes")
+}
+
+test "a possible block size gives the account no record size" {
+  block = each(16, 256, 500, 4096)
+  account = account_of(machine => {
+    file = machine.open("a", block * tonight(machine))
+    while not machine.is_at_end(file) { machine.read(file, 1 + machine.rng.below(block)) }
+  }, run_count: 5)
+
+  expect account.ends_with("No common stride was confirmed. Its records may vary in size.\n")
+  expect not account.contains("-byte records")
+}
+
+test "a nested loop isn't for every record because of its outer file's sizes" {
+  account = account_of(machine => {
+    orders = machine.open("orders", 80 * (tonight(machine) - 360) + 20)
+    prices = machine.open("prices", 200 * 40)
+    while not machine.is_at_end(orders) {
+      machine.read(orders, 80)
+      machine.seek(prices, 0)
+      machine.read_to_end(prices, 40)
+    }
+  }, run_count: 5)
+
+  expect account.contains("the job reads on in `orders` (80-byte records, by its sizes), which may")
+  expect not account.contains("every record")
+}
+
+test "each cursor on a file goes by its own stride, and an unexplained one gains nothing" {
+  account = account_of(machine => {
+    size = 80 * tonight(machine)
+    (direct, buffered) = (machine.open("a", size), machine.open("a", size))
+    _ = machine.open("still", size)
+    machine.read_to_end(direct, 80)
+    machine.read_to_end(buffered, 64)
+  }, run_count: 5)
+
+  expect account.contains(
+    "- `a` (80-byte records) is read first, and then `a` (opening 2) (80-byte records, by its sizes)."
+  )
+  expect account.count("Its sizes suggest") == 1
+  expect account.contains("`still`  open for reading, and never seen to move\n")
+}

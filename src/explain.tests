@@ -149,3 +149,163 @@ test "nor is it counted twice beside another" {
       + "(70-byte records) and `b` (70-byte records) are scanned side by side. Offsets can't show "
       + "that they're sorted, so they may just be paired by position."
 }
+
+// In each run, the offsets of `a`, which has a buffer, `b`, which hasn't, and `c`, which has no
+// stride.
+const nightly_offsets = [
+  [
+    [8192, 16384, 24576, 28672, 32768, 36864, 45056, 49152, 53248, 57344, 65536, 69632],
+    [280, 350, 490, 560, 700, 910, 1120, 1260, 1330, 1470, 1680, 1820],
+    [39, 122, 190, 272, 347, 424, 473, 496, 585, 632, 655, 738],
+  ],
+  [
+    [8192, 16384, 24576, 28672, 36864, 45056, 53248, 61440, 69632, 73728, 77824, 81920],
+    [140, 210, 420, 630, 840, 1050, 1120, 1260, 1400, 1610, 1680, 1820],
+    [41, 100, 147, 187, 257, 333, 356, 416, 503, 545, 568, 610],
+  ],
+  [
+    [8192, 12288, 16384, 24576, 28672, 36864, 40960, 49152, 53248, 61440, 69632, 77824],
+    [280, 420, 630, 770, 840, 980, 1190, 1400, 1470, 1540, 1750, 1890],
+    [100, 180, 201, 291, 371, 410, 449, 470, 495, 549, 618, 694],
+  ],
+  [
+    [8192, 16384, 20480, 28672, 32768, 40960, 45056, 49152, 57344, 65536, 69632, 77824],
+    [210, 350, 420, 630, 700, 840, 980, 1190, 1260, 1400, 1610, 1820],
+    [44, 83, 105, 162, 248, 290, 337, 390, 431, 498, 561, 612],
+  ],
+  [
+    [12288, 16384, 20480, 28672, 36864, 40960, 49152, 57344, 61440, 65536, 69632, 73728],
+    [280, 420, 490, 630, 840, 910, 1050, 1120, 1330, 1400, 1470, 1540],
+    [76, 127, 161, 212, 245, 292, 335, 364, 440, 460, 507, 564],
+  ],
+]
+
+const nightly_sizes = [
+  [160000, 7000, 2705],
+  [160080, 7140, 2795],
+  [160240, 7420, 2975],
+  [160560, 7980, 3335],
+  [160320, 7560, 3065],
+]
+
+const nightly_account = """
+  # A proposed account of the job
+
+      run-1.jsonl  fitting   12 samples  `job` exited with code 0
+      run-2.jsonl  fitting   12 samples  `job` exited with code 0
+      run-3.jsonl  fitting   12 samples  `job` exited with code 0
+      run-4.jsonl  fitting   12 samples  `job` exited with code 0
+      run-5.jsonl  withheld  12 samples  `job` exited with code 0
+
+  This leaves out 2 patterns that the fitting suggested, and the withheld samples didn't confirm.
+
+  ## The job
+
+  - `a` (80-byte records, by its sizes) is scanned from front to back.
+  - `b` (70-byte records) is scanned from front to back.
+  - `c` (90-byte records, by its sizes) is scanned from front to back.
+
+  ## Offsets over time
+
+  This is run-5.jsonl, from left to right. A low bar is the start of a file, a full one is the furthest offset seen, and a gap means that it wasn't open.
+
+      `a`  |     ▂▂▂▂▂▂▂▂▂▂▂▃▃▃▃▃▄▄▄▄▄▄▅▅▅▅▅▅▅▅▅▅▆▆▆▆▆▆▇▇▇▇▇▇▇▇▇▇███████████|
+      `b`  |     ▂▂▂▂▂▂▃▃▃▃▃▃▃▃▃▃▄▄▄▄▄▄▅▅▅▅▅▅▅▅▅▅▆▆▆▆▆▆▆▆▆▆▆▇▇▇▇▇███████████|
+      `c`  |     ▂▂▂▂▂▂▂▂▂▂▂▃▃▃▃▃▄▄▄▄▄▄▄▄▄▄▄▅▅▅▅▅▅▅▅▅▅▅▆▆▆▆▆▇▇▇▇▇▇▇▇▇▇▇█████|
+
+  ## Each file
+
+  ### `a`, open for reading
+
+  In run-5.jsonl, offsets from 12,288 to 73,728 were seen, in a file of up to 160,320 bytes.
+
+  **Steady scan:** the offset keeps moving forward.
+
+  Moves forward, to new ground: 44 of 44 in the fitting, and 11 of 11 withheld.
+
+      trace        line     ms    `a`
+      run-5.jsonl    11   7.00  49152
+      run-5.jsonl    12   8.00  57344
+      run-5.jsonl    13   9.00  61440
+      run-5.jsonl    14  10.00  65536
+
+  **Stride of 4,096 bytes:** a possible buffer size, since it's a multiple of 512 bytes, as most buffers are.
+
+  Differences that it divides, away from the file's ends: 44 of 44 in the fitting, and 11 of 11 withheld.
+
+      trace        lines   from     to  difference  strides
+      run-1.jsonl  7-8    24576  28672        4096        1
+      run-1.jsonl  15-16  65536  69632        4096        1
+      run-2.jsonl  7-8    24576  28672        4096        1
+      run-2.jsonl  15-16  77824  81920        4096        1
+      run-3.jsonl  5-6     8192  12288        4096        1
+      run-3.jsonl  15-16  69632  77824        8192        2
+      run-4.jsonl  6-7    16384  20480        4096        1
+      run-4.jsonl  15-16  69632  77824        8192        2
+      run-5.jsonl  5-6    12288  16384        4096        1
+      run-5.jsonl  15-16  69632  73728        4096        1
+
+  Its sizes suggest 80-byte records: see `shape sizes`.
+
+  ### `b`, open for reading
+
+  In run-5.jsonl, offsets from 280 to 1,540 were seen, in a file of up to 7,560 bytes.
+
+  **Steady scan:** the offset keeps moving forward.
+
+  Moves forward, to new ground: 44 of 44 in the fitting, and 11 of 11 withheld.
+
+      trace        line     ms   `b`
+      run-5.jsonl    11   7.00  1050
+      run-5.jsonl    12   8.00  1120
+      run-5.jsonl    13   9.00  1330
+      run-5.jsonl    14  10.00  1400
+
+  **Stride of 70 bytes:** probably the size of a record, or of a few that are handled together.
+
+  Differences that it divides, away from the file's ends: 44 of 44 in the fitting, and 11 of 11 withheld.
+
+      trace        lines  from    to  difference  strides
+      run-1.jsonl  5-6     280   350          70        1
+      run-1.jsonl  15-16  1680  1820         140        2
+      run-2.jsonl  5-6     140   210          70        1
+      run-2.jsonl  15-16  1680  1820         140        2
+      run-3.jsonl  8-9     770   840          70        1
+      run-3.jsonl  15-16  1750  1890         140        2
+      run-4.jsonl  6-7     350   420          70        1
+      run-4.jsonl  15-16  1610  1820         210        3
+      run-5.jsonl  6-7     420   490          70        1
+      run-5.jsonl  15-16  1470  1540          70        1
+
+  ### `c`, open for reading
+
+  In run-5.jsonl, offsets from 76 to 564 were seen, in a file of up to 3,065 bytes.
+
+  **Steady scan:** the offset keeps moving forward.
+
+  Moves forward, to new ground: 44 of 44 in the fitting, and 11 of 11 withheld.
+
+      trace        line     ms  `c`
+      run-5.jsonl    11   7.00  335
+      run-5.jsonl    12   8.00  364
+      run-5.jsonl    13   9.00  440
+      run-5.jsonl    14  10.00  460
+
+  No common stride was confirmed.
+
+  Its sizes suggest 90-byte records: see `shape sizes`.
+  """
+  + "\n"
+
+test "a file's sizes give the record size that its stride doesn't" {
+  cursors = ["a", "b", "c"].map(name => `{"file":"` + name + `","access":"read","number":1}`)
+  for at, offsets in nightly_offsets {
+    positions = List.filled_by(12, sample => {
+      [0, 1, 2].map(file => "[{file},{offsets[file][sample]},{nightly_sizes[at][file]}]").join(",")
+    })
+
+    save_run(at + 1, cursors, positions)
+  }
+
+  expect explain("traces") == nightly_account
+}

@@ -1,8 +1,10 @@
 // All that a set of runs shows.
 import ./evidence { Split }
+import ./length { Length }
 import ./pattern { Finding, Pattern }
 import ./proposals
 import ./runs { Run }
+import ./sizes
 import ./stride { Stride }
 import ./trace { Cursor }
 
@@ -11,6 +13,7 @@ pub type Inference {
   pub readonly split: Split,
   pub readonly cursors: List<Cursor>,  // Those of every run, by name.
   pub readonly strides: Map<Cursor, Stride>,
+  pub readonly record_lengths: Map<Text, Length>,  // What each file's sizes suggest.
   pub readonly findings: List<Finding>,
   pub readonly rejected_count: Size,  // The patterns that were proposed, and then not confirmed.
 }
@@ -51,6 +54,15 @@ fn confirm_each(proposed: [Pattern], split: Split) -> List<Finding> {
   without_unfounded(proposed.filter_map(each => pattern.confirm(each, split)))
 }
 
+fn record_lengths(split: Split) -> Map<Text, Length> {
+  var lengths = Map<Text, Length>()
+  for history in sizes.histories(split) {
+    if length.judge(history) is :records(bytes, _) { lengths[history.file] = bytes }
+  }
+
+  lengths
+}
+
 pub fn infer(runs: [Run]) -> Inference {
   // Every pattern that's reported held on the withheld runs.
   claim every finding in result.findings { finding.pattern.holds_on(result.split.withheld) }
@@ -86,7 +98,15 @@ pub fn infer(runs: [Run]) -> Inference {
   proposed = proposals.propose(cursors_of(split.fitting), split.fitting)
   findings = confirm_each(proposed, split)
   rejected_count = proposed.size - findings.size
-  Inference { runs, split, cursors: cursors_of(runs), strides, findings, rejected_count }
+  Inference {
+    runs,
+    split,
+    cursors: cursors_of(runs),
+    strides,
+    record_lengths: record_lengths(split),
+    findings,
+    rejected_count,
+  }
 }
 
 // Returns the finding about how this cursor moves.

@@ -30,14 +30,22 @@ fn record_size(inference: Inference, cursor: Cursor) -> Int? {
   if stride.buffer_sign is none { stride.bytes } else { none }
 }
 
+// Returns the record size that the file's sizes suggest, if this cursor's stride gives none.
+pub fn suggested_size(inference: Inference, cursor: Cursor) -> Int? {
+  if record_size(inference, cursor) is not none { return none }
+  try inference.record_lengths.get(cursor.file)
+}
+
 fn reads_single_records(inference: Inference, cursor: Cursor) -> Bool {
   record_size(inference, cursor) is some(size)
     and stride.is_single_step(cursor, inference.split, size)
 }
 
 fn with_records(inference: Inference, cursor: Cursor) -> Text {
-  size = record_size(inference, cursor) else return label(inference, cursor)
-  "{label(inference, cursor)} ({size}-byte records)"
+  name = label(inference, cursor)
+  if record_size(inference, cursor) is some(size) { return "{name} ({size}-byte records)" }
+  size = suggested_size(inference, cursor) else return name
+  "{name} ({size}-byte records, by its sizes)"
 }
 
 // Returns the groups of scanned inputs that advance together. Each is a leader and its followers,
