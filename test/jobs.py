@@ -80,6 +80,15 @@ def spool():
             out.write(text[at:at + 300])
 
 
+def labels():
+    """Writes a header, and a line for each customer, with a buffer on each side."""
+    with open("data/customers.dat", "rb", buffering=4096) as customers:
+        with open("data/labels.out", "wb", buffering=4096) as out:
+            out.write(b"H" * HEADER)
+            for _ in records(customers, CUSTOMER):
+                out.write(b"l" * LINE)
+
+
 def still():
     """Uses two files heavily, and moves neither offset."""
     customers = raw("customers.dat")
