@@ -3,7 +3,6 @@ import error
 import io
 import system
 import ./account
-import ./evidence
 import ./inference
 import ./runs { Damage, Loader, Run }
 import ./size_report
@@ -46,7 +45,4 @@ pub fn explain(traces: Path) -> Text {
   account.write(inference.infer(runs))
 }
 
-pub fn sizes(traces: Path) -> Text {
-  runs = load_runs(traces)
-  size_report.write(evidence.split(runs))
-}
+pub fn sizes(traces: Path) -> Text { size_report.write(load_runs(traces)) }

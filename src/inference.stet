@@ -54,9 +54,9 @@ fn confirm_each(proposed: [Pattern], split: Split) -> List<Finding> {
   without_unfounded(proposed.filter_map(each => pattern.confirm(each, split)))
 }
 
-fn record_lengths(split: Split) -> Map<Text, Length> {
+fn record_lengths(cursors: [Cursor], split: Split) -> Map<Text, Length> {
   var lengths = Map<Text, Length>()
-  for history in sizes.histories(split) {
+  for history in sizes.histories(Set.of(cursors.map(cursor => copy cursor.file)), split) {
     if length.judge(history) is :records(bytes, _) { lengths[history.file] = bytes }
   }
 
@@ -98,12 +98,13 @@ pub fn infer(runs: [Run]) -> Inference {
   proposed = proposals.propose(cursors_of(split.fitting), split.fitting)
   findings = confirm_each(proposed, split)
   rejected_count = proposed.size - findings.size
+  cursors = cursors_of(runs)
   Inference {
     runs,
     split,
-    cursors: cursors_of(runs),
+    cursors,
     strides,
-    record_lengths: record_lengths(split),
+    record_lengths: record_lengths(cursors, split),
     findings,
     rejected_count,
   }

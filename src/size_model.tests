@@ -1,6 +1,5 @@
 // Compares the report on sizes with a slow model, which works from the traces' own lines.
 import random
-import ./evidence
 import ./simulated
 import ./size_report
 import ./trace { Access, Cursor, DataFile, Line }
@@ -165,7 +164,7 @@ fn checked_report(seed: Int, run_count: Int) -> Text {
   layouts = names.map(_ => draw_layout(edit rng))
   traces = List.filled_by(run_count, _ => draw_trace(edit rng, layouts))
   runs = List.filled_by(run_count, index => simulated.load(index + 1, traces[index]))
-  report = size_report.write(evidence.split(runs))
+  report = size_report.write(runs)
   expect report == model(traces)
   report
 }

@@ -1,7 +1,8 @@
 // Writes what each file's sizes say about its records.
 import ./counts { Counts, Match }
-import ./evidence { Split }
+import ./evidence
 import ./length { Verdict }
+import ./runs { Run }
 import ./sizes { FileSize }
 import ./trace
 import ./wording { counted, quoted }
@@ -33,9 +34,9 @@ fn describe_match(found: Match) -> Text {
 
 const caveat = "A length may be a few records. More runs on different data make that less likely."
 
-pub fn write(split: Split) -> Text {
+pub fn write(runs: [Run]) -> Text {
   var text = "", earlier = List<Counts>()
-  for history in sizes.histories(split) {
+  for history in sizes.histories(sizes.files_of(runs), evidence.split(runs)) {
     verdict = length.judge(history)
     has_length = verdict is :blocks(_) | :records(..)
     if trace.is_outside(history.file) and not has_length { continue }

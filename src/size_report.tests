@@ -1,4 +1,3 @@
-import ./runs { Run }
 import ./simulated
 import ./trace { DataFile, Offset }
 
@@ -36,14 +35,14 @@ fn runs_with(count: Size, files: [File]) -> List<Run> {
 // Returns the report, without the line that it always ends with.
 fn report(runs: [Run]) -> Text {
   last = "\nA length may be a few records. More runs on different data make that less likely.\n"
-  text = write(evidence.split(runs))
+  text = write(runs)
   expect text.ends_with(last)
   text.trim_suffix(last)
 }
 
 test "a job with no files gets just the last line" {
   runs = runs_with(each(1, 6), [])
-  expect write(evidence.split(runs)) == "{caveat}\n"
+  expect write(runs) == "{caveat}\n"
 }
 
 test "a length is confirmed only by a new size that's in step" {

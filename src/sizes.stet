@@ -9,8 +9,8 @@ pub type FileSize = Int where it >= 1
 // A file's size in each run, on each side of the split.
 pub data History { file: Text, fitting: List<FileSize?>, withheld: List<FileSize?> }
 
-// Has every file that the run names, with 0 for one whose size isn't known.
-fn sizes_in(run: Run) -> Map<Text, Offset> {
+// Has those of `files` that the run lists, and all that it opens. A size that isn't known is 0.
+fn sizes_in(run: Run, files: Set<Text>) -> Map<Text, Offset> {
   var sampled = Map<Text, Offset>(), written = Set<Text>()
   for cursor, track in run.tracks {
     sampled[cursor.file] = max(sampled.get(cursor.file) else 0, track.largest_size)
@@ -19,8 +19,10 @@ fn sizes_in(run: Run) -> Map<Text, Offset> {
 
   // Each of these sources overrides the ones before it.
   var sizes = Map<Text, Offset>()
-  for file in run.end.mapped { sizes[file] = 0 }
-  for file in run.start.data_files { sizes[file.name] = file.size }
+  for file in run.start.data_files {
+    if files.has(file.name) { sizes[file.name] = file.size }
+  }
+
   for file, size in sampled {
     sizes[file] = if written.has(file) { 0 } else { size }
   }
@@ -39,12 +41,22 @@ fn sizes_of(file: Str, by_run: [Map<Text, Offset>]) -> List<FileSize?> {
   by_run.map(sizes => FileSize.of(try sizes.get(file)))
 }
 
-// Returns a history for each file of any run, in order of name.
-pub fn histories(split: Split) -> List<History> {
-  (fitting, withheld) = (split.fitting.map(sizes_in), split.withheld.map(sizes_in))
+// Returns every file that any of these runs names.
+pub fn files_of(runs: [Run]) -> Set<Text> {
   var files = Set<Text>()
-  for sizes in fitting { files.extend(sizes.keys()) }
-  for sizes in withheld { files.extend(sizes.keys()) }
+  for run in runs {
+    for file in run.start.data_files { _ = files.add(file.name) }
+    for cursor, _ in run.tracks { _ = files.add(cursor.file) }
+    files.extend(run.end.mapped)
+  }
+
+  files
+}
+
+// Returns a history for each of these files, in order of name.
+pub fn histories(files: Set<Text>, split: Split) -> List<History> {
+  fitting = split.fitting.map(run => sizes_in(run, files))
+  withheld = split.withheld.map(run => sizes_in(run, files))
   files.keys().sorted().map(file => History {
     file,
     fitting: sizes_of(file, fitting),
