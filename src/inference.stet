@@ -55,6 +55,8 @@ fn confirm_each(proposed: [Pattern], split: Split) -> List<Finding> {
 }
 
 fn record_lengths(cursors: [Cursor], split: Split) -> Map<Text, Length> {
+  claim every _, bytes in result { not length.could_be_block(bytes) }
+
   var lengths = Map<Text, Length>()
   for history in sizes.histories(Set.of(cursors.map(cursor => copy cursor.file)), split) {
     if length.judge(history) is :records(bytes, _) { lengths[history.file] = bytes }
@@ -86,6 +88,9 @@ pub fn infer(runs: [Run]) -> Inference {
   claim every cursor, shown in result.strides {
     identical(stride.find(cursor, result.split), shown)
   }
+
+  // No possible block size is kept as a record's length.
+  claim every _, bytes in result.record_lengths { not length.could_be_block(bytes) }
 
   claim identical(result.split, evidence.split(runs))
 

@@ -8,6 +8,10 @@ import ./trace
 import ./wording { counted, quoted }
 
 fn describe(verdict: Verdict) -> Text {
+  claim if verdict is :blocks(bytes) {
+    result == "steps of {counted(bytes, "byte")}, a possible block size"
+  }
+
   match verdict {
     :too_few_sizes => "too few sizes"
     :unconfirmed => "no length confirmed"

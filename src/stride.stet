@@ -40,7 +40,11 @@ fn buffer_sign(bytes: StrideBytes, ends_evenly: Bool) -> BufferSign? {
 }
 
 // Whether a buffer or a block could have this size, wherever the file ends.
-pub fn is_usual_buffer_size(bytes: StrideBytes) -> Bool { buffer_sign(bytes, true) is not none }
+pub fn is_usual_buffer_size(bytes: StrideBytes) -> Bool {
+  claim result == (bytes >= 500 or [2, 4, 8, 16, 32, 64, 128, 256].has(bytes))
+
+  buffer_sign(bytes, true) is not none
+}
 
 // Leaves out moves to or from either end of the file, since a header or a last short read can put
 // those out of step.
