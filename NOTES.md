@@ -1,7 +1,10 @@
 # Notes
 
 ## Open questions about the spec
-None.
+- Should a file whose length fails on the withheld runs still use up a later file's one try at a
+  match? The ticket gives it no counts, so it's passed over. The withheld runs can therefore rule a
+  file out as a partner, which is a small part in finding a match (rule 4). They never fit its
+  difference.
 
 ## Rules that must always hold
 1. A stride that I'm shown divides every offset difference that is cited for it.

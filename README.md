@@ -43,6 +43,30 @@ does send Ctrl-C to any work that's still in the recorder's process group.
 
 The exit code is 0 on success, 1 if the job failed, and 2 for any other error.
 
+## Record lengths from the files' sizes
+Most jobs work through buffers, which hide their records from the offsets. But a file of fixed
+records still grows and shrinks by whole ones, and `shape sizes traces` looks for that.
+
+    `customers.dat`: 120-byte records
+      fitting: 60000 (500), 63600 (530), 61320 (511), 60240 (502)
+      withheld: 65640 (547), 62400 (520)
+    `labels.out`: 133-byte records, and 50 bytes more
+      fitting: 66550 (500), 70540 (530), 68013 (511), 66816 (502)
+      withheld: 72801 (547), 69210 (520)
+      as many records as `customers.dat`
+    `rates.dat`: too few sizes
+    A length may be a few records. More runs on different data make that less likely.
+
+It gives each run's size, or "-" for none, with the count of records in brackets. Where a stride
+gives no record size, the account uses this one, as in "(120-byte records, by its sizes)".
+
+**Record a week of runs on different data.** A file needs 4 different sizes in the fitting runs and a
+new one in a withheld run, so `--runs` on the same data won't do.
+
+**A length can be a multiple of the true one,** as when each run appends the same amount: a log that
+gains three 40-byte records every night seems to have 120-byte ones. A length under 10 bytes isn't
+confirmed, and one that's 500 or more, or a power of two, is only called a possible block size.
+
 ## What offsets can't show
 - A library's buffer hides the records inside it. A stride that may be a buffer's is flagged.
 - pread, pwrite and memory mappings move no offset, so a still file is never called unused.
@@ -61,6 +85,8 @@ The exit code is 0 on success, 1 if the job failed, and 2 for any other error.
 ## Other limits
 - `explain` is slow on thousands of scanned files, since it tries them in pairs. It takes about 3 s
   for 2,000, and a minute for 8,000.
+- `sizes` compares the files that have records in pairs too. It takes about 3 s for 30,000 of them,
+  and 25 s for 100,000.
 - The job doesn't inherit variables whose names begin with `STET_`, or an ignored SIGPIPE.
 
 ## What's proved, and what's tested
@@ -70,8 +96,8 @@ Proved, and where each proof stops:
 - A stride is marked as a possible buffer size if it's 500 bytes or more, or a power of two, or if
   the largest size sampled in any run is out of step with it. For a cursor that can write, so it is
   if a final size in any trace is out of step. A marked stride is worded as a possible buffer size,
-  and gives the summary no record size. Recording the final sizes, and putting those words into the
-  account, are only tested.
+  and gives the summary no record size, though the file's sizes may. Recording the final sizes, and
+  putting those words into the account, are only tested.
 - A header's size is only given if 9 in 10 offsets agree with it, both in the fitting runs and in
   the withheld ones. Finding it, and counting those offsets, are only tested.
 - No run is both fitted and withheld, and two runs are enough to have one of each.
@@ -79,6 +105,13 @@ Proved, and where each proof stops:
   passed at least 9 in 10 of its trials on the withheld runs. It carries each side's own counts.
   That each trial measures the right thing, that the counts are printed as they are, and that the
   summary says no more than was found, are only tested.
+- A length is in step with each of its file's sizes, fitting and withheld, and one withheld size is
+  new. It's a possible block size just if it's 500 or more, or a power of two. It's then worded as
+  that, has no counts, and isn't among the record lengths that the account is given.
+- A match holds in every run where both files have a count, and in one of those that's withheld, the
+  later file has a count that it had in no fitting run. For both lengths and matches, picking each
+  run's size, finding all that there are, working out the counts and printing the report are only
+  tested, against a slow model.
 - The recorder sends the job no signal but a SIGINT, SIGQUIT, SIGTERM or SIGHUP that it has just
   received, and sends that to the command alone, never to work that was left behind. Once the
   command has started, the recorder waits for it, even if the trace can't be saved. That doesn't
