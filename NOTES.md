@@ -1,10 +1,13 @@
 # Notes
 
 ## Open questions about the spec
-- Should a file whose length fails on the withheld runs still use up a later file's one try at a
-  match? The ticket gives it no counts, so it's passed over. The withheld runs can therefore rule a
-  file out as a partner, which is a small part in finding a match (rule 4). They never fit its
-  difference.
+- Should `--same` take a pattern's size from one file alone even to judge a stride? That could pass a
+  buffer off as a record (rules 2 and 9). So a stride is still flagged if it's out of step with any
+  matching file in which its cursor moved.
+- Should a cursor that never had that one file open, such as the reader of last night's `master.*`,
+  be given its size? It keeps the size that it sampled, since its offsets are in another file.
+- Should matching files that are read in turn, in one run, be one file that's reopened? They are, so
+  they can be called a repeated scan.
 
 ## Rules that must always hold
 1. A stride that I'm shown divides every offset difference that is cited for it.
@@ -23,6 +26,9 @@
 11. Every size that's shown for a length is in step with it, and a possible block size is never called
     a record.
 12. A length or a match is never confirmed just by sizes that the fitting already had.
+13. `--same` changes no trace, and no answer unless it's given.
+14. If each run has just one file that matches a pattern, the answer is what it would be had that file
+    always had the pattern for its name.
 
 ## Other rules
 - Whole runs are withheld: the last third of them, and at least one. So one run alone confirms
@@ -47,8 +53,8 @@
   both its files to be confirmed.
 - Files are called a merge only if they all move while one of them advances. A file that's matched
   with two others in turn is in two merges.
-- A merge counts different files, by their names in the trace, and lists every opening. If they're
-  all of one file, that's "one file compared or merged with itself".
+- A merge counts different files, by the names that they're shown with, and lists every opening. If
+  they're all of one file, that's "one file compared or merged with itself".
 - A nested loop is only said to be for every record if 9 in 10 of the outer file's moves are one
   record long, on each side of the split.
 - A motion is only fitted for a file that was open in more than half of the fitting runs.
@@ -102,11 +108,22 @@
 - Only a file with verdict 4 has counts: its size over its length, rounded down. Two files are
   compared over the runs where both have one.
 - A file is tried against just one other: the first earlier one by name whose count differs from its
-  own by a constant in those fitting runs, over 4 different counts. One with fewer is passed over. The
-  match is reported if it holds in all those withheld runs, and one of them has a count that this file
-  had in no fitting run, shared or not.
+  own by a constant in those fitting runs, over 4 different counts. One with fewer is passed over, and
+  so is one whose length isn't confirmed. The match is reported if it holds in all those withheld runs,
+  and one of them has a count that this file had in no fitting run, shared or not.
 - `sizes` lists by name every file that a trace has as a data file, open or mapped. One that goes by
   an absolute path needs verdict 3 or 4, and a "(deleted file N)" doesn't.
 - Where a cursor's stride gives no record size and its file has verdict 4, the summary gives that
   length "by its sizes", and the cursor's section points to `shape sizes`. That never makes a nested
   loop "for every record", or gives an unexplained file a section.
+- A pattern of `--same` has exactly one `*`, for one or more characters other than `/`, and matches a
+  whole name. A name goes with the first pattern that it matches. A pattern is refused if it matches no
+  name in any trace, but not if earlier patterns take all that it matches.
+- A pattern's size in a run is that of one file: the last by name that was seen open, or else the last
+  that was there when the run began. Being mapped isn't being open. If that file has no size, no other
+  stands in for it. Its final size is the pattern's too.
+- Each time a matching file is opened, it keeps its opening's number unless another matching file is
+  open under that number for the same purpose. It then gets the lowest that's free. A cursor's sampled
+  sizes are those of the last file by name that it had open in that run.
+- Among files that are mapped or never open, a pattern is listed where its first file would be.
+- Traces are compared for copies after their files have been given the patterns' names.
