@@ -68,6 +68,13 @@ pub fn Track.offset_at(self, line: Int) -> Offset? {
   @points[@points_through(line) - 1].offset
 }
 
+// Returns the offset at the start of one of this track's openings, and then each move during it.
+pub fn Track.points_in(self, opening: Opening) -> List<Point> {
+  var points = copy @points[@points_through(opening.first) - 1..@points_through(opening.last)]
+  points[0].line = opening.first
+  points
+}
+
 pub fn Track.last_move_line(self) -> Size { @points[@points.size - 1].line }
 
 pub fn Track.span(self) -> Int { @highest - @lowest }
@@ -86,8 +93,17 @@ pub data Run {
   number: Size,
   start: trace.Start,
   end: trace.End,
+  declared: List<Cursor>,  // As the trace has them, even if no sample does.
   tracks: Map<Cursor, Track>,
   times: List<trace.Micros>,  // The time of each line, from line 1.
+}
+
+// Returns each name that the trace gives a file, perhaps more than once.
+pub fn Run.names(self) -> List<Text> {
+  @start.data_files.map(file => copy file.name)
+    + @declared.map(cursor => copy cursor.file)
+    + @end.mapped
+    + @end.final_sizes.map(file => copy file.name)
 }
 
 pub fn Run.micros_at(self, line: Size) -> Int { @times[line - 1] }
@@ -192,6 +208,7 @@ pub fn Loader.finish(take self, number: Size) -> Run {
     number,
     start: start else fail unfinished,
     end: end else fail unfinished,
+    declared: cursors,
     tracks: by_cursor,
     times,
   }

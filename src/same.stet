@@ -1,0 +1,83 @@
+// Makes all the files that match a pattern count as one, which has the pattern for its name.
+import ./runs { Opening, Run, Track }
+import ./trace { Cursor }
+import ./wildcard { Wildcard }
+
+// The pattern that each matching file goes by.
+type Patterns = Map<Text, Text>
+
+// One opening of a matching file, with the cursor that the trace gives it.
+data Visit { cursor: Cursor, opening: Opening }
+
+fn is_in_use(visits: Map<Cursor, List<Visit>>, cursor: Cursor, line: Size) -> Bool {
+  visits.get(cursor)?.last() is some(latest) and latest.opening.last >= line
+}
+
+// Shares the visits out among the patterns' cursors, in order of time. As with any one file, those
+// that come in turn have the same cursor, and those that are open at once don't.
+fn assign_cursors(run: Run, patterns: Patterns) -> Map<Cursor, List<Visit>> {
+  var visits = List<Visit>()
+  for cursor, track in run.tracks {
+    if not patterns.has(cursor.file) { continue }
+    visits.append(track.openings.map(opening => Visit { cursor, opening }))
+  }
+
+  var assigned = Map<Cursor, List<Visit>>()
+  for visit in visits.sorted_by(each => each.opening.first) {
+    file = patterns.get(visit.cursor.file) else panic("only a matching file has visits")
+    var cursor = Cursor { ..visit.cursor, file }
+    if is_in_use(assigned, cursor, visit.opening.first) { cursor.number = 1 }
+    while is_in_use(assigned, cursor, visit.opening.first) { cursor.number += 1 }
+    assigned.get_or_insert(cursor, []).push(visit)
+  }
+
+  assigned
+}
+
+fn track_of(run: Run, visit: Visit) -> read Track {
+  run.tracks.get(visit.cursor) else panic("a visit comes from a track")
+}
+
+// Returns the path through these visits, with the sizes of the last of their files by name.
+fn join_visits(run: Run, visits: [Visit]) -> Track {
+  require not visits.is_empty()
+
+  var points = visits.flat_map(visit => track_of(run, visit).points_in(visit.opening))
+  points.dedup_by(point => point.offset)
+  offsets = points.map(point => point.offset)
+
+  last = visits.max_by(visit => visit.cursor.file[..]) else panic("there's a visit")
+  sized = visits.filter(visit => visit.cursor.file == last.cursor.file)
+  Track {
+    points,
+    openings: visits.map(visit => visit.opening),
+    lowest: offsets.min() else panic("a visit has an offset"),
+    highest: offsets.max() else panic("a visit has an offset"),
+    first_size: track_of(run, sized[0]).first_size,
+    largest_size: sized.map(visit => track_of(run, visit).largest_size).max()
+      else panic("that file has a visit"),
+  }
+}
+
+fn rename(edit name: Text, patterns: Patterns) {
+  if patterns.get(name) is some(pattern) { name = pattern }
+}
+
+pub fn join(take run: Run, wildcards: [Wildcard]) -> Run {
+  if wildcards.is_empty() { return run }
+
+  var patterns = Patterns()
+  for name in run.names() {
+    patterns[name] = wildcard.first_match(wildcards, name) else continue
+  }
+
+  var tracks = Map<Cursor, Track>()
+  for cursor, visits in assign_cursors(run, patterns) { tracks[cursor] = join_visits(run, visits) }
+
+  run.tracks.retain((cursor, _) => not patterns.has(cursor.file))
+  for cursor, track in tracks { run.tracks[cursor] = track }
+  for edit file in run.start.data_files { rename(edit file.name, patterns) }
+  for edit name in run.end.mapped { rename(edit name, patterns) }
+  for edit file in run.end.final_sizes { rename(edit file.name, patterns) }
+  run
+}

@@ -1,0 +1,81 @@
+import ./runs { Point }
+import ./simulated { Machine, reader, writer }
+
+const patterns: List<Wildcard> = [wildcard.parse("a.*") else panic("it has one star")]
+
+// Samples the job after each of its operations.
+fn run_of(job: fn(edit Machine)) -> Run {
+  simulated.load(1, simulated.trace_of(1, 1, machine => {
+    machine.interval = 1
+    job(edit machine)
+  }))
+}
+
+// Returns the offsets that each cursor went through, in order of the cursors' names and numbers.
+fn paths(run: Run) -> List<(Cursor, List<Int>)> {
+  join(run, patterns).tracks
+    .map((cursor, track) => (copy cursor, track.points.map(point => Int(point.offset))))
+    .sorted_by(((cursor, _)) => (cursor.file[..], Int(cursor.access), cursor.number))
+}
+
+fn second(cursor: Cursor) -> Cursor { Cursor { ..cursor, number: 2 } }
+
+test "one matching file's track is unchanged, even across a close" {
+  run = run_of(machine => {
+    file = machine.open("a.1", 800)
+    machine.read(file, 80)
+    machine.close(file)
+    machine.seek(file, 80)
+    machine.read(file, 80)
+  })
+
+  expect join(run, patterns).tracks.get(reader("a.*")) == run.tracks.get(reader("a.1"))
+}
+
+test "files that are read in turn are one that's reopened, with the size of the last by name" {
+  run = run_of(machine => {
+    for (name, size) in [("a.2", 160), ("a.1", 240)] {
+      file = machine.open(name, size)
+      machine.read_to_end(file, 80)
+      machine.close(file)
+    }
+  })
+
+  expect paths(run) == [(reader("a.*"), [80, 160, 80, 160, 240])]
+  expect join(run, patterns).tracks.get(reader("a.*"))?.largest_size == 160
+}
+
+test "files that are open at once are separate openings, in the order that they were opened" {
+  run = run_of(machine => {
+    files = ["a.2", "a.1", "b"].map(name => machine.open(name, 800))
+    for at, file in files { machine.read(file, 10 * (at + 1)) }
+  })
+
+  expect paths(run)
+    == [(reader("a.*"), [10]), (second(reader("a.*")), [0, 20]), (reader("b"), [0, 30])]
+}
+
+test "a reader and a writer are both first openings" {
+  run = run_of(machine => {
+    (input, out) = (machine.open("a.1", 800), machine.create("a.2"))
+    machine.read(input, 80)
+    machine.write(out, 70)
+  })
+
+  expect paths(run) == [(reader("a.*"), [80]), (writer("a.*"), [0, 70])]
+}
+
+test "a file that's reopened where it was closed is seen to move back there" {
+  run = run_of(machine => {
+    first = machine.open("a.1", 800)
+    machine.seek(first, 80)
+    machine.close(first)
+    other = machine.open("a.2", 800)
+    machine.seek(other, 30)
+    machine.close(other)
+    machine.seek(first, 80)
+  })
+
+  expect join(run, patterns).tracks.get(reader("a.*"))?.points
+    == [Point { line: 3, offset: 80 }, Point { line: 7, offset: 30 }, Point { line: 9, offset: 80 }]
+}
