@@ -96,6 +96,8 @@ pub data Run {
   declared: List<Cursor>,  // As the trace has them, even if no sample does.
   tracks: Map<Cursor, Track>,
   times: List<trace.Micros>,  // The time of each line, from line 1.
+  // For each name that stands for several, or 0 for none.
+  pattern_sizes: Map<Text, Offset> = Map(),
 }
 
 // Returns each name that the trace gives a file, perhaps more than once.

@@ -1,5 +1,6 @@
 // Makes all the files that match a pattern count as one, which has the pattern for its name.
 import ./runs { Opening, Run, Track }
+import ./sizes
 import ./trace { Cursor }
 import ./wildcard { Wildcard }
 
@@ -59,6 +60,21 @@ fn join_visits(run: Run, visits: [Visit]) -> Track {
   }
 }
 
+// Returns the one file that each pattern takes its size from.
+fn choose_files(run: Run, patterns: Patterns) -> Set<Text> {
+  opened = Set.of(run.tracks.map((cursor, _) => copy cursor.file))
+  listed = Set.of(run.start.data_files.map(file => copy file.name))
+  var chosen = Set<Text>()
+  for _, names in patterns.keys().group_by(name => copy patterns.get(name)) {
+    last = names.filter(name => opened.has(name)).max()
+      else names.filter(name => listed.has(name)).max()
+      else names.max()
+    _ = chosen.add(last else panic("a group has a name"))
+  }
+
+  chosen
+}
+
 fn rename(edit name: Text, patterns: Patterns) {
   if patterns.get(name) is some(pattern) { name = pattern }
 }
@@ -74,6 +90,13 @@ pub fn join(take run: Run, wildcards: [Wildcard]) -> Run {
   var tracks = Map<Cursor, Track>()
   for cursor, visits in assign_cursors(run, patterns) { tracks[cursor] = join_visits(run, visits) }
 
+  chosen = choose_files(run, patterns)
+  own_sizes = sizes.sizes_in(run, chosen)
+  for name, pattern in patterns {
+    if chosen.has(name) { run.pattern_sizes[pattern] = own_sizes.get(name) else 0 }
+  }
+
+  run.end.final_sizes.retain(file => chosen.has(file.name) or not patterns.has(file.name))
   run.tracks.retain((cursor, _) => not patterns.has(cursor.file))
   for cursor, track in tracks { run.tracks[cursor] = track }
   for edit file in run.start.data_files { rename(edit file.name, patterns) }

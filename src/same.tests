@@ -1,3 +1,4 @@
+import ./evidence
 import ./runs { Point }
 import ./simulated { Machine, reader, writer }
 
@@ -78,4 +79,52 @@ test "a file that's reopened where it was closed is seen to move back there" {
 
   expect join(run, patterns).tracks.get(reader("a.*"))?.points
     == [Point { line: 3, offset: 80 }, Point { line: 7, offset: 30 }, Point { line: 9, offset: 80 }]
+}
+
+// A run that begins with `a.1`, `a.3` and `a.2`, whose sizes are 100, 300 and 200.
+fn night(openings: [(Text, trace.Access, Int)]) -> Run {
+  var run = run_of(machine => {
+    for (name, access, size) in openings { _ = machine.open(name, size, access) }
+    machine.work(1)
+  })
+
+  run.start.data_files = [1, 3, 2].map(day => trace.DataFile { name: "a.{day}", size: 100 * day })
+  run
+}
+
+fn size_in(run: Run) -> Int? {
+  runs = [join(run, patterns)]
+  [history] =
+    sizes.histories(sizes.files_of(runs), evidence.split(runs)) else panic("there's one file")
+  history.fitting[0]
+}
+
+test "a pattern has the size of the last file by name that was open" {
+  expect size_in(night([("a.2", :read, 20), ("a.1", :read, 900)])) == 20
+  expect size_in(night([("a.1", :write, 900), ("a.2", :read, 20)])) == 20
+  expect size_in(night([("a.4", :write, 40), ("a.1", :write, 900), ("a.2", :read, 70)])) == 40
+}
+
+test "or else of the last that was there, even if another was mapped" {
+  var run = night([])
+  run.end.mapped = [each("a.1", "a.9")]
+  expect size_in(run) == 300
+}
+
+test "no other file stands in for one that has no size" {
+  expect size_in(night([("a.1", :read, 100), ("a.2", :read, 0)])) is none
+
+  var failed = night([("a.1", :read, 100), ("a.2", :write, 200)])
+  failed.end.exit = :exited(1)
+  expect size_in(failed) is none
+
+  var removed = night([("a.1", :write, 100), ("a.2", :write, 200)])
+  removed.end.final_sizes.retain(file => file.name == "a.1")
+  expect size_in(removed) is none
+}
+
+test "a pattern has only that file's final size" {
+  run = night([("a.2", :write, 200), ("a.1", :write, 900), ("b", :write, 5)])
+  expect join(run, patterns).end.final_sizes.map(file => "{file.name} {file.size}")
+    == ["a.* 200", "b 5"]
 }

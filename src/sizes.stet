@@ -10,7 +10,7 @@ pub type FileSize = Int where it >= 1
 pub data History { file: Text, fitting: List<FileSize?>, withheld: List<FileSize?> }
 
 // Has those of `files` that the run lists, and all that it opens. A size that isn't known is 0.
-fn sizes_in(run: Run, files: Set<Text>) -> Map<Text, Offset> {
+pub fn sizes_in(run: Run, files: Set<Text>) -> Map<Text, Offset> {
   var sampled = Map<Text, Offset>(), written = Set<Text>()
   for cursor, track in run.tracks {
     sampled[cursor.file] = max(sampled.get(cursor.file) else 0, track.largest_size)
@@ -34,6 +34,7 @@ fn sizes_in(run: Run, files: Set<Text>) -> Map<Text, Offset> {
     }
   }
 
+  for pattern, size in run.pattern_sizes { sizes[pattern] = size }
   sizes
 }
 
