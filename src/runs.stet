@@ -96,8 +96,12 @@ pub data Run {
   declared: List<Cursor>,  // As the trace has them, even if no sample does.
   tracks: Map<Cursor, Track>,
   times: List<trace.Micros>,  // The time of each line, from line 1.
-  // For each name that stands for several, or 0 for none.
+
+  // Each pattern's size, or 0 for none.
   pattern_sizes: Map<Text, Offset> = Map(),
+
+  // For each of a pattern's cursors, the sizes of all the files in which it moved.
+  joined_sizes: Map<Cursor, List<Offset>> = Map(),
 }
 
 // Returns each name that the trace gives a file, perhaps more than once.

@@ -1,7 +1,7 @@
 // Makes all the files that match a pattern count as one, which has the pattern for its name.
 import ./runs { Opening, Run, Track }
 import ./sizes
-import ./trace { Cursor }
+import ./trace { Cursor, DataFile, Offset }
 import ./wildcard { Wildcard }
 
 // The pattern that each matching file goes by.
@@ -60,6 +60,21 @@ fn join_visits(run: Run, visits: [Visit]) -> Track {
   }
 }
 
+// A stride comes from every file in which its cursor moved, so any one of those can show it to be a
+// buffer's. `finals` has the run's final sizes, by name.
+fn sizes_moved_in(run: Run, visits: [Visit], finals: Map<Text, List<DataFile>>) -> List<Offset> {
+  var found = List<Offset>()
+  for visit in visits {
+    track = track_of(run, visit)
+    if track.move_count() == 0 { continue }
+    found.push(track.largest_size)
+    if visit.cursor.access is :read { continue }
+    for file in finals.get(visit.cursor.file) else continue { found.push(file.size) }
+  }
+
+  found
+}
+
 // Returns the one file that each pattern takes its size from.
 fn choose_files(run: Run, patterns: Patterns) -> Set<Text> {
   opened = Set.of(run.tracks.map((cursor, _) => copy cursor.file))
@@ -87,8 +102,12 @@ pub fn join(take run: Run, wildcards: [Wildcard]) -> Run {
     patterns[name] = wildcard.first_match(wildcards, name) else continue
   }
 
+  finals = run.end.final_sizes.group_by(file => copy file.name)
   var tracks = Map<Cursor, Track>()
-  for cursor, visits in assign_cursors(run, patterns) { tracks[cursor] = join_visits(run, visits) }
+  for cursor, visits in assign_cursors(run, patterns) {
+    tracks[cursor] = join_visits(run, visits)
+    run.joined_sizes[cursor] = sizes_moved_in(run, visits, finals)
+  }
 
   chosen = choose_files(run, patterns)
   own_sizes = sizes.sizes_in(run, chosen)

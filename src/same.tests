@@ -1,4 +1,6 @@
+import ./account
 import ./evidence
+import ./inference
 import ./runs { Point }
 import ./simulated { Machine, reader, writer }
 
@@ -127,4 +129,56 @@ test "a pattern has only that file's final size" {
   run = night([("a.2", :write, 200), ("a.1", :write, 900), ("b", :write, 5)])
   expect join(run, patterns).end.final_sizes.map(file => "{file.name} {file.size}")
     == ["a.* 200", "b 5"]
+}
+
+fn account_of(job: fn(edit Machine)) -> Text {
+  runs = simulated.runs(3, job).map(run => join(run, patterns))
+  account.write(inference.infer(runs))
+}
+
+const uneven =
+  "**Stride of 300 bytes:** a possible buffer size, since the file doesn't end on a whole stride."
+
+test "a stride is flagged if an earlier file that it came from ends out of step" {
+  (access, tail) = (each(trace.Access.all), each(0, 70))
+  text = account_of(machine => {
+    for (name, size) in [("a.1", 300 * 500 + tail), ("a.2", 300 * 400)] {
+      file = machine.open(name, if access is :read { size } else { 0 }, access)
+      for _ in 0..size / 300 { machine.write(file, 300) }
+      machine.close(file)
+      machine.resize(file, size)
+    }
+  })
+
+  expect text.contains(if tail == 0 { "**Stride of 300 bytes:** probably" } else { uneven })
+  expect text.contains("in a file of up to 120,000 bytes.")
+}
+
+test "but not by one in which its cursor never moved" {
+  access = each(trace.Access.all)
+  text = account_of(machine => {
+    earlier = machine.open("a.1", 999_999, access)
+    machine.work(100)
+    machine.close(earlier)
+    machine.read_to_end(machine.open("a.2", 300 * 400, access), 300)
+  })
+
+  expect text.contains("`a.*` (300-byte records)") and text.contains("of up to 120,000 bytes.")
+}
+
+test "last night's file is measured by its own samples as tonight's is written" {
+  text = account_of(machine => {
+    input = machine.open("a.{machine.run_number}", 80 * 500)
+    out = machine.create("a.{machine.run_number + 1}")
+    for _ in 0..500 {
+      machine.read(input, 80)
+      machine.write(out, 70)
+    }
+  })
+
+  expect text.contains(
+    "- `a.*` (writing) (70-byte records) is written as the job reads `a.*` (reading).\n"
+  )
+  expect text.contains("up to 40,000 bytes.") and text.contains("up to 35,000 bytes.")
+  expect not text.contains("buffer")
 }

@@ -164,7 +164,8 @@ fn usual_remainder(split: Split, cursor: Cursor, bytes: StrideBytes) -> Int? {
 
 fn ends_evenly(runs: [Run], cursor: Cursor, bytes: StrideBytes, remainder: Int?) -> Bool {
   runs.all(run => {
-    run.end_sizes(cursor).all(size => size % bytes == 0 or size % bytes == remainder)
+    sizes = run.end_sizes(cursor) + (run.joined_sizes.get(cursor) else [])
+    sizes.all(size => size % bytes == 0 or size % bytes == remainder)
   })
 }
 
