@@ -5,8 +5,10 @@ import system
 import ./account
 import ./inference
 import ./runs { Damage, Loader, Run }
+import ./same
 import ./size_report
 import ./trace
+import ./wildcard { Wildcard }
 
 fn load_run(traces: Path, number: Size) -> Run {
   name = trace.file_name(number)
@@ -21,13 +23,25 @@ fn load_run(traces: Path, number: Size) -> Run {
 
 fn is_copy(a: Run, b: Run) -> Bool { a.start == b.start and a.times == b.times }
 
-fn load_runs(traces: Path) -> List<Run> {
+fn refusal(pattern: Str, problem: Str) -> error.Error {
+  error.other("the pattern '{system.unquoted_line(pattern)}' {system.unquoted_line(problem)}")
+}
+
+fn parse_pattern(pattern: Str) -> Wildcard {
+  wildcard.parse(pattern) else fail refusal(pattern, "doesn't have exactly one *")
+}
+
+// All the files that match one of `patterns` count as one.
+fn load_runs(traces: Path, patterns: [Text]) -> List<Run> {
+  wildcards = patterns.map(pattern => parse_pattern(pattern))
   numbers = io.list_names(traces).filter_map(name => trace.run_number(name)).sorted()
   if numbers.is_empty() { fail error.other("that folder has no traces") }
 
-  var runs = List<Run>()
+  var runs = List<Run>(), unmatched = copy wildcards
   for number in numbers {
-    run = load_run(traces, number)
+    loaded = load_run(traces, number)
+    unmatched.retain(each => not loaded.names().any(name => each.matches(name)))
+    run = same.join(loaded, wildcards)
 
     // A copy of a fitting run would confirm whatever was fitted to it.
     if runs.first_where(other => is_copy(other, run)) is some(original) {
@@ -37,12 +51,15 @@ fn load_runs(traces: Path) -> List<Run> {
     runs.push(run)
   }
 
+  if unmatched.first() is some(first) { fail refusal(first.text(), "matches no name in any trace") }
   runs
 }
 
-pub fn explain(traces: Path) -> Text {
-  runs = load_runs(traces)
+pub fn explain(traces: Path, patterns: [Text] = []) -> Text {
+  runs = load_runs(traces, patterns)
   account.write(inference.infer(runs))
 }
 
-pub fn sizes(traces: Path) -> Text { size_report.write(load_runs(traces)) }
+pub fn sizes(traces: Path, patterns: [Text] = []) -> Text {
+  size_report.write(load_runs(traces, patterns))
+}

@@ -10,8 +10,8 @@ import ./record
 // Works out how a program uses its data files, by sampling its position in each of them.
 type Shape =
   | record(program: cli.Setting, arguments: cli.Rest, Record)  // run a job, and save its trace
-  | explain(traces: cli.File)  // print an account of the job, from a folder of traces
-  | sizes(traces: cli.File)  // print the record lengths that the files' sizes suggest
+  | explain(traces: cli.File, Names)  // print an account of the job, from a folder of traces
+  | sizes(traces: cli.File, Names)  // print the record lengths that the files' sizes suggest
 
 type RunCount = Int where it >= 1, "has to be at least 1"
 
@@ -23,7 +23,14 @@ data Record {
   input: cli.File?,          // a file to open afresh as each run's standard input
 }
 
+data Names {
+  same: List<cli.AnyText>,  // count the files that match as one, as in 'orders.*.dat'
+}
+
+fn Names.patterns(self) -> List<Text> { @same.map(pattern => pattern.text()) }
+
 Shape is cli.Cli
+Names is cli.Cli { same as "--same PATTERN" }
 
 Record is cli.Cli {
   data as "--data FOLDER"
@@ -89,12 +96,12 @@ fn run(command: Shape) -> u8 {
         }
       }
     }
-    :explain(traces) => {
-      io.write_stdout(explain.explain(traces.path()))
+    :explain(traces, names) => {
+      io.write_stdout(explain.explain(traces.path(), names.patterns()))
       0
     }
-    :sizes(traces) => {
-      io.write_stdout(explain.sizes(traces.path()))
+    :sizes(traces, names) => {
+      io.write_stdout(explain.sizes(traces.path(), names.patterns()))
       0
     }
   }

@@ -266,6 +266,60 @@ test "explain and sizes refuse an empty folder, a copied trace and a damaged one
   })
 }
 
+// Records five nights, each of which adds a file of orders.
+fn record_dated_orders() {
+  for day, count in [1, 2, 5, 7, 3] {
+    write_file("data/orders.0{day + 1}.dat", "x".repeat(120 * count))
+    expect run_command("{record_job} job").exit_code == 0
+  }
+}
+
+test "dated names count as one file, and their traces are left as they were" {
+  with_tool(() => {
+    record_dated_orders()
+    before = [1, 2, 3, 4, 5].map(number => read_file("traces/run-{number}.jsonl"))
+    expect run_command("sizes --same 'orders.*.dat' traces").stdout.lines()[..3] == [
+      "`orders.*.dat`: 120-byte records",
+      "  fitting: 120 (1), 240 (2), 600 (5), 840 (7)",
+      "  withheld: 360 (3)",
+    ]
+
+    account = run_command("explain --same 'orders.*.dat' traces --same '*s.dat'").stdout
+    expect account.contains("`orders.*.dat`  not open in any sample\n")
+    expect account.contains("`*s.dat`        not open in any sample\n")
+    expect account.count("orders") == 1
+    expect [1, 2, 3, 4, 5].map(number => read_file("traces/run-{number}.jsonl")) == before
+  })
+}
+
+test "a pattern is refused unless it has one star, and matches some name" {
+  command = each("explain", "sizes")
+  (pattern, problem) = each(
+    ("orders.01.dat", "doesn't have exactly one *"),
+    ("*.*.dat", "doesn't have exactly one *"),
+    ("", "doesn't have exactly one *"),
+    ("invoice.*.dat", "matches no name in any trace"),
+    ("-a \"b\\*", "matches no name in any trace"),
+    ("jo*", "matches no name in any trace"),
+  )
+
+  with_tool(() => {
+    record_dated_orders()
+    expect run_command("{command} --same 'orders.*.dat' --same '{pattern}' traces")
+      == CommandResult { exit_code: 2, stderr: "shape: the pattern '{pattern}' {problem}\n" }
+  })
+}
+
+test "but not if only one run has a match, or an earlier pattern takes all its names" {
+  with_tool(() => {
+    record_dated_orders()
+    result =
+      run_command("sizes --same '*5.dat' --same 'ord*' --same 'orders.*' --same 'ord*' traces")
+    expect result.exit_code == 0
+    expect result.stdout.lines()[..2] == ["`*5.dat`: too few sizes", "`ord*`: too few sizes"]
+  })
+}
+
 test "a long interval doesn't delay the end of a run" {
   with_tool(() => {
     recorder = start_command("record --data data --traces traces --every 1h job")
