@@ -1,0 +1,277 @@
+// Whole answers for jobs whose files have dated names.
+import io
+import system { FakeDisk }
+import ./explain
+import ./simulated { reader, writer }
+import ./trace { Cursor, DataFile, Line, Offset }
+
+with Fs, Disk, FileInfo, FileControl = FakeDisk.new()
+
+// Each sample has an offset and a size for each cursor.
+data Night {
+  command: List<Text> = ["job"],
+  listed: List<(Text, Offset)>,
+  cursors: List<Cursor> = [],
+  samples: List<List<(Offset, Offset)>> = [],
+  mapped: List<Text> = [],
+  finals: List<(Text, Offset)> = [],
+}
+
+fn files(sizes: [(Text, Offset)]) -> List<DataFile> {
+  sizes.map(((name, size)) => DataFile { name, size })
+}
+
+fn save(day: Size, night: Night) {
+  time = Moment.from_seconds(day)
+  var lines = [
+    Line.start(trace.Start { command: night.command, time, data_files: files(night.listed) }),
+  ] + night.cursors.map(cursor => Line.cursor(cursor))
+  for at, sample in night.samples {
+    positions =
+      List.filled_by(sample.size, index => (Size(index), sample[index].0, sample[index].1))
+    lines.push(:sample(trace.Sample { micros: 1000 * (at + 1), positions }))
+  }
+
+  lines.push(:end(trace.End {
+    exit: :exited(0),
+    samples: night.samples.size,
+    mapped: night.mapped,
+    final_sizes: files(night.finals),
+  }))
+
+  io.make_folders("t")
+  io.save("t/run-{day}.jsonl", lines.map(line => line.encode()).join(""))
+}
+
+const account_of_orders = """
+  # A proposed account of the job
+
+      run-1.jsonl  fitting   17 samples  `job orders.01.dat` exited with code 0
+      run-2.jsonl  withheld  17 samples  `job orders.02.dat` exited with code 0
+
+  ## The job
+
+  - `report.*.out` (133-byte records) is written as the job reads `orders.*.dat`.
+
+  ## Offsets over time
+
+  This is run-2.jsonl, from left to right. A low bar is the start of a file, a full one is the furthest offset seen, and a gap means that it wasn't open.
+
+      `orders.*.dat`  |    ▁▁▁▁▁▁▁▂▂▂▂▂▂▂▂▃▃▃▃▃▃▃▄▄▄▄▄▄▄▄▅▅▅▅▅▅▅▆▆▆▆▆▆▆▆▇▇▇▇▇▇▇████████|
+      `report.*.out`  |    ▁▁▁▁▁▁▁▂▂▂▂▂▂▂▂▃▃▃▃▃▃▃▄▄▄▄▄▄▄▄▅▅▅▅▅▅▅▆▆▆▆▆▆▆▆▇▇▇▇▇▇▇████████|
+
+  ## Between the files
+
+  **Together:** `report.*.out` moves all the while that `orders.*.dat` advances.
+
+  Stretches in which both moved: 8 of 8 in the fitting, and 8 of 8 withheld.
+
+      trace        line     ms  `orders.*.dat`  `report.*.out`
+      run-2.jsonl    18  15.00            1200            1995
+      run-2.jsonl    19  16.00            1280            2128
+      run-2.jsonl    20  17.00            1360            2261
+
+  **Pace:** `report.*.out` goes about 1.7 bytes for each byte of `orders.*.dat`.
+
+  Stretches within a fifth of that pace: 8 of 8 in the fitting, and 8 of 8 withheld.
+
+  ## Each file
+
+  ### `orders.*.dat`, open for reading
+
+  In run-2.jsonl, offsets from 80 to 1,360 were seen, in a file of up to 1,760 bytes.
+
+  **Steady scan:** the offset keeps moving forward.
+
+  Moves forward, to new ground: 16 of 16 in the fitting, and 16 of 16 withheld.
+
+      trace        line     ms  `orders.*.dat`
+      run-2.jsonl    18  15.00            1200
+      run-2.jsonl    19  16.00            1280
+      run-2.jsonl    20  17.00            1360
+
+  **Stride of 80 bytes:** probably the size of a record, or of a few that are handled together.
+
+  Differences that it divides, away from the file's ends: 16 of 16 in the fitting, and 16 of 16 withheld.
+
+      trace        lines  from    to  difference  strides
+      run-1.jsonl  4-5      80   160          80        1
+      run-1.jsonl  19-20  1280  1360          80        1
+      run-2.jsonl  4-5      80   160          80        1
+      run-2.jsonl  19-20  1280  1360          80        1
+
+  ### `report.*.out`, open for writing
+
+  In run-2.jsonl, offsets from 133 to 2,261 were seen, in a file of up to 2,926 bytes.
+
+  **Steady scan:** the offset keeps moving forward.
+
+  Moves forward, to new ground: 16 of 16 in the fitting, and 16 of 16 withheld.
+
+      trace        line     ms  `report.*.out`
+      run-2.jsonl    18  15.00            1995
+      run-2.jsonl    19  16.00            2128
+      run-2.jsonl    20  17.00            2261
+
+  **Stride of 133 bytes:** probably the size of a record, or of a few that are handled together.
+
+  Differences that it divides, away from the file's ends: 15 of 15 in the fitting, and 15 of 15 withheld.
+
+      trace        lines  from    to  difference  strides
+      run-1.jsonl  4-5     133   266         133        1
+      run-1.jsonl  18-19  1995  2128         133        1
+      run-2.jsonl  4-5     133   266         133        1
+      run-2.jsonl  18-19  1995  2128         133        1
+  """
+
+test "dated inputs and reports are explained as two files" {
+  var listed = List<(Text, Offset)>()
+  for day in 1..=2 {
+    (orders, report, count) = ("orders.0{day}.dat", "report.0{day}.out", 20 + day)
+    listed.push((orders, 80 * count))
+    save(day, Night {
+      command: ["job", orders],
+      listed: listed.sorted(),
+      cursors: [reader(orders), writer(report)],
+      samples: List.filled_by(17, at => [
+        (80 * (at + 1), 80 * count),
+        (133 * (at + 1), 133 * (at + 1)),
+      ]),
+      finals: [(report, 133 * count)],
+    })
+
+    listed.push((report, 133 * count))
+  }
+
+  expect explain.explain("t", ["orders.*.dat", "report.*.out"]) == account_of_orders + "\n"
+}
+
+test "and their sizes give their records" {
+  var earlier = List<(Text, Offset)>()
+  for at, count in [10, 11, 13, 16, 20, 14] {
+    orders: (Text, Offset) = ("orders.0{at + 1}.dat", 80 * count)
+    report: (Text, Offset) = ("report.0{at + 1}.out", 133 * (count + 2))
+    save(at + 1, Night {
+      listed: [orders] + earlier,
+      cursors: [reader(orders.0), writer(report.0)],
+      samples: [[(0, orders.1), (0, 7)]],
+      finals: [report],
+    })
+
+    earlier.append([orders, report])
+  }
+
+  expect explain.sizes("t", ["orders.*.dat", "report.*.out"])
+    == """
+      `orders.*.dat`: 80-byte records
+        fitting: 800 (10), 880 (11), 1040 (13), 1280 (16)
+        withheld: 1600 (20), 1120 (14)
+      `report.*.out`: 133-byte records
+        fitting: 1596 (12), 1729 (13), 1995 (15), 2394 (18)
+        withheld: 2926 (22), 2128 (16)
+        as many records as `orders.*.dat`, plus 2
+      A length may be a few records. More runs on different data make that less likely.
+      """
+      + "\n"
+}
+
+test "a size comes from the last file that was open, or else the last that was there" {
+  feeds = [660, 780, 960, 1200, 1500, 1200]
+  masters = [1350, 1500, 1650, 1950, 2400, 3000, 2100]
+  rates = [640, 120, 680, 80, 400, 400]
+  var earlier: List<(Text, Offset)> = [("feed.99", 7)]
+  for day in 1..=6 {
+    feed: (Text, Offset) = ("feed.0{day}", feeds[day - 1])
+    master: (Text, Offset) = ("master.0{day - 1}", masters[day - 1])
+    earlier.push(("rates.0{day}", rates[day - 1]))
+    save(day, Night {
+      listed: [feed, master] + earlier,
+      cursors: [reader(feed.0), reader(master.0), writer("master.0{day}")],
+      samples: [[(0, feed.1), (0, master.1), (0, 7)]],
+      finals: [("master.0{day}", masters[day])],
+    })
+
+    earlier.append([feed, master])
+  }
+
+  expect explain.sizes("t", ["feed.*", "master.*", "rates.*"])
+    == """
+      `feed.*`: 60-byte records
+        fitting: 660 (11), 780 (13), 960 (16), 1200 (20)
+        withheld: 1500 (25), 1200 (20)
+      `master.*`: 150-byte records
+        fitting: 1500 (10), 1650 (11), 1950 (13), 2400 (16)
+        withheld: 3000 (20), 2100 (14)
+      `rates.*`: 40-byte records
+        fitting: 640 (16), 120 (3), 680 (17), 80 (2)
+        withheld: 400 (10), 400 (10)
+      A length may be a few records. More runs on different data make that less likely.
+      """
+      + "\n"
+}
+
+test "a pattern takes just the whole names that it matches, and is ordered like any other" {
+  names = "01/rates 02/rates a/b/rates in..dat in.1.dat in.1.dat.bak in.2.dat in.x/y.dat inX1.dat "
+    + "in.old.1.dat"
+  save(1, Night { listed: names.words().map(name => (copy name, 5)) })
+  expect explain.sizes("t", ["in.old.*.dat", "in.*.dat", "*/rates"])
+    == """
+      `*/rates`: too few sizes
+      `a/b/rates`: too few sizes
+      `in.*.dat`: too few sizes
+      `in..dat`: too few sizes
+      `in.1.dat.bak`: too few sizes
+      `in.old.*.dat`: too few sizes
+      `in.x/y.dat`: too few sizes
+      `inX1.dat`: too few sizes
+      A length may be a few records. More runs on different data make that less likely.
+      """
+      + "\n"
+}
+
+test "a pattern has one row among the unexplained files" {
+  for day in 1..=2 {
+    save(day, Night {
+      listed: List.filled_by(day, at => ("index.{at + 1}", 50))
+        + List.filled_by(day + 1, at => ("old.{at}", 5))
+        + [("parms.{day}", 9)],
+      cursors: [writer("/x/log.{day}"), reader("parms.{day}")],
+      samples: [[(0, 0), (0, 9)]],
+      mapped: ["index.{day}"],
+      finals: [("/x/log.{day}", 0)],
+    })
+  }
+
+  expect explain.explain("t", ["/x/log.*", "parms.*", "index.*", "old.*"])
+    == """
+      # A proposed account of the job
+
+          run-1.jsonl  fitting   1 sample  `job` exited with code 0
+          run-2.jsonl  withheld  1 sample  `job` exited with code 0
+
+      ## The job
+
+      The samples don't support an account of this job. More runs, a larger input or a shorter `--every` would give more of them.
+
+      ## Files that remain unexplained
+
+          `/x/log.*`  open for writing, and never seen to move
+          `parms.*`   open for reading, and never seen to move
+          `index.*`   mapped into memory, where its use moves no offset
+          `old.*`     not open in any sample
+
+      None of this shows that a file is unused. A job can use one without moving its offset, through pread, pwrite or a memory mapping, or can open, read and close it between two samples.
+      """
+      + "\n"
+}
+
+test "a pattern may match a name from any part of a trace" {
+  save(1, Night {
+    listed: [("a1", 5)],
+    cursors: [reader("b1")],
+    mapped: ["c1"],
+    finals: [("d1", 5)],
+  })
+
+  expect explain.sizes("t", ["a*", "b*", "c*", "d*"]).starts_with("`a*`: too few sizes\n`c*`: ")
+}
