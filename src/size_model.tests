@@ -1,13 +1,13 @@
 // Compares the report on sizes with a slow model, which works from the traces' own lines.
 import random
+import ./same
 import ./simulated
 import ./size_report
 import ./trace { Access, Cursor, DataFile, Line }
+import ./wildcard
 
-// Returns 0 for none.
-fn size_in(lines: [Line], file: Str) -> Int {
-  :start(start) = lines[0] else panic("a trace begins with its start")
-  :end(end) = lines[lines.size - 1] else panic("a trace ends with its end")
+// Returns what the file was open for, and its size, in each sample that has it.
+fn sightings(lines: [Line], file: Str) -> List<(Access, Int)> {
   cursors = lines.filter_map(line => if line is :cursor(cursor) { copy cursor } else { none })
   var seen = List<(Access, Int)>()
   for line in lines {
@@ -17,6 +17,14 @@ fn size_in(lines: [Line], file: Str) -> Int {
     }
   }
 
+  seen
+}
+
+// Returns 0 for none.
+fn size_in(lines: [Line], file: Str) -> Int {
+  :start(start) = lines[0] else panic("a trace begins with its start")
+  :end(end) = lines[lines.size - 1] else panic("a trace ends with its end")
+  seen = sightings(lines, file)
   if seen.any(each => each.0 != :read) {
     if end.exit != :exited(0) or end.left_running { return 0 }
     return end.final_sizes.first_where(each => each.name == file)?.size else 0
@@ -86,9 +94,9 @@ fn match_line(own: File, earlier: [File], boundary: Int) -> Text {
 
 const names: List<Text> = ["/outside", "a", "b", "c", "d"]
 
-fn model(traces: [List<Line>]) -> Text {
+fn model(traces: [List<Line>], shown_names: [Text], size_of: fn([Line], Str) -> Int) -> Text {
   boundary = traces.size - if traces.size == 1 { 0 } else { max(traces.size / 3, 1) }
-  files = names.map(name => judge(name, traces.map(lines => size_in(lines, name)), boundary))
+  files = shown_names.map(name => judge(name, traces.map(lines => size_of(lines, name)), boundary))
   var text = ""
   for at, file in files {
     if file.name == "/outside" and file.length == 0 { continue }
@@ -129,7 +137,7 @@ fn draw_size(edit rng: random.Rng, layout: Layout, records: Int) -> Int {
   }
 }
 
-fn draw_trace(edit rng: random.Rng, layouts: [Layout]) -> List<Line> {
+fn draw_trace(edit rng: random.Rng, layouts: [Layout], files: [Text] = names) -> List<Line> {
   records = rng.below(12)
   var start = trace.Start { command: ["job"], time: Moment.epoch(), data_files: [] }
   var end = trace.End { exit: :exited(0), samples: 2, left_running: rng.below(20) == 0 }
@@ -137,7 +145,7 @@ fn draw_trace(edit rng: random.Rng, layouts: [Layout]) -> List<Line> {
 
   var cursors = List<Line>(), samples = [1, 2].map(micros => trace.Sample { micros, positions: [] })
   for at, layout in layouts {
-    name = names[at]
+    name = files[at]
     if name != "/outside" {
       start.data_files.push(DataFile { name, size: draw_size(edit rng, layout, records) })
     }
@@ -165,7 +173,7 @@ fn checked_report(seed: Int, run_count: Int) -> Text {
   traces = List.filled_by(run_count, _ => draw_trace(edit rng, layouts))
   runs = List.filled_by(run_count, index => simulated.load(index + 1, traces[index]))
   report = size_report.write(runs)
-  expect report == model(traces)
+  expect report == model(traces, names, size_in)
   report
 }
 
@@ -180,4 +188,50 @@ test "the drawn jobs reach every kind of line" {
   for part in ["as `a`\n", "as `c`", "as `/outside`", ", plus", ", less", "(0)"] {
     expect reports.count(part) >= 3
   }
+}
+
+const dated_names: List<Text> = ["a.2", "b.1", "a.3", "a.1", "b.2", "c"]
+
+// A name such as `a.*` has the size of one of its files.
+fn dated_size_in(lines: [Line], name: Str) -> Int {
+  :start(start) = lines[0] else panic("a trace begins with its start")
+  files = dated_names.filter(file => file[0] == name[0]).sorted()
+  file = files.last_where(each => not sightings(lines, each).is_empty())
+    else files.last_where(each => start.data_files.any(listed => listed.name == each))
+    else return 0
+  size_in(lines, file)
+}
+
+fn checked_dated_report(seed: Int, run_count: Int) -> Text {
+  var rng = random.new(seed)
+  kinds = [0, 1, 2].map(_ => draw_layout(edit rng))
+  traces = List.filled_by(run_count, _ => {
+    // A pattern's files have one kind of record, but each is used in its own way.
+    layouts = dated_names.map(name => Layout {
+      ..kinds[name[0] - 'a'],
+      accesses: draw_layout(edit rng).accesses,
+    })
+
+    var lines = draw_trace(edit rng, layouts, dated_names)
+    if edit lines[0] is :start(start) {
+      start.data_files.retain(file => file.name is "a.1" | "b.1" | "c" or rng.below(2) == 0)
+    }
+
+    lines
+  })
+
+  patterns = ["a.*", "b.*"].filter_map(text => wildcard.parse(text))
+  runs = List.filled_by(run_count, at => same.join(simulated.load(at + 1, traces[at]), patterns))
+  report = size_report.write(runs)
+  expect report == model(traces, ["a.*", "b.*", "c"], dated_size_in)
+  report
+}
+
+test "so does the report on dated names" (seed: Int) {
+  _ = checked_dated_report(seed, each(1..=12))
+}
+
+test "and those often have their sizes shown" {
+  reports = List.filled_by(300, seed => checked_dated_report(seed, 9))
+  expect reports.count(report => report.lines()[1].starts_with("  fitting")) >= 30
 }
