@@ -219,7 +219,7 @@ fn audit(job: fn(edit Machine), seed: Int, run_count: Size = 3) -> Checked {
   checked
 }
 
-fn typical_job(edit machine: Machine, kind: Int) {
+pub fn typical_job(edit machine: Machine, kind: Int) {
   match kind {
     0 => jobs.merge(edit machine, b_records: 600)
     1 => jobs.concatenate(edit machine)
@@ -251,9 +251,9 @@ test "what's counted is in the traces when one withheld run is of another job, o
   }, 1, run_count: 6)
 }
 
-type File = Int where 0 <= it < 4
+pub type File = Int where 0 <= it < 4
 
-type Step =
+pub type Step =
   | advance(File, u16)
   | retreat(File, u16)
   | seek(File, Offset)
@@ -261,7 +261,7 @@ type Step =
   | resize(File, Offset)
   | close(File)
 
-fn take_step(edit machine: Machine, step: Step) {
+pub fn take_step(edit machine: Machine, step: Step) {
   match step {
     :advance(file, bytes) => machine.seek(file, machine.offset(file).checked_add(bytes) else 0)
     :retreat(file, bytes) =>
@@ -273,7 +273,7 @@ fn take_step(edit machine: Machine, step: Step) {
   }
 }
 
-fn repeat_steps(edit machine: Machine, steps: [Step], times: Int) {
+pub fn repeat_steps(edit machine: Machine, steps: [Step], times: Int) {
   for name in ["a", "b", "a"] { _ = machine.open(name, 1 << 40) }
   _ = machine.create("c")
   machine.interval = 3

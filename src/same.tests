@@ -1,8 +1,10 @@
 import ./account
+import ./audit { Step }
 import ./evidence
 import ./inference
 import ./runs { Point }
 import ./simulated { Machine, reader, writer }
+import ./size_report
 
 const patterns: List<Wildcard> = [wildcard.parse("a.*") else panic("it has one star")]
 
@@ -181,4 +183,75 @@ test "last night's file is measured by its own samples as tonight's is written" 
   )
   expect text.contains("up to 40,000 bytes.") and text.contains("up to 35,000 bytes.")
   expect not text.contains("buffer")
+}
+
+// Returns both answers for six runs, in which each file's name ends as `ending` says for that run.
+fn answers(job: fn(edit Machine), wildcards: [Wildcard], ending: fn(Int) -> Text) -> Text {
+  runs = List.filled_by(6, at => {
+    var lines = simulated.trace_of(at + 1, 1, job)
+    for edit line in lines {
+      if edit line is :cursor(cursor) { cursor.file += ending(at) }
+      if edit line is :end(end) {
+        for edit file in end.final_sizes { file.name += ending(at) }
+      }
+    }
+
+    join(simulated.load(at + 1, lines), wildcards)
+  })
+
+  account.write(inference.infer(runs)) + size_report.write(runs)
+}
+
+fn check_dates_change_nothing(job: fn(edit Machine)) {
+  wildcards = ["a", "b", "c", "in", "out", "orders", "customers", "prices"].filter_map(
+    name => wildcard.parse("{name}.*")
+  )
+  expect answers(job, wildcards, day => ".{day}") == answers(job, [], _ => ".*")
+}
+
+test "with one matching file in each run, a typical job is as if that had the pattern's name" {
+  kind = each(0..5)
+  check_dates_change_nothing(machine => audit.typical_job(edit machine, kind))
+}
+
+test "and so is any job" (steps: List<Step>, times: u8) {
+  check_dates_change_nothing(machine => {
+    audit.repeat_steps(edit machine, steps[min(machine.run_number % 2, steps.size)..], times)
+  })
+}
+
+test "however many files match, each sample keeps just its own offsets" (
+  steps: List<Step>,
+  names: [Bool; 4],
+  writes: [Bool; 4],
+) {
+  lines = simulated.trace_of(1, 1, machine => {
+    machine.interval = 1
+    for at in 0..4 {
+      file = machine.open("a.{names[at]}{at / 2}", 1000, if writes[at] { :write } else { :read })
+      machine.close(file)
+    }
+
+    for step in steps { audit.take_step(edit machine, step) }
+  })
+
+  cursors = lines.filter_map(line => if line is :cursor(cursor) { copy cursor } else { none })
+  run = join(simulated.load(1, lines), patterns)
+  for at, line in lines {
+    :sample(sample) = line else continue
+    kept =
+      run.tracks.filter_map((cursor, track) => (Int(cursor.access), try track.offset_at(at + 1)))
+    expect kept.sorted()
+      == sample.positions.map(((index, offset, _)) => (Int(cursors[index].access), offset)).sorted()
+  }
+
+  // Each move is between two samples that show it.
+  for cursor, track in run.tracks {
+    expect cursor.file == "a.*"
+    for at, point in track.points {
+      expect lines[point.line - 1] is :sample(_) and track.offset_at(point.line) == point.offset
+      expect at == 0
+        or (track.points[at - 1].line < point.line and track.move(at - 1).distance() != 0)
+    }
+  }
 }
