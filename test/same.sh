@@ -1,0 +1,56 @@
+#!/bin/sh
+# Counts dated names as one file: for a real job, and then for runs that write many work files in
+# turn. The first argument is the number of those in each run.
+set -eu
+here=$(dirname "$0")
+. "$here/common.sh"
+
+mkdir data
+day=0
+for count in 500 530 511 502 547 520; do
+  day=$((day + 1))
+  head -c $((120 * count)) /dev/zero > "data/orders.0$day.dat"
+  expect_exit 0 "$PROGRAM" record --data data --traces nights python3 -c '
+import sys, time
+with open(f"data/orders.{sys.argv[1]}.dat", "rb", 0) as orders:
+    with open(f"data/report.{sys.argv[1]}.out", "wb", 0) as report:
+        while orders.read(120):
+            report.write(b"x" * 133)
+            time.sleep(0.001)
+' "0$day"
+done
+
+before=$(cat nights/* | cksum)
+expect_exit 0 "$PROGRAM" sizes --same 'orders.*.dat' --same 'report.*.out' nights
+expect_text out '`orders.*.dat`: 120-byte records'
+expect_text out '  withheld: 72751 (547), 69160 (520)'
+expect_text out '  as many records as `orders.*.dat`'
+
+expect_exit 0 "$PROGRAM" explain --same 'orders.*.dat' --same 'report.*.out' nights
+expect_text out '`report.*.out` (133-byte records'
+expect_no_text out '`orders.0'
+expect_no_text out '`report.0'
+test "$(cat nights/* | cksum)" = "$before"
+
+mkdir many
+python3 - "${1:-30000}" <<'END'
+import json, sys
+
+for run in (1, 2, 3):
+    names = [f"work.{run}.{at:06}" for at in range(int(sys.argv[1]))]
+    with open(f"many/run-{run}.jsonl", "w") as trace:
+        def write(**line):
+            trace.write(json.dumps(line) + "\n")
+
+        write(start={"command": ["job"], "time": f"2027-01-0{run}T00:00:00Z", "data_files": []})
+        for at, name in enumerate(names):
+            write(cursor={"file": name, "access": "write"})
+            for step in range(1, 11):
+                write(sample={"micros": 10 * at + step, "positions": [[at, 70 * step, 70 * step]]})
+        finals = [{"name": name, "size": 770} for name in names]
+        write(end={"exit": {"exited": 0}, "samples": 10 * len(names), "final_sizes": finals})
+END
+
+expect_exit 0 "$PROGRAM" explain --same 'work.*' many
+expect_text out '`work.*` (70-byte records)'
+expect_no_text out 'opening'
