@@ -56,10 +56,14 @@ fn load_runs(traces: Path, patterns: [Text]) -> List<Run> {
 }
 
 pub fn explain(traces: Path, patterns: [Text] = []) -> Text {
+  claim never uses files except [files.read]
+
   runs = load_runs(traces, patterns)
   account.write(inference.infer(runs))
 }
 
 pub fn sizes(traces: Path, patterns: [Text] = []) -> Text {
+  claim never uses files except [files.read]
+
   size_report.write(load_runs(traces, patterns))
 }

@@ -95,6 +95,8 @@ fn rename(edit name: Text, patterns: Patterns) {
 }
 
 pub fn join(take run: Run, wildcards: [Wildcard]) -> Run {
+  claim if wildcards.is_empty() { identical(result, old run) }
+
   if wildcards.is_empty() { return run }
 
   var patterns = Patterns()

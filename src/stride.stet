@@ -191,6 +191,17 @@ spec fn ends_on_whole_records(runs: [Run], file: Str, stride: Stride) -> Bool {
   }
 }
 
+// So is each size of the files that a pattern's cursor moved in.
+spec fn joins_whole_records(runs: [Run], cursor: Cursor, stride: Stride) -> Bool {
+  every run in runs {
+    if run.joined_sizes.get(cursor) is some(sizes) {
+      every size in sizes {
+        size % stride.bytes == 0 or stride.remainder == size % stride.bytes
+      }
+    }
+  }
+}
+
 pub fn tallies(runs: [Run], cursor: Cursor, bytes: StrideBytes) -> List<Tally> {
   runs.map(run => tally(inner_moves(run, cursor), bytes))
 }
@@ -225,6 +236,11 @@ pub fn find(cursor: Cursor, split: Split) -> Stride? {
   claim if result is some(stride) and stride.buffer_sign is none and cursor.access is not :read {
     ends_on_whole_records(split.fitting, cursor.file, stride)
       and ends_on_whole_records(split.withheld, cursor.file, stride)
+  }
+
+  claim if result is some(stride) and stride.buffer_sign is none {
+    joins_whole_records(split.fitting, cursor, stride)
+      and joins_whole_records(split.withheld, cursor, stride)
   }
 
   bytes = try fit(cursor, split.fitting)

@@ -4,6 +4,9 @@ pub type Wildcard { before: Text, after: Text }
 
 // Returns none unless the text has exactly one `*`.
 pub fn parse(text: Str) -> Wildcard? {
+  claim (result is not none) == (text.bytes.count(byte => byte == '*') == 1)
+  claim if result is some(found) { text.bytes == found.before.bytes + ['*'] + found.after.bytes }
+
   (before, rest) = text.cut('*')
   after = try rest
   if after.has('*') { none } else { Wildcard { before, after } }
@@ -12,6 +15,12 @@ pub fn parse(text: Str) -> Wildcard? {
 pub fn Wildcard.text(self) -> Text { "{@before}*{@after}" }
 
 pub fn Wildcard.matches(self, name: Str) -> Bool {
+  claim result
+    == (name.size > @before.size + @after.size
+      and name.starts_with(@before)
+      and name.ends_with(@after)
+      and not name.bytes[@before.size..name.size - @after.size].has('/'))
+
   rest = name.strip_prefix(@before) else return false
   middle = rest.strip_suffix(@after) else return false
   not middle.is_empty() and not middle.has('/')
@@ -19,5 +28,14 @@ pub fn Wildcard.matches(self, name: Str) -> Bool {
 
 // Returns the pattern that this name goes by, if any does match it.
 pub fn first_match(wildcards: [Wildcard], name: Str) -> Text? {
+  claim (result is none) == every each in wildcards { not each.matches(name) }
+  claim if result is some(text) {
+    any at in 0..wildcards.size {
+      wildcards[at].matches(name)
+        and wildcards[at].text() == text
+        and every earlier in wildcards[..at] { not earlier.matches(name) }
+    }
+  }
+
   (try wildcards.first_where(wildcard => wildcard.matches(name))).text()
 }
