@@ -67,6 +67,22 @@ new one in a withheld run, so `--runs` on the same data won't do.
 gains three 40-byte records every night seems to have 120-byte ones. A length under 10 bytes isn't
 confirmed, and one that's 500 or more, or a power of two, is only called a possible block size.
 
+## Files with dated names
+If the job reads `orders.20270101.dat` one night and `orders.20270102.dat` the next, tell `explain` or
+`sizes` that they're the same file. Put each pattern in quotes, or the shell may expand it.
+
+    shape explain --same 'orders.*.dat' --same 'report.*.out' traces
+
+- A pattern has exactly one `*`, for one or more characters other than `/`. It matches a whole name as
+  the traces give it, so a file outside the data folder needs an absolute pattern. One that matches
+  nothing is refused.
+- All the files that match are shown as one, under the pattern. A name that matches several patterns
+  goes with the first.
+- Its size in a run is that of the last file by name that was seen open, or if none was, the last that
+  was there when the run began. So dates should sort in order, with the year first.
+- If a run reads several in turn, they look like one file that's gone through more than once. Several
+  that are open at once look like one that's open twice, as in "`orders.*.dat` (opening 2)".
+
 ## What offsets can't show
 - A library's buffer hides the records inside it. A stride that may be a buffer's is flagged.
 - pread, pwrite and memory mappings move no offset, so a still file is never called unused.
@@ -97,7 +113,8 @@ Proved, and where each proof stops:
   the largest size sampled in any run is out of step with it. For a cursor that can write, so it is
   if a final size in any trace is out of step. A marked stride is worded as a possible buffer size,
   and gives the summary no record size, though the file's sizes may. Recording the final sizes, and
-  putting those words into the account, are only tested.
+  putting those words into the account, are only tested. With `--same`, this covers the sizes that are
+  kept for a pattern's cursor. That those include each file that it moved in is only tested.
 - A header's size is only given if 9 in 10 offsets agree with it, both in the fitting runs and in
   the withheld ones. Finding it, and counting those offsets, are only tested.
 - No run is both fitted and withheld, and two runs are enough to have one of each.
@@ -112,6 +129,10 @@ Proved, and where each proof stops:
   later file has a count that it had in no fitting run. For both lengths and matches, picking each
   run's size, finding all that there are, working out the counts and printing the report are only
   tested, against a slow model.
+- A pattern is accepted just if it has one `*`, and it matches just the names described above. The
+  first one that matches a name is picked for it. With no patterns, joining leaves a run as it was.
+  `explain` and `sizes` change no file. Joining the matching files, picking their size and refusing a
+  pattern that matches nothing are only tested.
 - The recorder sends the job no signal but a SIGINT, SIGQUIT, SIGTERM or SIGHUP that it has just
   received, and sends that to the command alone, never to work that was left behind. Once the
   command has started, the recorder waits for it, even if the trace can't be saved. That doesn't
@@ -133,6 +154,8 @@ Only tested:
   offset, counts each kind of trial again with separate code, and checks that every file that was
   seen has a section or is listed with the warning that it may be in use. The audit has the same
   definitions of the trials, so only the example jobs can show that one is wrong.
+- That with one matching file in each run, `--same` gives the answer for a file that always had the
+  pattern's name, and that with several, each offset stays at its own line. Both use drawn jobs.
 - Sampling, including a descriptor that's closed or reused in the middle of a sample. Before Linux
   5.14, one that goes to another file and back in that time can still get the wrong offset. A
   process that /proc really hides is only tried on a fake disk.
