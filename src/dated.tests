@@ -275,3 +275,12 @@ test "a pattern may match a name from any part of a trace" {
 
   expect explain.sizes("t", ["a*", "b*", "c*", "d*"]).starts_with("`a*`: too few sizes\n`c*`: ")
 }
+
+test "a copy of a trace can't confirm it by having a file renamed" {
+  save(1, Night { listed: [("a.1", 5)] })
+  io.save("t/run-2.jsonl", io.read_text("t/run-1.jsonl").replace("a.1", "a.2"))
+  expect explain.sizes("t").starts_with("`a.1`: too few sizes\n`a.2`: ")
+
+  answer = explain.sizes("t", ["a.*"]) catch e { "{e}" }
+  expect answer.contains("run 2 is a copy of run 1")
+}
