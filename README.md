@@ -106,45 +106,47 @@ If the job reads `orders.20270101.dat` one night and `orders.20270102.dat` the n
 - The job doesn't inherit variables whose names begin with `STET_`, or an ignored SIGPIPE.
 
 ## What's proved, and what's tested
+The proofs say that what's reported has passed its checks, and not that all there is to find gets
+found. Unless a rule says otherwise, printing a result in the account or the report is only tested.
+
 Proved, and where each proof stops:
-- A stride divides every offset difference that is cited for it. That the table prints those
-  differences is only tested.
-- A stride is marked as a possible buffer size if it's 500 bytes or more, or a power of two, or if
-  the largest size sampled in any run is out of step with it. For a cursor that can write, so it is
-  if a final size in any trace is out of step. A marked stride is worded as a possible buffer size,
-  and gives the summary no record size, though the file's sizes may. Recording the final sizes, and
-  putting those words into the account, are only tested. With `--same`, this covers the sizes that are
-  kept for a pattern's cursor. That those include each file that it moved in is only tested.
+- A stride divides every offset difference that is cited for it.
+- A stride is marked as a possible buffer size if it's 500 bytes or more, or a power of two. It's also
+  marked if, in any run, the file's largest sampled size or an output's final size isn't a whole
+  number of strides, with or without a header. A marked stride is worded as a possible buffer size, and
+  gives the summary no record size, though the file's sizes may. Recording those sizes is only tested,
+  and so is gathering them from the files that `--same` joins.
 - A header's size is only given if 9 in 10 offsets agree with it, both in the fitting runs and in
   the withheld ones. Finding it, and counting those offsets, are only tested.
 - No run is both fitted and withheld, and two runs are enough to have one of each.
-- Every stride, motion and relationship that's found was proposed from the fitting runs alone, and
-  passed at least 9 in 10 of its trials on the withheld runs. It carries each side's own counts.
-  That each trial measures the right thing, that the counts are printed as they are, and that the
-  summary says no more than was found, are only tested.
-- A length is in step with each of its file's sizes, fitting and withheld, and one withheld size is
-  new. It's a possible block size just if it's 500 or more, or a power of two. It's then worded as
-  that, has no counts, and isn't among the record lengths that the account is given.
-- A match holds in every run where both files have a count, and in one of those that's withheld, the
-  later file has a count that it had in no fitting run. For both lengths and matches, picking each
-  run's size, finding all that there are, working out the counts and printing the report are only
-  tested, against a slow model.
-- A pattern is accepted just if it has one `*`, and it matches just the names described above. The
-  first one that matches a name is picked for it. With no patterns, joining leaves a run as it was.
-  `explain` and `sizes` change no file. Joining the matching files, picking their size and refusing a
-  pattern that matches nothing are only tested.
+- Every stride, way of moving and relationship that's found was proposed from the fitting runs alone,
+  and passed at least 9 in 10 of its trials on the withheld runs. Its fitting and withheld counts are
+  the totals of those runs' trials. That each trial measures the right thing, and that the summary says
+  no more than was found, are only tested.
+- When `sizes` gives a length, each of the file's sizes is a whole number of that length plus the same
+  leftover, and one withheld size wasn't seen in the fitting. The length is a possible block size just
+  if it's 500 or more, or a power of two. It's then worded as that, has no counts of records, and isn't
+  passed to the account as a record length.
+- When `sizes` says that a file has as many records as another, give or take a constant, that holds in
+  every run where both have a count. In one of those that's withheld, the file has a count that it had
+  in no fitting run. For this rule and the last, picking each run's size and working out the counts are
+  only tested, against a slow model.
+- A pattern of `--same` needs exactly one `*`, and matches just the names described above. The first
+  one that matches a name is picked for it. Without `--same`, no files are joined. Joining the matching
+  files, picking their size and refusing a pattern that matches nothing are only tested.
+- `explain` and `sizes` change no file.
 - The recorder sends the job no signal but a SIGINT, SIGQUIT, SIGTERM or SIGHUP that it has just
   received, and sends that to the command alone, never to work that was left behind. Once the
   command has started, the recorder waits for it, even if the trace can't be saved. That doesn't
   hold if the recorder panics or is killed, which kills the command. That it survives each signal
-  that can be caught is only tested. Its code for watching has no bad index or out-of-range number,
-  but a counter, a library or a written `panic` isn't covered.
+  that can be caught is only tested. Its code for watching can't panic on a bad index or an
+  out-of-range number, but could in a library, at a written `panic`, or if a counter overflows.
 - No run starts until the last one's command has ended, and a check has then found none of its work
   left. That the check finds every process is only tested, on families of real ones.
 - The recorder only saves over its own draft. It renames that once it's been saved whole, by a call
-  that replaces nothing, and it removes no trace. What the job itself does to the traces isn't
-  covered. On a disk with neither hard links nor such a rename, a trace that arrives at that very
-  moment could be replaced.
+  that replaces nothing, and it removes no trace. That the draft never has a trace's name is only
+  tested, and what the job itself does to the traces isn't covered. On a disk with neither hard links
+  nor such a rename, a trace that arrives at that very moment could be replaced.
 - A trace is refused if it has no end line, or has anything after that line. Passing every line of
   the file to that check is only tested.
 
