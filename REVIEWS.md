@@ -80,3 +80,110 @@ These follow the ticket, README.md or NOTES.md, but each was seen to mislead.
 - **Should a renamed output's stride be called a record size, with no final size to check it?** A job
   that writes 300 bytes at a time, then 70, and then renames the file, gets "`w.tmp` (300-byte records)".
   README.md names this gap, but writing and then renaming is common, and the account gives no warning.
+
+## 2027-01-09, at cdc36d5
+This one looks where the review above didn't, and doesn't repeat its findings. Tried on the built
+program, with nothing wrong found: binary search, updates in place, a nested loop that stops early, a
+backward scan, a merge with a lookup, offsets up to 1.2 TB, and 200 inputs with 200 outputs (1.5 s);
+arguments that look like options, names that aren't UTF-8, and folders and input reached by links; the
+job's limits, signal masks and descriptors; Ctrl-Z, `fg` and a full standard error; and a file that's
+replaced while it's read.
+
+### Bugs, worst first
+Bugs 2 to 6 use a Python job that begins as below. Each run gets a fresh `data`, with `a.dat` and `b.dat`
+of 32,000 bytes and `c.dat` of 400,000. Record three with `shape record --data data --traces t`, and run
+`shape explain t`. Each was seen in 5 tries of 5, unless it says otherwise.
+
+    import os, random, tempfile, time
+    def raw(name, mode="rb"): return open("data/" + name, mode, buffering=0)
+    def records(file):
+        while record := file.read(80): yield record; time.sleep(0.001)
+
+1. **One Ctrl-C reaches the job twice if input and errors are both redirected, and cuts its cleanup
+   short.** At a terminal, run `echo 1 | shape record --data data --traces t python3 job.py 2>log`, or
+   the same with `</dev/null` for the pipe, and press Ctrl-C once. This is job.py:
+
+       import time
+       try: time.sleep(5)
+       finally: time.sleep(0.5); open("count", "w").write("saved")
+
+   It should save `count`, as it does without `shape`: rule 6 says that watching doesn't harm the job,
+   and NOTES.md that SIGINT isn't passed on at a terminal. A second SIGINT ends the `finally` block, and
+   nothing is saved (10 tries of 10). A job that counts them gets 2, and just 1 with `2>log` alone.
+
+2. **A file that's gone through once beside another is said to be gone through "again and again".**
+
+       a, b = raw("a.dat"), raw("b.dat")
+       for _ in records(a): pass
+       a.seek(0)
+       for _ in records(a): b.read(80)
+
+   This checks `a.dat` and then matches it with `b.dat`, so `a.dat` is never rewound while `b.dat` is
+   scanned. The whole summary is "`a.dat` (80-byte records) is gone through again and again while `b.dat`
+   (80-byte records) is scanned", which describes a nested loop. No trial on any run supports that, and
+   the account's own chart shows one pass. A work file that's opened "w+b", filled from `a.dat`, rewound
+   and read back gets the same sentence.
+
+3. **A quick first pass, or one look at the trailer, hides a scan and all that's tied to it.** Make
+   `data/orders.dat` with `seq -f '%09.0f' 1 1000000`, and run this with `sh`:
+
+       wc -l < data/orders.dat >/dev/null; awk '{print $1, $1*2}' data/orders.dat > data/out
+
+   It should say that `out` is written as the job reads `orders.dat`, as it does every time without the
+   `wc`. It never does, and in 9 tries of 10 the summary doesn't mention `orders.dat` at all. With `cksum`
+   for `wc`, that's 10 of 10. The job below should be a merge, but the summary is just "`b.dat` (80-byte
+   records) is scanned from front to back", though every move of `a.dat` after its rewind goes forward.
+
+       a, b = raw("a.dat"), raw("b.dat")
+       a.seek(-80, 2); a.read(80); time.sleep(0.01); a.seek(0)
+       for _ in records(a): b.read(80)
+
+4. **A file with a second hard link becomes two files when it's replaced or removed.** Before each run,
+   make a backup with `cp -al data backup`.
+
+       for n, _ in enumerate(records(raw("a.dat"))):
+           if n == 200: os.replace("data/b.dat", "data/a.dat")
+
+   It should be one scan of `a.dat`, as it is without the backup. The account confirms "`a.dat` (80-byte
+   records) is read first, and then `a.dat (deleted)` (80-byte records)", and `sizes` lists both. If the
+   job removes the file as soon as it's open, the scan goes to `a.dat (deleted)`, and `a.dat` is "not open
+   in any sample", though NOTES.md says that it keeps its name (seen once). Nothing is mapped here, unlike
+   in bug 5 above.
+
+5. **A lookup for every record is missed if the keys are all in one part of the file.**
+
+       c = raw("c.dat"); time.sleep(0.01)
+       for _ in records(raw("a.dat")): c.seek(80 * random.randrange(4750, 5000)); c.read(80)
+
+   It should be a lookup in `c.dat` for every record of `a.dat`, as when orders come from the newest
+   customers. The summary has only the scan of `a.dat`. A like job is recognized if it seeks as soon as
+   the file is open, so that no sample shows offset 0.
+
+6. **Different temporary files are taken for one that's rewound.**
+
+       for _ in range(3):
+           with tempfile.TemporaryFile(buffering=0) as t:
+               for _ in range(150): t.write(bytes(70)); time.sleep(0.001)
+
+   These are three files, each written once, so they should be deleted files 1, 2 and 3. In 4 tries of 5
+   on ext4, the account has one: "`(deleted file 1)` (70-byte records) is gone through more than once".
+
+### For the owner to decide
+Each of these follows the notes or is refused openly, but could mislead or hinder a user.
+- **Should a master file that's read through and then added to count as an output?** The job opens
+  `a.dat` "r+b", reads it all beside `b.dat`, and then appends one record. The summary says "`a.dat`
+  (80-byte records) is written as the job reads `b.dat`", and the merge is lost. NOTES.md says that any
+  growth makes it an output.
+- **Should a stride that's part of a record be called its size?** A job reads each 120-byte record as a
+  20-byte key and then the rest. After six runs on different data, `sizes` has "120-byte records", but the
+  account has "(20-byte records)", with no sign that the two disagree. README.md only warns of multiples.
+- **Should a run that fails at once be withheld?** Three good runs of a merge, and then one that exits
+  with 1 before it opens its data, give "The samples don't support an account of this job", and advice to
+  use a larger input. The run's row shows its exit, but nothing says that removing its trace would help.
+- **Should a lookup for 1 record in 50 be called one "for every record"?** It is, if the input is read
+  through a 4,096-byte buffer. README.md and NOTES.md name this gap, but the account only adds "as far as
+  samples can tell", even though it has flagged that stride as a possible buffer.
+- **Should traces be usable through links?** `sizes` and `explain` refuse a folder of links to traces that
+  are kept elsewhere, with "access is denied" and advice to edit package.stet.
+- **Should `record` run a script that has no `#!` line, as a shell and `env` do?** It says only that
+  `"./job" can't be run`, and doesn't suggest `sh ./job`.
