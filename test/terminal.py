@@ -1,5 +1,6 @@
 #!/usr/bin/env python3
 """Presses a key at a real terminal, and counts the signals that the recorded job gets."""
+import itertools
 import os
 import pty
 import signal
@@ -23,18 +24,32 @@ with open("got", "w", buffering=1) as got:
 """
 
 
-def lines_of(name, until):
+# Dies at the key press, as a script may, so that the shell takes the terminal back.
+WRAPPER = """
+import signal, subprocess, sys
+signal.signal(signal.SIGINT, signal.SIG_DFL)
+subprocess.run(sys.argv[1:])
+"""
+
+
+def wait_for(what, has_happened):
     deadline = time.monotonic() + 20
-    while time.monotonic() < deadline:
-        text = open(name).read() if os.path.exists(name) else ""
-        if text.endswith("\n") and until in text:
-            return text.split()
+    while not has_happened():
+        if time.monotonic() > deadline:
+            sys.exit(f"{case}: gave up waiting for {what}")
         time.sleep(0.005)
-    sys.exit(f"{case}: gave up waiting for {until!r} in {name}")
 
 
-def check(number, line):
-    """Types this line at a shell, and presses the key for this signal."""
+def lines_of(name, until):
+    def text():
+        return open(name).read() if os.path.exists(name) else ""
+
+    wait_for(f"{until!r} in {name}", lambda: until in text() and text().endswith("\n"))
+    return text().split()
+
+
+def check(number, line, by_key=True):
+    """Types this line at a shell, and then presses this signal's key, or sends it to the recorder."""
     global case
     case = f"{number.name} for {line}"
     for name in ["got", "recorder"]:
@@ -50,7 +65,11 @@ def check(number, line):
     try:
         os.write(terminal, f"ulimit -c 0; {line}\n".encode())
         recorder = int(lines_of("recorder", "\n")[0])
-        os.write(terminal, KEYS[number])
+        if by_key:
+            wait_for("the foreground", lambda: os.tcgetpgrp(terminal) == os.getpgid(recorder))
+            os.write(terminal, KEYS[number])
+        else:
+            os.kill(recorder, number)
         lines_of("got", "\n")
         time.sleep(0.1)
         os.kill(recorder, signal.SIGTERM)
@@ -65,8 +84,26 @@ def check(number, line):
 
 
 os.mkdir("data")
-with open("job.py", "w") as file:
-    file.write(JOB)
-run_numbers = iter(range(1, 1000))
+for name, text in [("job.py", JOB), ("wrapper.py", WRAPPER)]:
+    with open(name, "w") as file:
+        file.write(text)
+run_numbers = itertools.count(1)
 
-check(signal.SIGINT, f"{RECORD} python3 job.py </dev/null 2>log")
+job = f"{RECORD} python3 job.py"
+quiet = "</dev/null >out 2>log"
+for number in KEYS:
+    for streams in itertools.product(["", "</dev/null"], ["", ">out"], ["", "2>log"]):
+        check(number, f"{job} {' '.join(streams)}")
+
+    check(number, f"echo 1 | {job} 2>&1 | cat")
+    check(number, f"{job} {quiet} & until test -s recorder; do sleep 0.01; done; fg")
+    check(number, f"python3 wrapper.py {RECORD} --every 1h python3 job.py {quiet}")
+
+    # The terminal doesn't reach a command that has left the recorder's process group.
+    for streams in ["", quiet]:
+        check(number, f"{RECORD} setsid python3 job.py {streams}")
+        check(number, f"{RECORD} python3 -c 'import os; os.setpgid(0, 0); import job' {streams}")
+
+    # Nor does it reach a recorder that has no terminal, or that has always been in the background.
+    check(number, f"setsid -w {job} {quiet}", by_key=False)
+    check(number, f"{job} {quiet} &", by_key=False)
