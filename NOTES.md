@@ -29,6 +29,7 @@
 13. `--same` changes no trace, and no answer unless it's given.
 14. If each run has just one file that matches a pattern, the answer is what it would be had that file
     always had the pattern for its name.
+15. One press of Ctrl-C or Ctrl-\ gives my job one signal, whatever is redirected.
 
 ## Other rules
 - Whole runs are withheld: the last third of them, and at least one. So one run alone confirms
@@ -81,7 +82,8 @@
   any other, and shows how it ended.
 - SIGTERM, SIGHUP, SIGINT and SIGQUIT are requests to stop. They're passed to the command alone, and
   the recorder ends by that signal once the command has. At a terminal the last two aren't passed,
-  since the terminal sends them to both.
+  even if they came from `kill`, unless the command has left the recorder's process group. The recorder
+  is at a terminal if its input or errors are on one, or once it has been in one's foreground.
 - Work that's left in the background is waited for even if the command failed, or the trace can't be
   saved. The recorder says that it's waiting once in each such run, but not if it has already been
   asked to stop.

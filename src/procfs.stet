@@ -108,6 +108,22 @@ fn mapped_paths(pid: Int) -> List<Text> {
     .filter_map(line => { system.decode_file_name(line[try line.find('/')..]) })
 }
 
+// A process's group, and the foreground group of its terminal, if it has one.
+pub data Groups { own: Int, foreground: Int? }
+
+// /proc/PID/stat has the program's name in brackets, which may hold anything, and then the state,
+// the parent, the group, the session, the terminal and its foreground group, or -1 for none.
+fn parse_groups(stat: [u8]) -> Groups? {
+  fields = (try stat.cut_last(')').1).words().map(word => word.to_int())
+  [_, _, some(own), _, _, some(foreground), ..] = fields else return none
+  Groups { own, foreground: if foreground < 0 { none } else { foreground } }
+}
+
+// `process` is an id, or "self". Returns none if it has gone, or is hidden.
+pub fn groups(process: Str) -> Groups? {
+  parse_groups(io.read("/proc/{process}/stat") catch _ { return none })
+}
+
 // Fails unless this system has a /proc that lists children.
 pub fn check_available() { _ = io.read("/proc/thread-self/children") }
 

@@ -15,6 +15,13 @@ test "fdinfo gives the offset, the access and the inode" {
   expect parse_info(each("", "pos:\t-8\nflags:\t0\n", "pos:\t0\nflags:\t010000000\n")) is none
 }
 
+test "stat gives the process group and the terminal's, whatever the program is called" {
+  name = each("job", "a) S 1 2 3 4 5 (")
+  expect parse_groups("9 ({name}) S 7 8 6 34816 5 0\n") == Groups { own: 8, foreground: 5 }
+  expect parse_groups("9 ({name}) S 7 8 6 0 -1 0\n") == Groups { own: 8, foreground: none }
+  expect parse_groups("") is none
+}
+
 test "a snapshot covers descendants, and passes over one that has exited" {
   add_process(10, children: "11 12 ")
   add_process(12, children: "13 ")

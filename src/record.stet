@@ -49,9 +49,25 @@ fn signals_to_catch() -> List<SignalKind> {
   SignalKind.all.filter(signal => signal.can_be_received and signal != :tstp)
 }
 
+// How the recorder stands to a terminal, which sends Ctrl-C and Ctrl-\ to every process of its
+// foreground group, whatever their streams are.
+type Seat = no_terminal | background | at_terminal
+
+fn current_seat() -> Seat {
+  if Terminal.is_terminal(:input) or Terminal.is_terminal(:error) { return :at_terminal }
+  groups = procfs.groups("self") else return :no_terminal
+  foreground = groups.foreground else return :no_terminal
+  if foreground == groups.own { :at_terminal } else { :background }
+}
+
+// A command may start a process group of its own, as `timeout` does.
+fn has_left_group(child: exec.Child) -> Bool {
+  procfs.groups("{Exec.pid(child)}") is some(groups) and groups.own != procfs.groups("self")?.own
+}
+
 // Signals that ask the recorder to stop. The command is given those, and recording ends when it
 // does. Any other is dropped: if it was sent to the whole process group, the job has it already.
-type StopRequests { queue: read sockets.SignalQueue, first: SignalKind? = none }
+type StopRequests { queue: read sockets.SignalQueue, seat: Seat, first: SignalKind? = none }
 
 fn StopRequests.next(edit self) -> SignalKind? {
   while @queue.next(wait: 0s) is some(signal) {
@@ -67,10 +83,16 @@ fn StopRequests.next(edit self) -> SignalKind? {
 fn StopRequests.has_come(edit self) -> Bool { (@first else @next()) is not none }
 
 fn StopRequests.pass_on(edit self, child: exec.Child) {
-  while @next() is some(signal) {
-    // A terminal has already sent these to the job, which may take a second one as more urgent.
-    has_terminal = Terminal.is_terminal(:input) or Terminal.is_terminal(:error)
-    if signal is :int | :quit and has_terminal { continue }
+  loop {
+    request = @next()
+
+    // A recorder that has been at the terminal stays there. The same key may end a script that
+    // started it, and the shell then takes the terminal back before the signal is noticed here.
+    if @seat is :background { @seat = current_seat() }
+    signal = request else return
+
+    // The terminal has already sent these to the job, which may take a second one as more urgent.
+    if signal is :int | :quit and @seat is :at_terminal and not has_left_group(child) { continue }
     if Exec.signal(child, signal, false) is :failed(cause) {
       Log.line("shape: a signal couldn't be passed to the job: {cause}")
     }
@@ -185,7 +207,7 @@ fn publish(draft: Path, traces: Path) -> Text {
 pub type Outcome = recorded | job_failed | stopped(SignalKind)
 
 fn record_runs(job: Job, traces: Path, count: Int, queue: sockets.SignalQueue) -> Outcome {
-  var stops = StopRequests { queue }
+  var stops = StopRequests { queue, seat: current_seat() }
   draft = draft_in(traces)
   for _ in 0..count {
     data = data_folder.list(job.data, traces)
