@@ -100,6 +100,57 @@ test "the files of a merge advance together" (seed: Int) {
   expect ties == ["a together b", "a together out", "b together out"]
 }
 
+type RecordNumber = Int where 0 <= it <= 1500
+
+test "wherever a job looks first, the scan that follows is found, and so are its ties" (
+  looks: [RecordNumber; 4],
+  reopens: Bool,
+  seed: Int,
+) {
+  count = each(1..=4)
+  findings = found(machine => {
+    (a, b) = (machine.open("a", 1500 * 80), machine.open("b", 1500 * 80))
+    for record in looks[..count] {
+      machine.seek(a, 80 * record)
+      machine.work(20)
+    }
+
+    if reopens { machine.close(a) }
+    machine.seek(a, 0)
+    out = machine.create("out")
+    while not machine.is_at_end(a) {
+      for input in [a, b] { machine.read(input, 80) }
+      machine.write(out, 80)
+    }
+  }, seed)
+
+  expect findings.filter(finding => not finding.contains("pace"))
+    == ["a scan", "b scan", "out scan", "a together b", "a together out", "b together out"]
+}
+
+test "a first pass is just a look if its rewind is in the first tenth of the moves" {
+  (first_pass, moves) = (each(2..=12), each(99, 100, 109, 110))
+  expect found(machine => {
+    machine.interval = 1
+    file = machine.open("a", 1_000_000)
+    for pass in [first_pass, moves - first_pass - 1] {
+      for step in 0..=pass { machine.seek(file, 1_000_000 * step / pass) }
+    }
+  }) == [if first_pass < moves / 10 { "a scan" } else { "a rescan" }]
+}
+
+test "an early step back that stops short of the start leaves the ground old" {
+  expect not found(machine => {
+    file = machine.open("a", 1500 * 80)
+    for record in [0, 1500, 750] {
+      machine.seek(file, 80 * record)
+      machine.work(20)
+    }
+
+    machine.read_to_end(file, 80)
+  }).has("a scan")
+}
+
 test "a merge is found even if one file runs out early" {
   expect relations(machine => jobs.merge(edit machine, b_records: 600)).has("b together a")
 }

@@ -55,8 +55,15 @@ pub fn strides(file: History, bytes: Int) -> List<Bool> {
 pub fn scans(file: History) -> List<Bool> {
   List.filled_by(file.steps.size, at => {
     step = file.steps[at]
+    var ground = 0
+    for early in 0..min(at, file.steps.size / 10) {
+      if file.goes_to_start(early) { ground = early + 1 }
+    }
+
     step.size() > 0
-      and not file.steps[..at].any(old_step => file.is_large(old_step.from.offset - step.to.offset))
+      and not file.steps[ground..at].any(
+        old_step => file.is_large(old_step.from.offset - step.to.offset)
+      )
   })
 }
 
