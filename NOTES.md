@@ -46,6 +46,8 @@
   file advances alone counts against their relationship, unless that's only about their order.
 - A move isn't a lookup's jump if it's one of 5 in a row that go the same way, the longest about 4
   times the shortest or less. Nothing is a jump in a run that would be called a rescan on its own.
+- A step back is to a file's start if it lands in the lowest quarter of the offsets seen there. Of 29
+  moves, the first tenth are the first 2.
 - A run in which a file makes 8 moves with no large step back defeats a rescan. A rewind doesn't
   count unless the job then gets through more than a sixteenth of the ground again.
 - A withheld run that has no trials of a pattern doesn't count against it, but the account says how

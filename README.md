@@ -28,6 +28,10 @@ a file `run-N.jsonl`. Record at least two, since the last third are withheld fro
 used to check it. Runs on different data make the best check: call `record` for each, with the same
 `--traces`.
 
+A job may count a file's lines or read its trailer before it scans it. So if a file steps back to its
+start within the first tenth of its moves in a run, that step fails one trial of a scan, but the
+ground before it is new again. Other trials are unchanged.
+
 A run lasts until the command and every process descended from it have ended, and all of them are
 sampled. Its exit is the command's own. If the job starts a daemon, end the wait with Ctrl-C or
 SIGTERM: the recorder saves the trace, starts no more runs, and sends the daemon nothing. A terminal

@@ -18,13 +18,15 @@ pub fn returns_to_start(track: Track, move: Move) -> Bool {
   move.distance() < 0 and move.to.offset - track.lowest <= track.span() / 4
 }
 
-// Each move has to go forward, and not over old ground.
+// Each move has to go forward, and not over old ground. A job may take a quick look at a file
+// before it scans it, so an early return to the start makes the ground new again.
 fn scan_trials(track: Track) -> Trials {
   var trials = Trials {}, furthest = 0
   for index in 0..track.move_count() {
     move = track.move(index)
     furthest = max(furthest, move.from.offset)
     trials.add(move.distance() > 0 and furthest - move.to.offset <= small_step(track), move.to.line)
+    if index < track.move_count() / 10 and returns_to_start(track, move) { furthest = 0 }
   }
 
   trials
