@@ -60,6 +60,55 @@ test "a pass is for every record just if the job takes one at a time, in every r
     == (fitting_batch == 1 and withheld_batch == 1 and not reads_blocks)
 }
 
+// How many passes a run makes before, during and after its scan of another file.
+type FewPasses = Int where 0 <= it <= 2
+type SomePasses = Int where 1 <= it <= 4
+data Passes { before: FewPasses, during: SomePasses, after: FewPasses }
+
+test "a file is gone through again and again just if each run rewinds it twice during the scan" (
+  plans: [Passes; 3],
+  is_idle_at_first: Bool,
+) {
+  story = story_of(machine => {
+    plan = plans[machine.run_number - 1]
+    (a, b) = (machine.open("a", 400 * 80), machine.open("b", plan.during * 400 * 120))
+    if not is_idle_at_first { machine.close(b) }
+    for pass in -plan.before..plan.during + max(plan.after, 1 - plan.before) {
+      machine.seek(a, 0)
+      machine.work(20)
+      while not machine.is_at_end(a) {
+        machine.read(a, 80)
+        if 0 <= pass < plan.during { machine.read(b, 120) }
+      }
+
+      machine.work(20)
+    }
+  })
+
+  manner = if plans.all(plan => plan.during >= 3) {
+    "again and again"
+  } else {
+    "more than once, and moves"
+  }
+
+  expect story
+    == ["`a` (80-byte records) is gone through {manner} while `b` (120-byte records) is scanned."]
+}
+
+test "a run that has neither file doesn't count against that" {
+  runs = simulated.runs(6, machine => {
+    if machine.run_number == 6 { return }
+    (a, b) = (machine.open("a", 400 * 80), machine.open("b", 1200 * 120))
+    while not machine.is_at_end(b) {
+      if machine.is_at_end(a) { machine.seek(a, 0) }
+      machine.read(a, 80)
+      machine.read(b, 120)
+    }
+  })
+
+  expect sentences(inference.infer(runs))[0].contains("again and again")
+}
+
 test "a sort, whose buffer size isn't called a record size" {
   expect story_of(machine => {
     machine.read_to_end(machine.open("in", 4096 * 500, :read_write), 4096)
