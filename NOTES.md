@@ -50,6 +50,9 @@
   moves, the first tenth are the first 2.
 - A run in which a file makes 8 moves with no large step back defeats a rescan. A rewind doesn't
   count unless the job then gets through more than a sixteenth of the ground again.
+- A file is "gone through again and again while" another is scanned only if every run that has both
+  shows two rewinds between the scanned file's first and last moves. One in the same sample as either
+  move doesn't count. Otherwise it's "gone through more than once, and moves while" that's scanned.
 - A withheld run that has no trials of a pattern doesn't count against it, but the account says how
   many such runs there were.
 - A pattern that isn't confirmed is counted and never named. A relationship also needs the motions of

@@ -76,6 +76,23 @@ fn rescan_trials(track: Track) -> Trials {
   trials
 }
 
+// Counts the rewinds that would pass a rescan's trial, after line `first` and before line `last`.
+pub fn rewinds_between(track: Track, first: Size, last: Size) -> Int {
+  var count = 0
+  for index in 0..track.move_count() {
+    move = track.move(index)
+    is_large = -move.distance() > small_step(track)
+    if first < move.to.line < last
+        and is_large
+        and is_rewind(track, index)
+        and goes_on_after(track, index) {
+      count += 1
+    }
+  }
+
+  count
+}
+
 // A few samples of each pass are enough to make a rescan's steps large, in both directions. So
 // nothing counts as a jump in a run that would be called a rescan on its own.
 fn is_rescan(track: Track) -> Bool {

@@ -88,6 +88,20 @@ fn sources(inference: Inference, output: Cursor) -> List<Cursor> {
   inputs
 }
 
+// Whether each run that has both files rewinds one at least twice during its scan of the other.
+fn repeats_during(inference: Inference, repeated: Cursor, scanned: Cursor) -> Bool {
+  inference.runs.all(run => {
+    track = run.tracks.get(repeated) else return true
+    scan = run.tracks.get(scanned) else return true
+    scan.move_count() > 0
+      and motion.rewinds_between(
+        track,
+        scan.move(0).to.line,
+        scan.move(scan.move_count() - 1).to.line,
+      ) >= 2
+  })
+}
+
 fn relation_sentence(
   inference: Inference,
   leader: Cursor,
@@ -112,7 +126,10 @@ fn relation_sentence(
         + "{driver}, which may be by several records at a time."
     :together => match motion_of(inference, follower) {
       some(:jumps) => "Probably {action} in {driven} for some of the records of {driver}."
-      some(:rescan) => "{driven} is gone through again and again while {driver} is scanned."
+      some(:rescan) if repeats_during(inference, follower, leader) =>
+        "{driven} is gone through again and again while {driver} is scanned."
+      some(:rescan) =>
+        "{driven} is gone through more than once, and moves while {driver} is scanned."
       else => none
     }
     :later => match (is_output(inference, leader), is_output(inference, follower)) {
