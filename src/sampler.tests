@@ -125,6 +125,84 @@ test "a descriptor that has gone on to another file isn't a second opening of th
   expect not have_separate_offsets(a, b)
 }
 
+// Takes a sample, and returns each cursor's index and offset.
+fn Sampler.offsets(edit self) -> List<(Size, Offset)> {
+  _ = @sample([10], 0)
+  @last_positions.map(((index, offset, _)) => (index, offset))
+}
+
+const append_flag = 0o2000
+
+fn flags_for(access: trace.Access, more: Int = 0) -> Text {
+  "0{(Int(access) | more).to_radix(8, 1)}"
+}
+
+type AppenderStep = reopen(is_child: Bool) | write(is_child: Bool) | close(is_child: Bool) | sample
+
+test "a file that's only appended to is never seen to step back, or to pass its end" (
+  steps: List<AppenderStep>,
+) {
+  access = each(trace.Access.write, :read_write)
+  flags = flags_for(access, append_flag)
+  var sampler = new_sampler(), size = 800, open_in = Set<Int>(), furthest = Map<Size, Offset>()
+  for step in steps {
+    :reopen(is_child) | :write(is_child) | :close(is_child) = step else {
+      for (index, offset) in sampler.offsets() {
+        expect (furthest.get(index) else 0) <= offset <= size
+        furthest[index] = offset
+      }
+
+      continue
+    }
+
+    // One that can read, and isn't at the end, may really seek. So such a file has one writer.
+    pid = if is_child and access is :write { 11 } else { 10 }
+    if step is :write(_) and open_in.has(pid) {
+      size += 10
+      io.open_to_write("/data/a").resize(size)
+      seek(pid, 3, size, flags)
+    } else {
+      if open_in.swap_remove(pid) { close(pid, 3) }
+      if step is not :close(_) and open_in.add(pid) { open(pid, 3, "a", 0, flags) }
+    }
+  }
+}
+
+test "any other descriptor is recorded where it is" (offsets: List<u8>) {
+  (access, more) = each(
+    (trace.Access.read, 0),
+    (trace.Access.read, append_flag),
+    (trace.Access.write, 0),
+    (trace.Access.read_write, 0),
+  )
+
+  var sampler = new_sampler()
+  for at, offset in [800] + offsets.map(each => 400 * (Int(each) % 3)) {
+    open(10 + at % 2, 3, "a", offset, flags_for(access, more))
+    expect sampler.offsets() == [(0, offset)]
+    close(10 + at % 2, 3)
+  }
+}
+
+test "so is an appender that reads here and there" {
+  flags = flags_for(:read_write, append_flag)
+  var sampler = new_sampler()
+  open(10, 3, "a", 0, flags)
+  for offset in [0, 0, 80, 0, 800, 160, 0] {
+    seek(10, 3, offset, flags)
+    expect sampler.offsets() == [(0, offset)]
+  }
+}
+
+test "an appender that never writes isn't moved by another program's writes" {
+  var sampler = new_sampler()
+  open(10, 3, "a", 0, flags_for(each(trace.Access.write, :read_write), append_flag))
+  for size in [800, 810, 820] {
+    io.open_to_write("/data/a").resize(size)
+    expect sampler.offsets() == [(0, 0)]
+  }
+}
+
 test "a file that's deleted while it's open keeps its name" {
   var sampler = new_sampler()
   open(10, 3, "work", 80)

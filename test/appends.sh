@@ -35,3 +35,14 @@ explain sh -c '
     (sleep 0.003; echo "0123456789 billed"; sleep 0.003) >> data/report.out
   done'
 expect_steady_report
+
+for access in O_WRONLY O_RDWR; do
+  explain python3 "$here/jobs.py" append $access
+  expect_steady_report
+done
+
+# An output that really seeks still jumps, even if its writes go to the end.
+for mode in r+b a+b; do
+  explain python3 "$here/jobs.py" scatter $mode
+  expect_text out 'is used out of order'
+done

@@ -80,6 +80,29 @@ def spool():
             out.write(text[at:at + 300])
 
 
+def append():
+    """Opens its report afresh for each line, on one descriptor, with the access in argument 2."""
+    raw("report.out", "wb").close()
+    for _ in range(200):
+        report = os.open("data/report.out", getattr(os, sys.argv[2]) | os.O_APPEND)
+        time.sleep(0.002)
+        os.write(report, b"l" * LINE)
+        time.sleep(0.002)
+        os.close(report)
+
+
+def scatter():
+    """Seeks before each write, in a report that it opens afresh with the mode in argument 2."""
+    with raw("report.out", "wb") as report:
+        report.write(b"l" * LINE * 500)
+    for _ in range(200):
+        with raw("report.out", sys.argv[2]) as report:
+            report.seek(LINE * random.randrange(500))
+            time.sleep(0.002)
+            report.write(b"l" * LINE)
+            time.sleep(0.002)
+
+
 def labels():
     """Writes a header, and a line for each customer, with a buffer on each side."""
     with open("data/customers.dat", "rb", buffering=4096) as customers:
