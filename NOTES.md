@@ -72,6 +72,9 @@
   wherever it is. One is left out if it can't be looked at, or if its path no longer leads to the inode
   that was last seen there, as after a rename. If work was left running, it's the size at that time.
 - A file that's open for both reading and writing counts as an output if it grew.
+- A descriptor that appends, and that Linux shows at 0, is recorded at its file's end, where it will
+  write. It's left at 0 if that's its cursor's first sample, or if the same descriptor was recorded at 0
+  in the sample before, or could read and was then short of the end.
 - Descriptors on one file count as one until 48 readings in a row show them at different offsets,
   with one standing still or staying ahead.
 - A file that's opened for more than one purpose is labeled with each, as in "`a` (writing)". In a

@@ -8,8 +8,9 @@ import ./trace { Access, Offset }
 
 pub data Descriptor { pid: Int, number: Int }
 
-// What /proc/PID/fdinfo/N holds. Linux gives the inode from 5.14.
-pub data Info { offset: Offset, access: Access, inode: u64? }
+// What /proc/PID/fdinfo/N holds. Linux gives the inode from 5.14. `appends` says that every write
+// goes to the file's end.
+pub data Info { offset: Offset, access: Access, inode: u64?, appends: Bool = false }
 
 // A regular file that's open. `path` is none once the file has been deleted.
 pub data OpenFile { descriptor: Descriptor, stat: io.Stat, path: Text?, info: Info }
@@ -23,6 +24,7 @@ pub data Snapshot {
 }
 
 const access_mode_bits = 0o3
+const append_flag = 0o2000         // O_APPEND
 const path_only_flag = 0o10000000  // O_PATH
 
 fn field(text: Str, name: Str) -> Str? {
@@ -47,7 +49,8 @@ fn parse_info(text: Str) -> Info? {
     else => return none
   }
 
-  Info { offset, access, inode: field(text, "ino")?.to_u64() }
+  appends = access is not :read and (flags & append_flag) != 0
+  Info { offset, access, inode: field(text, "ino")?.to_u64(), appends }
 }
 
 fn Descriptor.info(self) -> Info? { parse_info(io.read_text("/proc/{@pid}/fdinfo/{@number}")) }

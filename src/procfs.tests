@@ -10,7 +10,7 @@ fn positions(pid: Int) -> List<Text> {
 
 test "fdinfo gives the offset, the access and the inode" {
   expect parse_info("pos:\t32\nflags:\t02102001\nmnt_id:\t32\nino:\t737\n")
-    == Info { offset: 32, access: :write, inode: 737 }
+    == Info { offset: 32, access: :write, inode: 737, appends: true }
   expect parse_info("pos:\t0\nflags:\t02\n") == Info { offset: 0, access: :read_write, inode: none }
   expect parse_info(each("", "pos:\t-8\nflags:\t0\n", "pos:\t0\nflags:\t010000000\n")) is none
 }

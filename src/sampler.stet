@@ -6,8 +6,8 @@ import ./data_folder { DataFolder }
 import ./procfs { Descriptor, OpenFile }
 import ./trace { Cursor, Line, Offset }
 
-// The descriptor that stands for a cursor.
-data Holder { file: OpenFile, cursor: Cursor }
+// The descriptor that stands for a cursor, and the offset that the trace gives it.
+data Holder { file: OpenFile, cursor: Cursor, offset: Offset }
 
 pub type Sampler {
   data: DataFolder,
@@ -75,12 +75,30 @@ fn Sampler.kept_cursor(self, file: OpenFile) -> Cursor? {
   if is_kept { before.cursor } else { none }
 }
 
+// Linux shows a descriptor that appends at 0 until its first write, though that goes to the file's
+// end. So a job that keeps reopening a report would seem to keep going back to its start.
+fn Sampler.offset_of(self, file: OpenFile, cursor: Cursor) -> Offset {
+  if not file.info.appends or file.info.offset > 0 { return file.info.offset }
+
+  // A first opening has nowhere to go back from.
+  if not @indexes.has(cursor) { return 0 }
+  if @holders.get(file.descriptor) is some(before) and before.cursor == cursor {
+    // One that has stayed at 0 may never write, while other programs make the file grow.
+    if before.offset == 0 { return 0 }
+
+    // One that was reading in the middle of the file has really gone back.
+    if file.info.access is :read_write and before.offset < before.file.stat.size { return 0 }
+  }
+
+  file.stat.size
+}
+
 // Returns a holder for each separate offset among these files.
 fn Sampler.assign_cursors(edit self, files: [OpenFile]) -> List<Holder> {
   var holders = List<Holder>(), newcomers = List<OpenFile>()
   for file in files {
     match @kept_cursor(file) {
-      some(cursor) => holders.push(Holder { file, cursor })
+      some(cursor) => holders.push(Holder { file, cursor, offset: @offset_of(file, cursor) })
       none => newcomers.push(file)
     }
   }
@@ -95,7 +113,7 @@ fn Sampler.assign_cursors(edit self, files: [OpenFile]) -> List<Holder> {
     var cursor = Cursor { file: @name_of(file), access: file.info.access }
     while holders.any(other => other.cursor == cursor) { cursor.number += 1 }
     if cursor.access != :read and file.path is not none { @written[cursor.file] = file }
-    holders.push(Holder { file, cursor })
+    holders.push(Holder { file, cursor, offset: @offset_of(file, cursor) })
   }
 
   holders
@@ -120,7 +138,7 @@ pub fn Sampler.sample(edit self, roots: [Int], micros: trace.Micros) -> List<Lin
     next = @indexes.size
     index = @indexes.get_or_insert(holder.cursor, next)
     if index == next { lines.push(:cursor(holder.cursor)) }
-    positions.push((index, holder.file.info.offset, holder.file.stat.size))
+    positions.push((index, holder.offset, holder.file.stat.size))
   }
 
   positions.sort()
