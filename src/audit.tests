@@ -4,19 +4,37 @@ import ./account
 import ./inference
 import ./jobs
 import ./recount { history, name_of }
+import ./same
 import ./simulated { Machine }
 import ./trace { Line, Offset }
+import ./wildcard
 
 fn number(word: Str) -> Int {
   word.replace(",", "").to_int() else panic("{word} isn't a number")
 }
 
-// Returns a file's offset at a line of a trace, as the account would print it.
-fn offset_in(lines: [Line], line_number: Int, file: Str) -> Text {
-  files = lines.filter_map(line => if line is :cursor(cursor) { name_of(cursor) } else { none })
+fn cursors_in(lines: [Line]) -> List<trace.Cursor> {
+  lines.filter_map(line => if line is :cursor(cursor) { copy cursor } else { none })
+}
+
+// Returns the index of the cursor that has this name at a line of a trace, and its offset.
+fn position_in(lines: [Line], line_number: Int, file: Str) -> (Int, Int)? {
+  cursors = cursors_in(lines)
   :sample(sample) = lines[line_number - 1] else panic("line {line_number} isn't a sample")
-  position = sample.positions.first_where(each => files[each.0] == file) else return "-"
-  "{position.1}"
+  (index, offset, _) = try sample.positions.first_where(each => name_of(cursors[each.0]) == file)
+  (index, offset)
+}
+
+// Checks one column of an excerpt, which has to follow one file. Each cell is a line and a word.
+fn check_column(lines: [Line], file: Str, cells: [(Int, Text)]) {
+  quoted = cells.first_where(cell => cell.1 != "-")
+  followed = if quoted is some((line, _)) { position_in(lines, line, file)?.0 } else { none }
+  for (line, word) in cells {
+    expect word == match position_in(lines, line, file) {
+      some((index, offset)) if index == followed or not file.contains("*") => "{offset}"
+      else => "-"
+    }
+  }
 }
 
 // The last third of the runs are the withheld ones.
@@ -88,24 +106,23 @@ fn check_score(traces: [List<Line>], subject: Subject, trials: Str, printed: Str
       + "{good_score(withheld, min_trials)} withheld.{untried}"
 }
 
-// Returns the size that a run left the file with, if its trace has that and this cursor can write.
-fn final_size(lines: [Line], file: Str) -> Int? {
+// Returns the largest sampled size of each file that has this name in a run. If its cursor can
+// write, that's followed by the size that the run left it with, if the trace has that.
+fn end_sizes(lines: [Line], file: Str) -> List<Int> {
   :end(end) = lines[lines.size - 1] else panic("a trace ends with its end")
-  for line in lines {
-    if line is :cursor(cursor) and name_of(cursor) == file and cursor.access != :read {
-      return end.final_sizes.first_where(each => each.name == cursor.file)?.size
-    }
-  }
-
-  none
+  cursors = cursors_in(lines)
+  history(lines, file).by_file().flat_map(own => {
+    cursor = cursors[own.readings[0].index]
+    finals = end.final_sizes.filter(each => each.name == cursor.file and cursor.access != :read)
+    [own.largest_size()] + finals.map(each => Int(each.size))
+  })
 }
 
 // No buffer would have this size, and each run's file ends where one of its records could.
 fn check_record_size(traces: [List<Line>], file: Str, bytes: Int) {
   expect bytes < 500 and (bytes & (bytes - 1)) != 0
   histories = traces.map(lines => history(lines, file))
-  sampled_sizes = histories.map(each => each.readings.map(reading => reading.size).max() else 0)
-  for size in sampled_sizes + traces.filter_map(lines => final_size(lines, file)) {
+  for size in traces.flat_map(lines => end_sizes(lines, file)) {
     expect size % bytes == 0
       or histories.any(
         other => other.readings.any(
@@ -151,12 +168,23 @@ data Checked { rows: Int = 0, trials: Set<Text> = Set() }
 
 fn audit(job: fn(edit Machine), seed: Int, run_count: Size = 3) -> Checked {
   traces = List.filled_by(run_count, index => simulated.trace_of(index + 1, seed, job))
-  runs = List.filled_by(run_count, index => simulated.load(index + 1, traces[index]))
+  patterns = [wildcard.parse(recount.pattern) else panic("it has one star")]
+  runs = List.filled_by(run_count, at => same.join(simulated.load(at + 1, traces[at]), patterns))
   text = account.write(inference.infer(runs)).replace(" (opening 2)", "#2")
 
   var subject = Subject {}, heading = List<Str>(), checked = Checked {}
-  for line in text.lines() {
+  var excerpt = List<List<Str>>()
+  for line in text.lines() + [""] {
     words = line.words().list()
+    if words.is_empty() and not excerpt.is_empty() {
+      for at in 3..heading.size {
+        cells = excerpt.map(row => (number(row[1]), copy row[at]))
+        check_column(traces[number(excerpt[0][0][4..5]) - 1], heading[at], cells)
+      }
+
+      excerpt.clear()
+    }
+
     match words {
       ["###", name, ..] => subject = Subject {
         leader: name.trim_suffix(","),
@@ -181,8 +209,7 @@ fn audit(job: fn(edit Machine), seed: Int, run_count: Size = 3) -> Checked {
         readings = history(lines, subject.leader).readings
         offsets = readings.map(reading => reading.offset)
         expect offsets.min() == number(low) and offsets.max() == number(high)
-        sizes = readings.map(reading => Int(reading.size))
-        expect (sizes + [final_size(lines, subject.leader) else 0]).max() == number(size)
+        expect end_sizes(lines, subject.leader).max() == number(size)
       }
       ["-", ..] => for at in 1..words.size {
         size = words[at].strip_prefix("(")?.strip_suffix("-byte") else continue
@@ -194,15 +221,16 @@ fn audit(job: fn(edit Machine), seed: Int, run_count: Size = 3) -> Checked {
       [name, place, ..] if name.starts_with("run-") => {
         lines = traces[number(name[4..5]) - 1]
         if place.cut('-') is (first, some(second)) {
-          expect words[2] == offset_in(lines, number(first), subject.leader)
-          expect words[3] == offset_in(lines, number(second), subject.leader)
+          (index, from) =
+            position_in(lines, number(first), subject.leader) else panic("it's closed")
+          expect from == number(words[2])
+          expect position_in(lines, number(second), subject.leader) == (index, number(words[3]))
           difference = number(words[3]) - number(words[2])
           expect number(words[4]) == difference and number(words[5]) * subject.stride == difference
         } else {
           expect number(name[4..5]) > fitting_count(traces)
-          for at in 3..words.size {
-            expect words[at] == offset_in(lines, number(place), heading[at])
-          }
+          expect words.size == heading.size and excerpt.all(row => row[0] == name)
+          excerpt.push(words)
         }
 
         checked.rows += 1
@@ -301,6 +329,50 @@ test "so is what's quoted for a file that's open twice, and is closed between pa
   }, seed)
 
   expect checked.rows >= 12 and checked.trials.has("Advances that had a rewind of their own")
+}
+
+test "what's quoted and counted for a job that uses parts is in its traces" (
+  records: [jobs.PartRecords; 4],
+  seed: Int,
+) {
+  (way, access) = (each(jobs.PartsWay.all), each(trace.Access.read, :write))
+  _ = audit(
+    machine => jobs.parts(edit machine, records.map(count => Int(count)), way, access),
+    seed,
+  )
+}
+
+test "those jobs have every kind of trial counted again" {
+  var trials = Set<Text>()
+  for way in jobs.PartsWay.all {
+    trials.add_all(audit(machine => jobs.parts(edit machine, [200, 0, 90, 300], way), 1).trials)
+  }
+
+  expect trials.size == 10
+}
+
+test "what's quoted for any use of parts is in its traces" (
+  steps: List<Step>,
+  times: u8,
+  seed: Int,
+) {
+  _ = audit(machine => {
+    parts = [0, 1, 2].map(at => machine.open("part.{at}", 1 << 40))
+    _ = machine.create("c")
+    machine.interval = 3
+    for part in parts { machine.hide(part) }
+    for _ in 0..times {
+      for step in steps {
+        if step is :advance(file, _) | :retreat(file, _) | :seek(file, _) | :jump(file, _) {
+          for part in parts {
+            if file < parts.size and part != file { machine.hide(part) }
+          }
+        }
+
+        take_step(edit machine, step)
+      }
+    }
+  }, seed)
 }
 
 test "offsets can be as large as Linux allows" {

@@ -1,5 +1,6 @@
 // Typical batch jobs, for the simulated machine.
 import ./simulated { Machine }
+import ./trace { Access }
 
 pub fn look_up(edit machine: Machine, file: Size, records: Int = 1) {
   machine.seek(file, 100 * machine.rng.below(1000))
@@ -83,4 +84,46 @@ pub fn batched_loop(edit machine: Machine, largest_batch: Int, order_size: Int =
     machine.seek(prices, 0)
     machine.read_to_end(prices, 40)
   }
+}
+
+pub type PartRecords = Int where 0 <= it <= 300
+
+// How a job goes through its parts, beside a scan of the orders.
+pub type PartsWay = in_turn | backward | twice | for_each_order | looked_up | before_orders
+
+// Uses part.0, part.1 and so on, one at a time. Each has this many records of 80 bytes.
+pub fn parts(edit machine: Machine, records: [Int], way: PartsWay, access: Access = :read) {
+  files = List.filled_by(records.size, at => machine.open("part.{at}", 80 * records[at], access))
+  for file in files { machine.hide(file) }
+
+  orders = machine.open("orders", 120 * 10_000)
+  if way is :looked_up {
+    for _ in 0..300 {
+      machine.read(orders, 120)
+      file = files[machine.rng.below(files.size)]
+      machine.seek(file, 80 * machine.rng.below(records[file] + 1))
+      machine.work(20)
+      machine.hide(file)
+    }
+
+    return
+  }
+
+  for _ in 0..match way {
+    :twice => 2
+    :for_each_order => 12
+    else => 1
+  } {
+    if way is :for_each_order { machine.read(orders, 120) }
+    for file in files {
+      for at in 0..=records[file] {
+        machine.seek(file, 80 * if way is :backward { records[file] - at } else { at })
+        if way is :in_turn | :backward | :twice { machine.read(orders, 120) }
+      }
+
+      machine.close(file)
+    }
+  }
+
+  if way is :before_orders { machine.read_to_end(orders, 1200) }
 }

@@ -2,17 +2,53 @@
 // analysis, or one slip would change both.
 import ./trace { Line }
 
-pub data Reading { line: Int, offset: Int, size: Int }
-data Step { from: Reading, to: Reading }
+// `index` is the cursor's index in the trace, which tells a pattern's files apart.
+pub data Reading { line: Int, offset: Int, size: Int, index: Int }
+
+// `low` and `high` are the extremes of the step's own file. `since` is the line of its first
+// offset, or of the step before if that's later.
+data Step { from: Reading, to: Reading, low: Int, high: Int, since: Int }
 
 fn Step.size(self) -> Int { @to.offset - @from.offset }
 
-// Every reading of one file in one run, and the steps between those that differ.
-pub type History { pub readonly readings: List<Reading>, steps: List<Step>, low: Int, high: Int }
+fn Step.is_large(self, distance: Int) -> Bool { distance > (@high - @low) / 16 }
+
+// Every reading under one name in one run, and the steps between those of one file that differ.
+pub type History { pub readonly readings: List<Reading>, steps: List<Step> }
+
+// The audit counts all the files that match this as one. Its jobs have one of them open at a time.
+pub const pattern = "part.*"
 
 // Returns the account's name for a cursor, but as one word: a second opening is "`a`#2".
 pub fn name_of(cursor: trace.Cursor) -> Text {
+  if cursor.file.starts_with("part.") { return "`{pattern}`" }
   if cursor.number == 1 { "`{cursor.file}`" } else { "`{cursor.file}`#{cursor.number}" }
+}
+
+fn history_of(readings: [Reading]) -> History {
+  var steps = List<Step>()
+  for _, own in readings.group_by(reading => reading.index) {
+    offsets = own.map(reading => reading.offset)
+    (low, high) = (offsets.min() else 0, offsets.max() else 0)
+    var changes = copy own
+    changes.dedup_by(reading => reading.offset)
+    for at in 1..changes.size {
+      steps.push(Step {
+        from: changes[at - 1],
+        to: changes[at],
+        low,
+        high,
+        since: changes[at - 1].line,
+      })
+    }
+  }
+
+  steps.sort_by(step => step.to.line)
+  for at in 1..steps.size {
+    steps[at].since = max(steps[at].since, steps[at - 1].to.line)
+  }
+
+  History { readings, steps }
 }
 
 pub fn history(lines: [Line], file: Str) -> History {
@@ -21,21 +57,20 @@ pub fn history(lines: [Line], file: Str) -> History {
     if line is :cursor(cursor) { files.push(name_of(cursor)) }
     :sample(sample) = line else continue
     for (index, offset, size) in sample.positions {
-      if files[index] == file { readings.push(Reading { line: at + 1, offset, size }) }
+      if files[index] == file { readings.push(Reading { line: at + 1, offset, size, index }) }
     }
   }
 
-  var changes = copy readings
-  changes.dedup_by(reading => reading.offset)
-  steps =
-    List.filled_by(max(changes.size - 1, 0), at => Step { from: changes[at], to: changes[at + 1] })
-  offsets = readings.map(reading => reading.offset)
-  History { readings, steps, low: offsets.min() else 0, high: offsets.max() else 0 }
+  history_of(readings)
+}
+
+pub fn History.by_file(self) -> List<History> {
+  @readings.group_by(reading => reading.index).map((_, own) => history_of(own))
 }
 
 pub fn History.move_count(self) -> Int { @steps.size }
 
-fn History.is_large(self, distance: Int) -> Bool { distance > (@high - @low) / 16 }
+pub fn History.largest_size(self) -> Int { @readings.map(reading => reading.size).max() else 0 }
 
 fn History.stretches(self, shortest: Int) -> List<[Step]> {
   total = @steps.size
@@ -45,15 +80,17 @@ fn History.stretches(self, shortest: Int) -> List<[Step]> {
 
 // Each of the functions below returns whether each trial passed.
 
-pub fn strides(file: History, bytes: Int) -> List<Bool> {
-  end = file.readings.map(reading => reading.size).max() else 0
-  file.steps
-    .filter(step => 0 < step.from.offset < end and 0 < step.to.offset < end)
-    .map(step => step.size() % bytes == 0)
+pub fn strides(all: History, bytes: Int) -> List<Bool> {
+  all.by_file().flat_map(file => {
+    end = file.largest_size()
+    file.steps
+      .filter(step => 0 < step.from.offset < end and 0 < step.to.offset < end)
+      .map(step => step.size() % bytes == 0)
+  })
 }
 
-pub fn scans(file: History) -> List<Bool> {
-  List.filled_by(file.steps.size, at => {
+pub fn scans(all: History) -> List<Bool> {
+  all.by_file().flat_map(file => List.filled_by(file.steps.size, at => {
     step = file.steps[at]
     var ground = 0
     for early in 0..min(at, file.steps.size / 10) {
@@ -62,35 +99,39 @@ pub fn scans(file: History) -> List<Bool> {
 
     step.size() > 0
       and not file.steps[ground..at].any(
-        old_step => file.is_large(old_step.from.offset - step.to.offset)
+        old_step => step.is_large(old_step.from.offset - step.to.offset)
       )
-  })
+  }))
 }
 
-pub fn backward_scans(file: History) -> List<Bool> {
-  List.filled_by(file.steps.size, at => {
+pub fn backward_scans(all: History) -> List<Bool> {
+  all.by_file().flat_map(file => List.filled_by(file.steps.size, at => {
     step = file.steps[at]
     step.size() < 0
-      and not file.steps[..at].any(old_step => file.is_large(step.to.offset - old_step.to.offset))
-  })
+      and not file.steps[..at].any(old_step => step.is_large(step.to.offset - old_step.to.offset))
+  }))
 }
 
 fn History.goes_to_start(self, at: Int) -> Bool {
-  @steps.get(at) is some(step) and step.size() < 0 and step.to.offset - @low <= (@high - @low) / 4
+  @steps.get(at) is some(step)
+    and step.size() < 0
+    and step.to.offset - step.low <= (step.high - step.low) / 4
 }
 
-pub fn rescans(file: History) -> List<Bool> {
-  if file.steps.size < 8 { return [] }
+pub fn rescans(all: History) -> List<Bool> {
+  if all.steps.size < 8 { return [] }
 
   var outcomes = List<Bool>()
-  for at, step in file.steps {
-    if not file.is_large(-step.size()) { continue }
-    climbed = at >= 2 and file.steps[at - 2..at].all(earlier => earlier.size() > 0)
-    leaps = file.steps.get(at + 1) is some(next) and next.size() > (file.high - file.low) / 2
-    is_rewind = file.goes_to_start(at) and climbed and not leaps
-    furthest = file.steps[at..].map(later_step => later_step.to.offset).max() else 0
-    if is_rewind and not file.is_large(furthest - step.to.offset) { continue }
-    outcomes.push(is_rewind)
+  for file in all.by_file() {
+    for at, step in file.steps {
+      if not step.is_large(-step.size()) { continue }
+      climbed = at >= 2 and file.steps[at - 2..at].all(earlier => earlier.size() > 0)
+      leaps = file.steps.get(at + 1) is some(next) and next.size() > (step.high - step.low) / 2
+      is_rewind = file.goes_to_start(at) and climbed and not leaps
+      furthest = file.steps[at..].map(later_step => later_step.to.offset).max() else 0
+      if is_rewind and not step.is_large(furthest - step.to.offset) { continue }
+      outcomes.push(is_rewind)
+    }
   }
 
   if outcomes.is_empty() { [false] } else { outcomes }
@@ -104,14 +145,14 @@ fn History.is_rescanned(self) -> Bool {
 pub fn jumps(file: History) -> List<Bool> {
   is_rescanned = file.is_rescanned()
   file.stretches(8).map(steps => {
-    steps.any(step => file.is_large(step.size()))
-      and steps.any(step => file.is_large(-step.size()))
+    steps.any(step => step.is_large(step.size()))
+      and steps.any(step => step.is_large(-step.size()))
       and not is_rescanned
   })
 }
 
 fn History.steps_during(self, stretch: [Step]) -> List<Step> {
-  @steps.filter(step => stretch[0].from.line < step.to.line <= stretch[stretch.size - 1].to.line)
+  @steps.filter(step => stretch[0].since < step.to.line <= stretch[stretch.size - 1].to.line)
 }
 
 pub fn together(leader: History, follower: History) -> List<Bool> {
@@ -149,7 +190,7 @@ pub fn lookups(leader: History, follower: History) -> List<Bool> {
 
   if follower.is_rescanned() { unused.clear() }
   for at in 1..leader.steps.size {
-    jump = unused.find_where(line => leader.steps[at].from.line <= line <= leader.steps[at].to.line)
+    jump = unused.find_where(line => leader.steps[at].since <= line <= leader.steps[at].to.line)
     if jump is some(index) { _ = unused.remove(index) }
     outcomes.push(jump is not none)
   }
@@ -174,6 +215,10 @@ pub fn rewinds(leader: History, follower: History) -> List<Bool> {
 
 pub fn later(leader: History, follower: History) -> List<Bool> {
   if [leader, follower].any(file => file.readings.all(reading => reading.offset == 0)) { return [] }
-  finish = leader.steps.last()?.to.line else leader.readings[0].line
+  finish = leader.by_file()
+      .filter(file => file.readings.any(reading => reading.offset > 0))
+      .map(file => file.steps.last()?.to.line else file.readings[0].line)
+      .max()
+    else 0
   [follower.readings.all(reading => reading.offset == 0 or reading.line >= finish)]
 }

@@ -1,10 +1,13 @@
+import random
 import ./account
 import ./audit { Step }
 import ./evidence
 import ./inference
+import ./jobs
 import ./runs { Point }
 import ./simulated { Machine, reader, writer }
 import ./size_report
+import ./story
 
 const patterns: List<Wildcard> = [wildcard.parse("a.*") else panic("it has one star")]
 
@@ -136,6 +139,72 @@ test "a pattern has only that file's final size" {
 fn account_of(job: fn(edit Machine)) -> Text {
   runs = simulated.runs(3, job).map(run => join(run, patterns))
   account.write(inference.infer(runs))
+}
+
+fn story_of(job: fn(edit Machine), seed: Int = 1) -> List<Text> {
+  parts = [wildcard.parse("part.*") else panic("it has one star")]
+  runs = simulated.runs(3, job, seed).map(run => join(run, parts))
+  story.sentences(inference.infer(runs))
+}
+
+type PartCount = Int where 2 <= it <= 100
+
+// Returns the records in each of some parts of very different sizes, and in an empty last one.
+fn draw_parts(count: PartCount, seed: Int) -> List<Int> {
+  var rng = random.new(seed)
+  List.filled_by(count, _ => 60 + rng.below(6000 / count)) + [0]
+}
+
+test "any number of parts that are used in turn are one scan, and are tied like one" (
+  count: PartCount,
+  seed: Int,
+) {
+  access = each(trace.Access.read, :write)
+  [sentence] = story_of(
+    machine => jobs.parts(edit machine, draw_parts(count, seed), :in_turn, access),
+    seed,
+  ) else panic("there's one sentence")
+  expect if access is :read {
+    sentence.contains(
+      "`orders` (120-byte records) and `part.*` (80-byte records) are scanned side by"
+    )
+  } else {
+    sentence == "`part.*` (80-byte records) is written as the job reads `orders`."
+  }
+}
+
+test "going through the same parts again is a repeated scan" (seed: Int) {
+  (way, sentence) = each(
+    (jobs.PartsWay.twice, "is gone through more than once, and moves while `orders`"),
+    (jobs.PartsWay.for_each_order, "is gone through again for every record of `orders`"),
+  )
+  story = story_of(machine => jobs.parts(edit machine, [300, 100, 200, 0], way), seed)
+  expect story.size == 1 and story[0].contains("`part.*` (80-byte records) {sentence}")
+}
+
+test "one new file for each order is written as the job reads the orders" (seed: Int) {
+  expect story_of(machine => {
+    orders = machine.open("orders", 100 * 80)
+    for order in 0..100 {
+      machine.read(orders, 80)
+      invoice = machine.create("part.{order}")
+      for _ in 0..100 { machine.write(invoice, 70) }
+      machine.close(invoice)
+    }
+  }, seed) == ["`part.*` (70-byte records) is written as the job reads `orders`."]
+}
+
+test "a quick first look at each part doesn't hide their scan" {
+  expect story_of(machine => {
+    for at in 0..20 {
+      file = machine.open("part.{at}", 400 * 80)
+      machine.seek(file, 400 * 80)
+      machine.work(20)
+      machine.seek(file, 0)
+      machine.read_to_end(file, 80)
+      machine.close(file)
+    }
+  }) == ["`part.*` (80-byte records) is scanned from front to back."]
 }
 
 const uneven =

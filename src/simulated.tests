@@ -32,9 +32,12 @@ pub fn Machine.create(edit self, file: Str) -> Size { @open(file, 0, :write) }
 
 // A file stays closed until its next seek, read or write.
 pub fn Machine.close(edit self, file: Size) {
-  _ = @closed.add(file)
+  @hide(file)
   @work(1)
 }
+
+// Closes a file in no time, so that no sample comes before the next operation.
+pub fn Machine.hide(edit self, file: Size) { _ = @closed.add(file) }
 
 pub fn Machine.resize(edit self, file: Size, size: Offset) { @positions[file].2 = size }
 
