@@ -10,12 +10,16 @@ const points_each_side = 2
 // Returns a table of the cursors' offsets, at their last moves before `line` and their first from
 // it on. A dash means that a file hadn't been seen yet, or was closed.
 pub fn around(inference: Inference, run: Run, cursors: [Cursor], line: Size) -> Text {
-  tracks = cursors.map(cursor => run.tracks.get(cursor) else panic("a trial saw it in this run"))
+  trails = cursors.map(cursor => {
+    track = run.tracks.get(cursor) else panic("a trial saw it in this run")
+    track.trail_at(line)
+  })
+
   var lines = List<Size>()
-  for track in tracks {
-    before = track.points_through(line - 1)
-    lines.extend(track.points[..before].last_items(points_each_side).map(point => point.line))
-    lines.extend(track.points[before..].first_items(points_each_side).map(point => point.line))
+  for trail in trails {
+    before = trail.points_through(line - 1)
+    lines.extend(trail.points[..before].last_items(points_each_side).map(point => point.line))
+    lines.extend(trail.points[before..].first_items(points_each_side).map(point => point.line))
   }
 
   lines.sort()
@@ -26,8 +30,8 @@ pub fn around(inference: Inference, run: Run, cursors: [Cursor], line: Size) -> 
   for shown in lines {
     milliseconds = F64(run.micros_at(shown)) / 1000.0
     var row: List<Text> = [trace.file_name(run.number), "{shown}", milliseconds.to_fixed(2)]
-    for track in tracks {
-      row.push(if track.offset_at(shown) is some(offset) { "{offset}" } else { "-" })
+    for trail in trails {
+      row.push(if trail.offset_at(shown) is some(offset) { "{offset}" } else { "-" })
     }
 
     rows.push(row)
@@ -44,7 +48,7 @@ const chart_width = 64
 const bars: List<Text> = ["▁", "▂", "▃", "▄", "▅", "▆", "▇", "█"]
 
 fn bar(track: Track, line: Size) -> Text {
-  offset = track.offset_at(line) else return " "
+  offset = track.trail_at(line).offset_at(line) else return " "
   fraction = F64(offset) / F64(max(track.highest, 1))
   bars[(fraction * F64(bars.size)).to_int_clamped(0, bars.size - 1)]
 }

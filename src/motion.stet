@@ -1,6 +1,6 @@
 // The ways that one cursor can move through its file, and the trials that tell them apart.
 import ./evidence { MinTrials, Trials, usual_min_trials }
-import ./runs { Move, Point, Track }
+import ./runs { Move, Point, Stretch, Track, Trail }
 
 // The first of these that fits is proposed. One rewind is enough to show a second pass.
 pub table Motion | min_trials: MinTrials = usual_min_trials {
@@ -11,81 +11,85 @@ pub table Motion | min_trials: MinTrials = usual_min_trials {
 }
 
 // A library may read ahead and then seek back, so smaller steps than this aren't jumps.
-fn small_step(track: Track) -> Int { track.span() / 16 }
+fn small_step(trail: Trail) -> Int { trail.span() / 16 }
 
 // The start itself is seldom sampled, since the job has moved on by then.
-pub fn returns_to_start(track: Track, move: Move) -> Bool {
-  move.distance() < 0 and move.to.offset - track.lowest <= track.span() / 4
+pub fn returns_to_start(trail: Trail, move: Move) -> Bool {
+  move.distance() < 0 and move.to.offset - trail.lowest <= trail.span() / 4
 }
 
 // Each move has to go forward, and not over old ground. A job may take a quick look at a file
 // before it scans it, so an early return to the start makes the ground new again.
 fn scan_trials(track: Track) -> Trials {
-  var trials = Trials {}, furthest = 0
-  for index in 0..track.move_count() {
-    move = track.move(index)
-    furthest = max(furthest, move.from.offset)
-    trials.add(move.distance() > 0 and furthest - move.to.offset <= small_step(track), move.to.line)
-    if index < track.move_count() / 10 and returns_to_start(track, move) { furthest = 0 }
-  }
+  var trials = Trials {}, furthest = List.filled(track.trails.size, 0)
+  track.each_move((file, index) => {
+    trail = track.trails[file]
+    move = trail.move(index)
+    furthest[file] = max(furthest[file], move.from.offset)
+    is_new = furthest[file] - move.to.offset <= small_step(trail)
+    trials.add(move.distance() > 0 and is_new, move.to.line)
+    if index < trail.move_count() / 10 and returns_to_start(trail, move) { furthest[file] = 0 }
+  })
 
   trials
 }
 
 fn backward_scan_trials(track: Track) -> Trials {
-  var trials = Trials {}, earliest = track.highest
-  for index in 0..track.move_count() {
-    move = track.move(index)
+  var trials = Trials {}, earliest = track.trails.map(trail => trail.highest)
+  track.each_move((file, index) => {
+    trail = track.trails[file]
+    move = trail.move(index)
 
     // A file is opened at its start, which isn't ground that has been covered.
-    if index > 0 { earliest = min(earliest, move.from.offset) }
-    trials.add(move.distance() < 0 and move.to.offset - earliest <= small_step(track), move.to.line)
-  }
+    if index > 0 { earliest[file] = min(earliest[file], move.from.offset) }
+    is_new = move.to.offset - earliest[file] <= small_step(trail)
+    trials.add(move.distance() < 0 and is_new, move.to.line)
+  })
 
   trials
 }
 
 // A rewind ends a climb, and unlike a visit to a header, isn't followed by a leap back.
-fn is_rewind(track: Track, index: Int) -> Bool {
-  ends_a_climb = index >= 2 and [index - 2, index - 1].all(at => track.move(at).distance() > 0)
+fn is_rewind(trail: Trail, index: Int) -> Bool {
+  ends_a_climb = index >= 2 and [index - 2, index - 1].all(at => trail.move(at).distance() > 0)
   leaps_back =
-    index + 1 < track.move_count() and track.move(index + 1).distance() > track.span() / 2
-  returns_to_start(track, track.move(index)) and ends_a_climb and not leaps_back
+    index + 1 < trail.move_count() and trail.move(index + 1).distance() > trail.span() / 2
+  returns_to_start(trail, trail.move(index)) and ends_a_climb and not leaps_back
 }
 
 // Whether the cursor ever gets a large step past where this move left it.
-fn goes_on_after(track: Track, index: Int) -> Bool {
-  landing = track.move(index).to.offset
-  track.points[index + 1..].any(point => point.offset - landing > small_step(track))
+fn goes_on_after(trail: Trail, index: Int) -> Bool {
+  landing = trail.move(index).to.offset
+  trail.points[index + 1..].any(point => point.offset - landing > small_step(trail))
 }
 
 // Each large step back has to be a rewind. One that no pass follows shows nothing either way.
+// Returns whether this move passes, or none if it's no trial.
+fn rescan_trial(trail: Trail, index: Int) -> Bool? {
+  if -trail.move(index).distance() <= small_step(trail) { return none }
+  if not is_rewind(trail, index) { return false }
+  if goes_on_after(trail, index) { true } else { none }
+}
+
 fn rescan_trials(track: Track) -> Trials {
   var trials = Trials {}
   if track.move_count() < usual_min_trials { return trials }
 
-  for index in 0..track.move_count() {
-    move = track.move(index)
-    if -move.distance() <= small_step(track) { continue }
-    passed = is_rewind(track, index)
-    if not passed or goes_on_after(track, index) { trials.add(passed, move.to.line) }
-  }
+  track.each_move((file, index) => {
+    trail = track.trails[file]
+    if rescan_trial(trail, index) is some(passed) { trials.add(passed, trail.move(index).to.line) }
+  })
 
   // A run that gets all this way with no trial counts against there being a second pass.
-  if trials.tally.trials() == 0 { trials.add(false, track.last_move_line()) }
+  if trials.tally.trials() == 0 { trials.add(false, track.finish_line()) }
   trials
 }
 
-// Counts the rewinds that would pass a rescan's trial, after line `first` and before line `last`.
-pub fn rewinds_between(track: Track, first: Size, last: Size) -> Int {
+// Counts the rewinds that pass a rescan's trial, after line `first` and before line `last`.
+pub fn rewinds_between(trail: Trail, first: Size, last: Size) -> Int {
   var count = 0
-  for index in 0..track.move_count() {
-    move = track.move(index)
-    is_large = -move.distance() > small_step(track)
-    if first < move.to.line < last
-        and is_large
-        and is_rewind(track, index)
-        and goes_on_after(track, index) {
+  for index in 0..trail.move_count() {
+    if first < trail.move(index).to.line < last and rescan_trial(trail, index) == true {
       count += 1
     }
   }
@@ -131,10 +135,15 @@ pub fn landings(track: Track) -> List<Point> {
 
 const moves_per_stretch = 8
 
-fn jumps_both_ways(track: Track, stretch: [Point]) -> Bool {
-  distances = List.filled_by(stretch.size - 1, at => stretch[at + 1].offset - stretch[at].offset)
-  distances.any(distance => distance > small_step(track))
-    and distances.any(distance => -distance > small_step(track))
+fn jumps_both_ways(track: Track, stretch: Stretch) -> Bool {
+  var leaps_forward = false, leaps_back = false
+  for index in stretch.first..stretch.end {
+    (distance, small) = (track.move(index).distance(), small_step(track.trail_of(index)))
+    if distance > small { leaps_forward = true }
+    if -distance > small { leaps_back = true }
+  }
+
+  leaps_forward and leaps_back
 }
 
 // Each stretch of the track has to have large steps both ways.
@@ -142,7 +151,8 @@ fn jump_trials(track: Track) -> Trials {
   var trials = Trials {}
   may_jump = not is_rescan(track)
   for stretch in track.stretches(moves_per_stretch) {
-    trials.add(may_jump and jumps_both_ways(track, stretch), stretch[stretch.size / 2].line)
+    middle = track.move((stretch.first + stretch.end - 1) / 2)
+    trials.add(may_jump and jumps_both_ways(track, stretch), middle.to.line)
   }
 
   trials

@@ -11,7 +11,8 @@ pub fn is_output(cursor: Cursor, fitting: [Run]) -> Bool {
     :read => false
     :write => true
     :read_write => fitting.any(run => {
-      run.tracks.get(cursor) is some(track) and track.largest_size > track.first_size
+      run.tracks.get(cursor) is some(track)
+        and track.trails.any(trail => trail.largest_size > trail.first_size)
     })
   }
 }
@@ -118,7 +119,7 @@ fn fit_predecessor(cursor: Cursor, movers: [Mover], fitting: [Run]) -> Pattern? 
   })
 
   last = try earlier.max_by(other => {
-    finish = fitting.sum(run => run.tracks.get(other.cursor)?.last_move_line() else 0)
+    finish = fitting.sum(run => run.tracks.get(other.cursor)?.finish_line() else 0)
     (not trace.is_outside(other.cursor.file), finish)
   })
 

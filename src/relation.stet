@@ -1,7 +1,7 @@
 // The ways that one cursor, the follower, can move in relation to another, the leader.
 import ./evidence { MinTrials, Trials, usual_min_trials }
 import ./motion
-import ./runs { Point, Track }
+import ./runs { Stretch, Track }
 
 pub type Relation =
   | together   // The follower moves all the while that the leader advances.
@@ -20,43 +20,34 @@ pub fn Relation.min_trials(self) -> MinTrials {
 // A stretch needs two moves, or two buffered files at the same pace would often miss each other.
 const moves_per_stretch = 2
 
-// The indexes of the follower's points as of the start and the end of one of the leader's
-// stretches.
-fn points_during(stretch: [Point], follower: Track) -> (Int, Int) {
-  (
-    max(follower.points_through(stretch[0].line) - 1, 0),
-    max(follower.points_through(stretch[stretch.size - 1].line) - 1, 0),
-  )
-}
-
 fn together_trials(leader: Track, follower: Track) -> Trials {
   var trials = Trials {}
   for stretch in leader.stretches(moves_per_stretch) {
-    (first, last) = points_during(stretch, follower)
-    trials.add(last > first, follower.points[last].line)
+    latest = follower.move_line_through(stretch.to_line) else 0
+    trials.add(latest > stretch.from_line, latest)
   }
 
   trials
 }
 
 // Returns 0 for a stretch in which the leader makes no progress.
-fn pace_during(stretch: [Point], follower: Track) -> F64 {
-  (first, last) = points_during(stretch, follower)
-  led = stretch[stretch.size - 1].offset - stretch[0].offset
-  followed = follower.points[last].offset - follower.points[first].offset
-  if led > 0 { F64(followed) / F64(led) } else { 0.0 }
+fn pace_during(leader: Track, stretch: Stretch, follower: Track) -> F64 {
+  led = leader.distance(stretch.first, stretch.end)
+  first = follower.moves_through(stretch.from_line)
+  end = follower.moves_through(stretch.to_line)
+  if led > 0.0 { follower.distance(first, end) / led } else { 0.0 }
 }
 
 // Returns the follower's pace in each of the leader's stretches.
 pub fn paces(leader: Track, follower: Track) -> List<F64> {
-  leader.stretches(moves_per_stretch).map(stretch => pace_during(stretch, follower))
+  leader.stretches(moves_per_stretch).map(stretch => pace_during(leader, stretch, follower))
 }
 
 fn pace_trials(leader: Track, follower: Track, pace: F64) -> Trials {
   var trials = Trials {}
   for stretch in leader.stretches(moves_per_stretch) {
-    is_within_a_fifth = (pace_during(stretch, follower) - pace).abs() < pace / 5.0
-    trials.add(is_within_a_fifth, stretch[stretch.size - 1].line)
+    is_within_a_fifth = (pace_during(leader, stretch, follower) - pace).abs() < pace / 5.0
+    trials.add(is_within_a_fifth, stretch.to_line)
   }
 
   trials
@@ -68,7 +59,8 @@ fn lookup_trials(leader: Track, follower: Track) -> Trials {
   var trials = Trials {}, unclaimed = 0
   for index in 1..leader.move_count() {
     advance = leader.move(index)
-    next = max(unclaimed, landings.partition_point(point => point.line < advance.from.line))
+    since = leader.line_before(index)
+    next = max(unclaimed, landings.partition_point(point => point.line < since))
     passed = landings.get(next) is some(point) and point.line <= advance.to.line
     if passed { unclaimed = next + 1 }
     trials.add(passed, advance.to.line)
@@ -84,11 +76,11 @@ fn rewind_trials(leader: Track, follower: Track) -> Trials {
   var trials = Trials {}, unclaimed = 0
   for index in 1..leader.move_count() - 1 {
     line = leader.move(index).to.line
-    before = follower.points_through(line - 1) - 2
-    after = follower.points_through(line) - 1
+    before = follower.moves_through(line - 1) - 1
+    after = if line < follower.first_line() { -1 } else { follower.moves_through(line) }
     var passed = false
     for near in max(before, unclaimed)..min(after + 1, follower.move_count()) {
-      passed = motion.returns_to_start(follower, follower.move(near))
+      passed = motion.returns_to_start(follower.trail_of(near), follower.move(near))
       if passed {
         unclaimed = near + 1
         break
@@ -102,12 +94,11 @@ fn rewind_trials(leader: Track, follower: Track) -> Trials {
 }
 
 fn later_trials(leader: Track, follower: Track) -> Trials {
-  // A file that's first seen past its start has already been started, even if it moves no more.
   var trials = Trials {}
   if leader.highest == 0 or follower.highest == 0 { return trials }
 
-  started = follower.points[if follower.points[0].offset == 0 { 1 } else { 0 }].line
-  trials.add(leader.last_move_line() <= started, started)
+  started = follower.start_line()
+  trials.add(leader.finish_line() <= started, started)
   trials
 }
 

@@ -24,7 +24,8 @@ test "a track keeps each change of offset, with its line, even across a close" {
   ])
 
   track = run.tracks.get(Cursor { file: "a.dat", access: :read }) else panic("it's tracked")
-  expect track == Track {
+  [trail] = track.trails else panic("it has one file")
+  expect trail == Trail {
     points: [Point { line: 3, offset: 80 }, Point { line: 6, offset: 0 }],
     openings: [Opening { first: 3, last: 4 }, Opening { first: 6, last: 6 }],
     lowest: 0,
@@ -34,7 +35,7 @@ test "a track keeps each change of offset, with its line, even across a close" {
   }
 
   expect track.move(0).distance() == -80
-  expect [2, 3, 4, 5, 6].map(line => track.offset_at(line) else -1) == [-1, 80, 80, -1, 0]
+  expect [2, 3, 4, 5, 6].map(line => trail.offset_at(line) else -1) == [-1, 80, 80, -1, 0]
   expect run.micros_at(6) == 40
 }
 

@@ -1,5 +1,5 @@
 // Makes all the files that match a pattern count as one, which has the pattern for its name.
-import ./runs { Opening, Run, Track }
+import ./runs { Opening, Run, Track, Trail }
 import ./sizes
 import ./trace { Cursor, DataFile, Offset }
 import ./wildcard { Wildcard }
@@ -20,7 +20,9 @@ fn assign_cursors(run: Run, patterns: Patterns) -> Map<Cursor, List<Visit>> {
   var visits = List<Visit>()
   for cursor, track in run.tracks {
     if not patterns.has(cursor.file) { continue }
-    visits.append(track.openings.map(opening => Visit { cursor, opening }))
+    for trail in track.trails {
+      visits.append(trail.openings.map(opening => Visit { cursor, opening }))
+    }
   }
 
   var assigned = Map<Cursor, List<Visit>>()
@@ -35,27 +37,28 @@ fn assign_cursors(run: Run, patterns: Patterns) -> Map<Cursor, List<Visit>> {
   assigned
 }
 
-fn track_of(run: Run, visit: Visit) -> read Track {
-  run.tracks.get(visit.cursor) else panic("a visit comes from a track")
+fn trail_of(run: Run, visit: Visit) -> read Trail {
+  track = run.tracks.get(visit.cursor) else panic("a visit comes from a track")
+  track.trail_at(visit.opening.first)
 }
 
 // Returns the path through these visits, with the sizes of the last of their files by name.
-fn join_visits(run: Run, visits: [Visit]) -> Track {
+fn join_visits(run: Run, visits: [Visit]) -> Trail {
   require not visits.is_empty()
 
-  var points = visits.flat_map(visit => track_of(run, visit).points_in(visit.opening))
+  var points = visits.flat_map(visit => trail_of(run, visit).points_in(visit.opening))
   points.dedup_by(point => point.offset)
   offsets = points.map(point => point.offset)
 
   last = visits.max_by(visit => visit.cursor.file[..]) else panic("there's a visit")
   sized = visits.filter(visit => visit.cursor.file == last.cursor.file)
-  Track {
+  Trail {
     points,
     openings: visits.map(visit => visit.opening),
     lowest: offsets.min() else panic("a visit has an offset"),
     highest: offsets.max() else panic("a visit has an offset"),
-    first_size: track_of(run, sized[0]).first_size,
-    largest_size: sized.map(visit => track_of(run, visit).largest_size).max()
+    first_size: trail_of(run, sized[0]).first_size,
+    largest_size: sized.map(visit => trail_of(run, visit).largest_size).max()
       else panic("that file has a visit"),
   }
 }
@@ -65,9 +68,9 @@ fn join_visits(run: Run, visits: [Visit]) -> Track {
 fn sizes_moved_in(run: Run, visits: [Visit], finals: Map<Text, List<DataFile>>) -> List<Offset> {
   var found = List<Offset>()
   for visit in visits {
-    track = track_of(run, visit)
-    if track.move_count() == 0 { continue }
-    found.push(track.largest_size)
+    trail = trail_of(run, visit)
+    if trail.move_count() == 0 { continue }
+    found.push(trail.largest_size)
     if visit.cursor.access is :read { continue }
     for file in finals.get(visit.cursor.file) else continue { found.push(file.size) }
   }
@@ -107,7 +110,7 @@ pub fn join(take run: Run, wildcards: [Wildcard]) -> Run {
   finals = run.end.final_sizes.group_by(file => copy file.name)
   var tracks = Map<Cursor, Track>()
   for cursor, visits in assign_cursors(run, patterns) {
-    tracks[cursor] = join_visits(run, visits)
+    tracks[cursor] = Track.of([join_visits(run, visits)])
     run.joined_sizes[cursor] = sizes_moved_in(run, visits, finals)
   }
 

@@ -22,7 +22,7 @@ fn run_of(job: fn(edit Machine)) -> Run {
 // Returns the offsets that each cursor went through, in order of the cursors' names and numbers.
 fn paths(run: Run) -> List<(Cursor, List<Int>)> {
   join(run, patterns).tracks
-    .map((cursor, track) => (copy cursor, track.points.map(point => Int(point.offset))))
+    .map((cursor, track) => (copy cursor, track.trails[0].points.map(point => Int(point.offset))))
     .sorted_by(((cursor, _)) => (cursor.file[..], Int(cursor.access), cursor.number))
 }
 
@@ -50,7 +50,7 @@ test "files that are read in turn are one that's reopened, with the size of the 
   })
 
   expect paths(run) == [(reader("a.*"), [80, 160, 80, 160, 240])]
-  expect join(run, patterns).tracks.get(reader("a.*"))?.largest_size == 160
+  expect join(run, patterns).tracks.get(reader("a.*"))?.trails[0].largest_size == 160
 }
 
 test "files that are open at once are separate openings, in the order that they were opened" {
@@ -84,7 +84,7 @@ test "a file that's reopened where it was closed is seen to move back there" {
     machine.seek(first, 80)
   })
 
-  expect join(run, patterns).tracks.get(reader("a.*"))?.points
+  expect join(run, patterns).tracks.get(reader("a.*"))?.trails[0].points
     == [Point { line: 3, offset: 80 }, Point { line: 7, offset: 30 }, Point { line: 9, offset: 80 }]
 }
 
@@ -308,8 +308,9 @@ test "however many files match, each sample keeps just its own offsets" (
   run = join(simulated.load(1, lines), patterns)
   for at, line in lines {
     :sample(sample) = line else continue
-    kept =
-      run.tracks.filter_map((cursor, track) => (Int(cursor.access), try track.offset_at(at + 1)))
+    kept = run.tracks.filter_map(
+      (cursor, track) => (Int(cursor.access), try track.trail_at(at + 1).offset_at(at + 1))
+    )
     expect kept.sorted()
       == sample.positions.map(((index, offset, _)) => (Int(cursors[index].access), offset)).sorted()
   }
@@ -317,10 +318,12 @@ test "however many files match, each sample keeps just its own offsets" (
   // Each move is between two samples that show it.
   for cursor, track in run.tracks {
     expect cursor.file == "a.*"
-    for at, point in track.points {
-      expect lines[point.line - 1] is :sample(_) and track.offset_at(point.line) == point.offset
-      expect at == 0
-        or (track.points[at - 1].line < point.line and track.move(at - 1).distance() != 0)
+    for trail in track.trails {
+      for at, point in trail.points {
+        expect lines[point.line - 1] is :sample(_) and trail.offset_at(point.line) == point.offset
+        expect at == 0
+          or (trail.points[at - 1].line < point.line and trail.move(at - 1).distance() != 0)
+      }
     }
   }
 }

@@ -13,7 +13,10 @@ pub data History { file: Text, fitting: List<FileSize?>, withheld: List<FileSize
 pub fn sizes_in(run: Run, files: Set<Text>) -> Map<Text, Offset> {
   var sampled = Map<Text, Offset>(), written = Set<Text>()
   for cursor, track in run.tracks {
-    sampled[cursor.file] = max(sampled.get(cursor.file) else 0, track.largest_size)
+    for trail in track.trails {
+      sampled[cursor.file] = max(sampled.get(cursor.file) else 0, trail.largest_size)
+    }
+
     if cursor.access is not :read { _ = written.add(cursor.file) }
   }
 

@@ -93,12 +93,8 @@ fn repeats_during(inference: Inference, repeated: Cursor, scanned: Cursor) -> Bo
   inference.runs.all(run => {
     track = run.tracks.get(repeated) else return true
     scan = run.tracks.get(scanned) else return true
-    scan.move_count() > 0
-      and motion.rewinds_between(
-        track,
-        scan.move(0).to.line,
-        scan.move(scan.move_count() - 1).to.line,
-      ) >= 2
+    last = scan.last_move_line else return false
+    track.trails.any(trail => motion.rewinds_between(trail, scan.move(0).to.line, last) >= 2)
   })
 }
 

@@ -51,10 +51,11 @@ pub fn is_usual_buffer_size(bytes: StrideBytes) -> Bool {
 fn inner_moves(run: Run, cursor: Cursor) -> List<Move> {
   track = run.tracks.get(cursor) else return []
   var moves = List<Move>()
-  for index in 0..track.move_count() {
-    move = track.move(index)
-    if [move.from, move.to].all(point => 0 < point.offset < track.largest_size) { moves.push(move) }
-  }
+  track.each_move((file, index) => {
+    trail = track.trails[file]
+    move = trail.move(index)
+    if [move.from, move.to].all(point => 0 < point.offset < trail.largest_size) { moves.push(move) }
+  })
 
   moves
 }
@@ -173,8 +174,10 @@ fn ends_evenly(runs: [Run], cursor: Cursor, bytes: StrideBytes, remainder: Int?)
 spec fn holds_whole_records(runs: [Run], cursor: Cursor, stride: Stride) -> Bool {
   every run in runs {
     if run.tracks.get(cursor) is some(track) {
-      track.largest_size % stride.bytes == 0
-        or stride.remainder == track.largest_size % stride.bytes
+      every trail in track.trails {
+        trail.largest_size % stride.bytes == 0
+          or stride.remainder == trail.largest_size % stride.bytes
+      }
     }
   }
 }
