@@ -1,13 +1,7 @@
 # Notes
 
 ## Open questions about the spec
-- Should `--same` take a pattern's size from one file alone even to judge a stride? That could pass a
-  buffer off as a record (rules 2 and 9). So a stride is still flagged if it's out of step with any
-  matching file in which its cursor moved.
-- Should a cursor that never had that one file open, such as the reader of last night's `master.*`,
-  be given its size? It keeps the size that it sampled, since its offsets are in another file.
-- Should matching files that are read in turn, in one run, be one file that's reopened? They are, so
-  they can be called a repeated scan.
+None.
 
 ## Rules that must always hold
 1. A stride that I'm shown divides every offset difference that is cited for it.
@@ -30,6 +24,7 @@
 14. If each run has just one file that matches a pattern, the answer is what it would be had that file
     always had the pattern for its name.
 15. One press of Ctrl-C or Ctrl-\ gives my job one signal, whatever is redirected.
+16. Offsets in two different files are never counted or cited as a move.
 
 ## Other rules
 - Whole runs are withheld: the last third of them, and at least one. So one run alone confirms
@@ -129,11 +124,18 @@
 - A pattern of `--same` has exactly one `*`, for one or more characters other than `/`, and matches a
   whole name. A name goes with the first pattern that it matches. A pattern is refused if it matches no
   name in any trace, but not if earlier patterns take all that it matches.
-- A pattern's size in a run is that of one file: the last by name that was seen open, or else the last
-  that was there when the run began. Being mapped isn't being open. If that file has no size, no other
-  stands in for it. Its final size is the pattern's too.
+- For `sizes`, and for a length "by its sizes", a pattern's size in a run is that of one file: the last
+  by name that was seen open, or else the last that was there when the run began. Being mapped isn't
+  being open. If that file has no size, no other stands in for it.
 - Each time a matching file is opened, it keeps its opening's number unless another matching file is
-  open under that number for the same purpose. It then gets the lowest that's free. A cursor's sampled
-  sizes are those of the last file by name that it had open in that run.
+  open under that number for the same purpose. It then gets the lowest that's free.
+- A move is between two offsets of one file, even if the cursor had others open in between. Each file
+  has its own ground, start, ends, large steps and first tenth of moves. "Again and again" takes two
+  rewinds of one file.
+- A cursor's sizes are those of all the files that it had open in that run, with their final sizes if it
+  can write. "Up to" gives the largest, and a stride is flagged if it's out of step with any. One that
+  can read and write is an output if any of them grew.
+- An excerpt keeps to one file for each cursor, and has a dash where that file wasn't open. The chart
+  shows whichever was open.
 - Among files that are mapped or never open, a pattern is listed where its first file would be.
 - Traces are compared for copies after their files have been given the patterns' names.

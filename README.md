@@ -82,10 +82,14 @@ If the job reads `orders.20270101.dat` one night and `orders.20270102.dat` the n
   nothing is refused.
 - All the files that match are shown as one, under the pattern. A name that matches several patterns
   goes with the first.
-- Its size in a run is that of the last file by name that was seen open, or if none was, the last that
-  was there when the run began. So dates should sort in order, with the year first.
-- If a run reads several in turn, they look like one file that's gone through more than once. Several
-  that are open at once look like one that's open twice, as in "`orders.*.dat` (opening 2)".
+- A move is only ever between two offsets of one file. So files that are used in turn are one scan, and
+  going through the same ones again is a repeated scan. Several that are open at once look like one
+  that's open twice, as in "`orders.*.dat` (opening 2)".
+- A cursor has the sizes of all the files that it had open in a run. "Up to" gives the largest, and a
+  stride is flagged if it's out of step with any.
+- `sizes`, and a length "by its sizes", take one file from each run: the last by name that was seen
+  open, or if none was, the last that was there when the run began. So dates should sort in order, with
+  the year first.
 
 ## What offsets can't show
 - A library's buffer hides the records inside it. A stride that may be a buffer's is flagged.

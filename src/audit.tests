@@ -345,7 +345,7 @@ test "what's quoted and counted for a job that uses parts is in its traces" (
 test "those jobs have every kind of trial counted again" {
   var trials = Set<Text>()
   for way in jobs.PartsWay.all {
-    trials.add_all(audit(machine => jobs.parts(edit machine, [200, 0, 90, 300], way), 1).trials)
+    trials.add_all(audit(machine => jobs.parts(edit machine, [200, 150, 90, 300], way), 1).trials)
   }
 
   expect trials.size == 10

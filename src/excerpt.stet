@@ -8,7 +8,8 @@ import ./wording { columns, label }
 const points_each_side = 2
 
 // Returns a table of the cursors' offsets, at their last moves before `line` and their first from
-// it on. A dash means that a file hadn't been seen yet, or was closed.
+// it on. Each column keeps to the file that its cursor had then, or two files' offsets would read
+// as a move. A dash means that the file hadn't been seen yet, or was closed.
 pub fn around(inference: Inference, run: Run, cursors: [Cursor], line: Size) -> Text {
   trails = cursors.map(cursor => {
     track = run.tracks.get(cursor) else panic("a trial saw it in this run")

@@ -246,8 +246,9 @@ pub data Run {
   // Each pattern's size, or 0 for none.
   pattern_sizes: Map<Text, Offset> = Map(),
 
-  // For each of a pattern's cursors, the sizes of all the files in which it moved.
-  joined_sizes: Map<Cursor, List<Offset>> = Map(),
+  // For each of a pattern's cursors, the final sizes of the files that it had open. `end` has none
+  // for a file that matches a pattern.
+  joined_final_sizes: Map<Cursor, List<Offset>> = Map(),
 }
 
 // Returns each name that the trace gives a file, perhaps more than once.
@@ -260,8 +261,8 @@ pub fn Run.names(self) -> List<Text> {
 
 pub fn Run.micros_at(self, line: Size) -> Int { @times[line - 1] }
 
-// Returns where this cursor's file was found to end: its largest sampled size, and its final size
-// if the cursor can write.
+// Returns where each file that this cursor had open was found to end: its largest sampled size, and
+// its final size if the cursor can write.
 pub fn Run.end_sizes(self, cursor: Cursor) -> List<Offset> {
   claim if @tracks.get(cursor) is some(track) {
     every trail in track.trails { result.has(trail.largest_size) }
@@ -269,6 +270,10 @@ pub fn Run.end_sizes(self, cursor: Cursor) -> List<Offset> {
 
   claim every file in @end.final_sizes {
     if file.name == cursor.file and cursor.access is not :read { result.has(file.size) }
+  }
+
+  claim if @joined_final_sizes.get(cursor) is some(finals) and cursor.access is not :read {
+    every size in finals { result.has(size) }
   }
 
   var sizes = List<Offset>()
@@ -281,6 +286,7 @@ pub fn Run.end_sizes(self, cursor: Cursor) -> List<Offset> {
     if file.name == cursor.file { sizes.push(file.size) }
   }
 
+  if @joined_final_sizes.get(cursor) is some(finals) { sizes.extend(finals) }
   sizes
 }
 

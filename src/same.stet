@@ -1,7 +1,7 @@
 // Makes all the files that match a pattern count as one, which has the pattern for its name.
 import ./runs { Opening, Run, Track, Trail }
 import ./sizes
-import ./trace { Cursor, DataFile, Offset }
+import ./trace { Cursor }
 import ./wildcard { Wildcard }
 
 // The pattern that each matching file goes by.
@@ -42,43 +42,25 @@ fn trail_of(run: Run, visit: Visit) -> read Trail {
   track.trail_at(visit.opening.first)
 }
 
-// Returns the path through these visits, with the sizes of the last of their files by name.
+// Returns the trail through these visits, which are all to one file.
 fn join_visits(run: Run, visits: [Visit]) -> Trail {
   require not visits.is_empty()
 
   var points = visits.flat_map(visit => trail_of(run, visit).points_in(visit.opening))
   points.dedup_by(point => point.offset)
   offsets = points.map(point => point.offset)
-
-  last = visits.max_by(visit => visit.cursor.file[..]) else panic("there's a visit")
-  sized = visits.filter(visit => visit.cursor.file == last.cursor.file)
   Trail {
     points,
     openings: visits.map(visit => visit.opening),
     lowest: offsets.min() else panic("a visit has an offset"),
     highest: offsets.max() else panic("a visit has an offset"),
-    first_size: trail_of(run, sized[0]).first_size,
-    largest_size: sized.map(visit => trail_of(run, visit).largest_size).max()
-      else panic("that file has a visit"),
+    first_size: trail_of(run, visits[0]).first_size,
+    largest_size: visits.map(visit => trail_of(run, visit).largest_size).max()
+      else panic("there's a visit"),
   }
 }
 
-// A stride comes from every file in which its cursor moved, so any one of those can show it to be a
-// buffer's. `finals` has the run's final sizes, by name.
-fn sizes_moved_in(run: Run, visits: [Visit], finals: Map<Text, List<DataFile>>) -> List<Offset> {
-  var found = List<Offset>()
-  for visit in visits {
-    trail = trail_of(run, visit)
-    if trail.move_count() == 0 { continue }
-    found.push(trail.largest_size)
-    if visit.cursor.access is :read { continue }
-    for file in finals.get(visit.cursor.file) else continue { found.push(file.size) }
-  }
-
-  found
-}
-
-// Returns the one file that each pattern takes its size from.
+// Returns the one file that stands for each pattern in a history of sizes.
 fn choose_files(run: Run, patterns: Patterns) -> Set<Text> {
   opened = Set.of(run.tracks.map((cursor, _) => copy cursor.file))
   listed = Set.of(run.start.data_files.map(file => copy file.name))
@@ -110,8 +92,10 @@ pub fn join(take run: Run, wildcards: [Wildcard]) -> Run {
   finals = run.end.final_sizes.group_by(file => copy file.name)
   var tracks = Map<Cursor, Track>()
   for cursor, visits in assign_cursors(run, patterns) {
-    tracks[cursor] = Track.of([join_visits(run, visits)])
-    run.joined_sizes[cursor] = sizes_moved_in(run, visits, finals)
+    by_file = visits.group_by(visit => copy visit.cursor.file)
+    tracks[cursor] = Track.of(by_file.map((_, own) => join_visits(run, own)))
+    run.joined_final_sizes[cursor] =
+      by_file.keys().flat_map(name => { (finals.get(name) else []).map(file => file.size) })
   }
 
   chosen = choose_files(run, patterns)
@@ -120,11 +104,10 @@ pub fn join(take run: Run, wildcards: [Wildcard]) -> Run {
     if chosen.has(name) { run.pattern_sizes[pattern] = own_sizes.get(name) else 0 }
   }
 
-  run.end.final_sizes.retain(file => chosen.has(file.name) or not patterns.has(file.name))
+  run.end.final_sizes.retain(file => not patterns.has(file.name))
   run.tracks.retain((cursor, _) => not patterns.has(cursor.file))
   for cursor, track in tracks { run.tracks[cursor] = track }
   for edit file in run.start.data_files { rename(edit file.name, patterns) }
   for edit name in run.end.mapped { rename(edit name, patterns) }
-  for edit file in run.end.final_sizes { rename(edit file.name, patterns) }
   run
 }

@@ -4,7 +4,6 @@ import ./audit { Step }
 import ./evidence
 import ./inference
 import ./jobs
-import ./runs { Point }
 import ./simulated { Machine, reader, writer }
 import ./size_report
 import ./story
@@ -19,10 +18,14 @@ fn run_of(job: fn(edit Machine)) -> Run {
   }))
 }
 
-// Returns the offsets that each cursor went through, in order of the cursors' names and numbers.
+// Returns the offsets that each cursor went through in each of its files, in order of the cursors'
+// names and numbers.
 fn paths(run: Run) -> List<(Cursor, List<Int>)> {
   join(run, patterns).tracks
-    .map((cursor, track) => (copy cursor, track.trails[0].points.map(point => Int(point.offset))))
+    .entry_list()
+    .flat_map(entry => entry.value.trails.map(trail => {
+      (copy entry.key, trail.points.map(point => Int(point.offset)))
+    }))
     .sorted_by(((cursor, _)) => (cursor.file[..], Int(cursor.access), cursor.number))
 }
 
@@ -40,7 +43,7 @@ test "one matching file's track is unchanged, even across a close" {
   expect join(run, patterns).tracks.get(reader("a.*")) == run.tracks.get(reader("a.1"))
 }
 
-test "files that are read in turn are one that's reopened, with the size of the last by name" {
+test "files that are read in turn have one cursor, and each keeps its own offsets and size" {
   run = run_of(machine => {
     for (name, size) in [("a.2", 160), ("a.1", 240)] {
       file = machine.open(name, size)
@@ -49,8 +52,8 @@ test "files that are read in turn are one that's reopened, with the size of the 
     }
   })
 
-  expect paths(run) == [(reader("a.*"), [80, 160, 80, 160, 240])]
-  expect join(run, patterns).tracks.get(reader("a.*"))?.trails[0].largest_size == 160
+  expect paths(run) == [(reader("a.*"), [80, 160]), (reader("a.*"), [80, 160, 240])]
+  expect join(run, patterns).end_sizes(reader("a.*")) == [160, 240]
 }
 
 test "files that are open at once are separate openings, in the order that they were opened" {
@@ -73,7 +76,7 @@ test "a reader and a writer are both first openings" {
   expect paths(run) == [(reader("a.*"), [80]), (writer("a.*"), [0, 70])]
 }
 
-test "a file that's reopened where it was closed is seen to move back there" {
+test "a file that's reopened where it was closed hasn't moved, whatever was open in between" {
   run = run_of(machine => {
     first = machine.open("a.1", 800)
     machine.seek(first, 80)
@@ -84,8 +87,9 @@ test "a file that's reopened where it was closed is seen to move back there" {
     machine.seek(first, 80)
   })
 
-  expect join(run, patterns).tracks.get(reader("a.*"))?.trails[0].points
-    == [Point { line: 3, offset: 80 }, Point { line: 7, offset: 30 }, Point { line: 9, offset: 80 }]
+  track = join(run, patterns).tracks.get(reader("a.*")) else panic("it's tracked")
+  expect track.move_count() == 0
+  expect [3, 7, 9].map(line => track.trail_at(line).offset_at(line) else -1) == [80, 30, 80]
 }
 
 // A run that begins with `a.1`, `a.3` and `a.2`, whose sizes are 100, 300 and 200.
@@ -130,10 +134,11 @@ test "no other file stands in for one that has no size" {
   expect size_in(removed) is none
 }
 
-test "a pattern has only that file's final size" {
-  run = night([("a.2", :write, 200), ("a.1", :write, 900), ("b", :write, 5)])
-  expect join(run, patterns).end.final_sizes.map(file => "{file.name} {file.size}")
-    == ["a.* 200", "b 5"]
+test "a cursor has the final sizes of just the files that it had open" {
+  run = join(night([("a.2", :write, 200), ("a.1", :write, 900), ("b", :write, 5)]), patterns)
+  expect run.end_sizes(writer("a.*")) == [200, 200]
+  expect run.end_sizes(second(writer("a.*"))) == [900, 900]
+  expect run.end_sizes(writer("b")) == [5, 5]
 }
 
 fn account_of(job: fn(edit Machine)) -> Text {
@@ -222,10 +227,10 @@ test "a stride is flagged if an earlier file that it came from ends out of step"
   })
 
   expect text.contains(if tail == 0 { "**Stride of 300 bytes:** probably" } else { uneven })
-  expect text.contains("in a file of up to 120,000 bytes.")
+  expect text.contains("in a file of up to {(300 * 500 + tail).with_commas()} bytes.")
 }
 
-test "but not by one in which its cursor never moved" {
+test "or one in which its cursor never moved" {
   access = each(trace.Access.all)
   text = account_of(machine => {
     earlier = machine.open("a.1", 999_999, access)
@@ -234,7 +239,7 @@ test "but not by one in which its cursor never moved" {
     machine.read_to_end(machine.open("a.2", 300 * 400, access), 300)
   })
 
-  expect text.contains("`a.*` (300-byte records)") and text.contains("of up to 120,000 bytes.")
+  expect text.contains(uneven) and text.contains("of up to 999,999 bytes.")
 }
 
 test "last night's file is measured by its own samples as tonight's is written" {

@@ -165,12 +165,12 @@ fn usual_remainder(split: Split, cursor: Cursor, bytes: StrideBytes) -> Int? {
 
 fn ends_evenly(runs: [Run], cursor: Cursor, bytes: StrideBytes, remainder: Int?) -> Bool {
   runs.all(run => {
-    sizes = run.end_sizes(cursor) + (run.joined_sizes.get(cursor) else [])
-    sizes.all(size => size % bytes == 0 or size % bytes == remainder)
+    run.end_sizes(cursor).all(size => size % bytes == 0 or size % bytes == remainder)
   })
 }
 
-// In each of these runs, the file held a whole number of records, after any header.
+// In each of these runs, each of the cursor's files held a whole number of records, after any
+// header.
 spec fn holds_whole_records(runs: [Run], cursor: Cursor, stride: Stride) -> Bool {
   every run in runs {
     if run.tracks.get(cursor) is some(track) {
@@ -194,10 +194,10 @@ spec fn ends_on_whole_records(runs: [Run], file: Str, stride: Stride) -> Bool {
   }
 }
 
-// So is each size of the files that a pattern's cursor moved in.
+// So is the final size of each file that a pattern's cursor had open.
 spec fn joins_whole_records(runs: [Run], cursor: Cursor, stride: Stride) -> Bool {
   every run in runs {
-    if run.joined_sizes.get(cursor) is some(sizes) {
+    if run.joined_final_sizes.get(cursor) is some(sizes) {
       every size in sizes {
         size % stride.bytes == 0 or stride.remainder == size % stride.bytes
       }
@@ -241,7 +241,7 @@ pub fn find(cursor: Cursor, split: Split) -> Stride? {
       and ends_on_whole_records(split.withheld, cursor.file, stride)
   }
 
-  claim if result is some(stride) and stride.buffer_sign is none {
+  claim if result is some(stride) and stride.buffer_sign is none and cursor.access is not :read {
     joins_whole_records(split.fitting, cursor, stride)
       and joins_whole_records(split.withheld, cursor, stride)
   }

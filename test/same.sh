@@ -52,5 +52,5 @@ for run in (1, 2, 3):
 END
 
 expect_exit 0 "$PROGRAM" explain --same 'work.*' many
-expect_text out '`work.*` (70-byte records)'
+expect_text out '`work.*` (70-byte records) is written from front to back.'
 expect_no_text out 'opening'
