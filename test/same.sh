@@ -32,6 +32,21 @@ expect_no_text out '`orders.0'
 expect_no_text out '`report.0'
 test "$(cat nights/* | cksum)" = "$before"
 
+# One run reads 100 parts in turn, of which the last is empty.
+for part in $(seq 100 198); do head -c $((80 * (10 + part % 7))) /dev/zero > "data/part.$part"; done
+: > data/part.199
+expect_exit 0 "$PROGRAM" record --data data --traces parts --runs 3 python3 -c '
+import time
+for number in range(100, 200):
+    with open(f"data/part.{number}", "rb", 0) as part:
+        while part.read(80):
+            time.sleep(0.001)
+        time.sleep(0.003)
+'
+expect_exit 0 "$PROGRAM" explain --same 'part.*' parts
+expect_text out '`part.*` (80-byte records) is scanned from front to back.'
+expect_text out 'in a file of up to 1,280 bytes'
+
 mkdir many
 python3 - "${1:-30000}" <<'END'
 import json, sys
