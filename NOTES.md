@@ -1,7 +1,11 @@
 # Notes
 
 ## Open questions about the spec
-None.
+- Should two files that have one name in a trace be told apart (rule 16)? That happens if the job
+  replaces a file, or if a temporary file gets a deleted one's inode. They count as one, since the owner
+  asked for no change there.
+- Under `--same`, do the two rewinds for "again and again" have to be of one file? They do, or two
+  passes over three parts would be worded as a nested loop.
 
 ## Rules that must always hold
 1. A stride that I'm shown divides every offset difference that is cited for it.
@@ -22,9 +26,9 @@ None.
 12. A length or a match is never confirmed just by sizes that the fitting already had.
 13. `--same` changes no trace, and no answer unless it's given.
 14. If each run has just one file that matches a pattern, the answer is what it would be had that file
-    always had the pattern for its name.
+    always had the pattern for its name, apart from the order of the rows for files that were never open.
 15. One press of Ctrl-C or Ctrl-\ gives my job one signal, whatever is redirected.
-16. Offsets in two different files are never counted or cited as a move.
+16. Offsets in two files that the trace names differently are never counted or cited as a move.
 
 ## Other rules
 - Whole runs are withheld: the last third of them, and at least one. So one run alone confirms
@@ -77,7 +81,10 @@ None.
 - Only regular files are sampled. One that's outside the data folder goes by its absolute path, or by
   the name of a link to it in that folder. Over 5 unexplained ones in a folder share a row.
 - A file that's deleted before it's sampled keeps its name if it was in the data folder when the run
-  began, and is unchanged. Any other is called "(deleted file N)".
+  began, and is unchanged. Any other is called "(deleted file N)", with one number for each inode. But
+  one that has another hard link, or that's only mapped, is called "NAME (deleted)" once it's removed.
+- The list of data files doesn't go into a linked subfolder. A file there is known only if a sample shows
+  it open or mapped.
 - A descriptor is left out of a sample if it's seen to change files during it, or if its path leads
   the recorder to a different file.
 - A sample only counts as hidden if /proc refuses the same thing 32 times in a row.
@@ -132,6 +139,7 @@ None.
 - A move is between two offsets of one file, even if the cursor had others open in between. Each file
   has its own ground, start, ends, large steps and first tenth of moves. "Again and again" takes two
   rewinds of one file.
+- A pace goes by moves alone, so it leaves out what came before each file's first sample.
 - A cursor's sizes are those of all the files that it had open in that run, with their final sizes if it
   can write. "Up to" gives the largest, and a stride is flagged if it's out of step with any. One that
   can read and write is an output if any of them grew.

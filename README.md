@@ -35,7 +35,8 @@ ground before it is new again. Other trials are unchanged.
 A run lasts until the command and every process descended from it have ended, and all of them are
 sampled. Its exit is the command's own. If the job starts a daemon, end the wait with Ctrl-C or
 SIGTERM: the recorder saves the trace, starts no more runs, and sends the daemon nothing. A terminal
-does send Ctrl-C to any work that's still in the recorder's process group.
+does send Ctrl-C to any work that's still in the recorder's process group. One press of Ctrl-C or
+Ctrl-\ reaches the command once, whatever is redirected.
 
 | Option of `record` | Meaning |
 |-|-|
@@ -97,16 +98,38 @@ If the job reads `orders.20270101.dat` one night and `orders.20270102.dat` the n
 - Rescans that are quicker than a few samples look like lookups. Try a shorter `--every`.
 - A lookup "for every record" means one for each advance that was sampled. If the job reads many
   records at a time, it may be looking up only some of them.
+- Lookups can be missed if their keys are all in one small part of the file. So can bash's `read` of a
+  small file, since it reads ahead and seeks back.
+- A stride can be part of a record, if the job reads each one in pieces. Compare it with `sizes`.
+- A file that's open for reading and writing is called an output if it grew at all. So a master file
+  that's read through and then added to is "written", and its merge is lost.
+- A file that's reopened for appending is recorded at its end until it's written to. Older traces have
+  it at 0, so there it can seem to jump.
 - An output's buffer can still pass for a record if its size is under 500 bytes and isn't a power of
   two, and no run has a final size that's out of step with it. The output may happen to end on a
-  whole buffer, or the job may remove, rename or replace it before the run ends. Older traces have no
-  final sizes at all.
+  whole buffer, or the job may remove, rename or replace it before the run ends, and the account gives
+  no warning. Older traces have no final sizes at all.
 - Two openings of one file count as one for as long as both jump about without a pause.
 - It follows the job and its descendants, but not a server that works on the job's behalf. If the
   recorder is started with children of its own, as by `helper & exec shape ...`, a process that they
   leave without a parent during a run is taken for the job's.
 
 ## Other limits
+- A file that's removed or replaced while it's mapped, or while it's open and has a second hard link,
+  shows up as another file, `NAME (deleted)`. An order may then be reported between the two.
+- Temporary files that are made and deleted in turn can be taken for one that's gone through more than
+  once. So can files that take one name in turn.
+- Files in a linked subfolder of the data folder are left out, unless a sample shows them in use.
+- A run that failed at once is still withheld, and can leave nothing confirmed. Remove its trace.
+- Under `--same`, an output that's never seen open, as when it's renamed into place, gets the size of
+  the night before. An empty last file leaves its run with no size in `sizes`.
+- A pace between files that each get only a few samples can be well off, since it leaves out what came
+  before each file's first sample.
+- `record` is slow to start on a folder of many links: about 5 s for 40,000, and 90 s for 200,000.
+- A script with no `#!` line has to be run as `sh ./job`. Traces have to be files, and not links to
+  another folder.
+- At a terminal, a SIGINT or SIGQUIT from `kill` is taken for a key press, and isn't passed on. Use
+  SIGTERM.
 - `explain` is slow on thousands of scanned files, since it tries them in pairs. It takes about 3 s
   for 2,000, and a minute for 8,000.
 - `sizes` compares the files that have records in pairs too. It takes about 3 s for 30,000 of them,
@@ -120,10 +143,10 @@ found. Unless a rule says otherwise, printing a result in the account or the rep
 Proved, and where each proof stops:
 - A stride divides every offset difference that is cited for it.
 - A stride is marked as a possible buffer size if it's 500 bytes or more, or a power of two. It's also
-  marked if, in any run, the file's largest sampled size or an output's final size isn't a whole
-  number of strides, with or without a header. A marked stride is worded as a possible buffer size, and
-  gives the summary no record size, though the file's sizes may. Recording those sizes is only tested,
-  and so is gathering them from the files that `--same` joins.
+  marked if, in any run, the largest sampled size of any of its cursor's files, or an output's final
+  size, isn't a whole number of strides, with or without a header. A marked stride is worded as a
+  possible buffer size, and gives the summary no record size, though the file's sizes may. Recording
+  those sizes is only tested, and so is gathering them from the files that `--same` joins.
 - A header's size is only given if 9 in 10 offsets agree with it, both in the fitting runs and in
   the withheld ones. Finding it, and counting those offsets, are only tested.
 - No run is both fitted and withheld, and two runs are enough to have one of each.
@@ -166,6 +189,9 @@ Only tested:
   definitions of the trials, so only the example jobs can show that one is wrong.
 - That with one matching file in each run, `--same` gives the answer for a file that always had the
   pattern's name, and that with several, each offset stays at its own line. Both use drawn jobs.
+- That offsets in two files are never counted or cited as a move, by that audit on drawn jobs.
+- That a file that's only appended to isn't seen to step back, on drawn steps and on real jobs.
+- That a key gives the job one signal, at a real terminal.
 - Sampling, including a descriptor that's closed or reused in the middle of a sample. Before Linux
   5.14, one that goes to another file and back in that time can still get the wrong offset. A
   process that /proc really hides is only tried on a fake disk.

@@ -1,4 +1,7 @@
 # Reviews
+Since these reviews, bug 1 of the first and bugs 1 to 3 of the second have been fixed, and the owner has
+settled the first one's questions 1, 2 and 4. The rest need no change to the program, and those that
+could mislead are among README.md's limits.
 
 ## 2027-01-09, at 4f40e8d
 Tried on the built program, with nothing wrong found: the 24 given cases; `join`, `tac`, `sort`, `awk`
