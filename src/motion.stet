@@ -106,11 +106,11 @@ fn is_rescan(track: Track) -> Bool {
 // Lookups hardly ever make this many moves in a row that go one way and are about the same size.
 const steady_moves = 5
 
-fn is_steady(track: Track, first: Int) -> Bool {
+fn is_steady(distances: [Int]) -> Bool {
   var lowest = Int.max_value(), highest = Int.min_value()
-  for index in first..first + steady_moves {
-    lowest = min(lowest, track.move(index).distance())
-    highest = max(highest, track.move(index).distance())
+  for distance in distances {
+    lowest = min(lowest, distance)
+    highest = max(highest, distance)
   }
 
   (lowest > 0 and highest / 4 <= lowest) or (highest < 0 and lowest / 4 >= highest)
@@ -122,8 +122,11 @@ pub fn landings(track: Track) -> List<Point> {
   var points = List<Point>(), steady_until = 0
   if is_rescan(track) { return points }
 
-  for index in 0..track.move_count() {
-    if index + steady_moves <= track.move_count() and is_steady(track, index) {
+  var distances = List<Int>()
+  track.each_move((file, index) => distances.push(track.trails[file].move(index).distance()))
+  for index in 0..distances.size {
+    if index + steady_moves <= distances.size
+        and is_steady(distances[index..index + steady_moves]) {
       steady_until = index + steady_moves
     }
 
