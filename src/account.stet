@@ -10,7 +10,7 @@ import ./runs { Run }
 import ./story
 import ./stride { Stride }
 import ./trace { Cursor }
-import ./wording { columns, counted, label, listed, quoted, rounded, score, short_label }
+import ./wording { columns, counted, label, quoted, rounded, score, short_label }
 
 fn run_row(run: Run, use: Str) -> List<Text> {
   [

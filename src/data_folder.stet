@@ -3,7 +3,6 @@
 must only panic explicitly  // A panic while the job runs would kill it.
 
 import io
-import system
 import ./trace { DataFile }
 
 pub type DataFolder {

@@ -3,7 +3,6 @@
 must only panic explicitly  // A panic while the job runs would kill it.
 
 import error
-import exec
 import system
 
 // `bystanders` are the children that the recorder had before the job began, such as the `tee` of a

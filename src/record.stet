@@ -5,7 +5,6 @@ import error
 import exec
 import io
 import sockets
-import system
 import unix { SignalKind }
 import ./data_folder
 import ./orphans { Orphans }

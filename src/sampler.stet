@@ -1,7 +1,6 @@
 // Turns snapshots of descriptors, which come and go, into a trace of cursors.
 must only panic explicitly  // A panic while the job runs would kill it.
 
-import io
 import ./data_folder { DataFolder }
 import ./procfs { Descriptor, OpenFile }
 import ./trace { Cursor, Line, Offset }

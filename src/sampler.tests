@@ -1,4 +1,5 @@
 import file_details
+import io
 import random
 import system { FakeDisk }
 import ./fake_proc { add_process, close, open, seek }
