@@ -89,14 +89,25 @@ fn Way.offset(self, step: Int, edit rng: random.Rng) -> Int {
   }
 }
 
+// Answers each reading of a descriptor with the next of these offsets, however few are taken.
+type MovingOffsets { offsets: List<Int>, inode: Int, readings: Size = 0 }
+
+MovingOffsets is Fs {
+  fn read(edit self, _at: system.At, _max_bytes: Int) -> Fs.read {
+    @readings += 1
+    :ok(copy "pos: {@offsets[@readings - 1]}\nflags: 0\nino: {@inode}".bytes)
+  }
+
+  forward begin, write, list, list_with_stat, stat_path, prefetch, mkdir, mkdir_above, rename
+  forward remove
+}
+
 // Whether two descriptors are called separate, if readings of them in turn give these offsets.
 fn are_called_separate(offset_at: fn(Int) -> Int) -> Bool {
   (a, b) = open_in_both()
-  for step in 0..100 {
-    Fs.read.answer_next(:ok(copy "pos: {offset_at(step)}\nflags: 0\nino: {a.stat.inode}".bytes))
+  with Fs = MovingOffsets { offsets: List.filled_by(100, offset_at), inode: a.stat.inode } {
+    have_separate_offsets(a, b)
   }
-
-  have_separate_offsets(a, b)
 }
 
 test "a shared offset is one cursor, however it moves" (way: Way, seed: Int) {
