@@ -3,45 +3,13 @@ import io
 import system { FakeDisk }
 import ./explain
 import ./simulated { reader, writer }
-import ./trace { Cursor, DataFile, Line, Offset }
+import ./small_traces { SmallTrace, Walk, records, save }
+import ./trace { Cursor, Offset }
 
 with Fs, Disk, FileInfo, FileControl = FakeDisk.new()
 
-// Each sample has an offset and a size for each cursor.
-data Night {
-  command: List<Text> = ["job"],
-  listed: List<(Text, Offset)>,
-  cursors: List<Cursor> = [],
-  samples: List<List<(Offset, Offset)>> = [],
-  mapped: List<Text> = [],
-  finals: List<(Text, Offset)> = [],
-}
-
-fn files(sizes: [(Text, Offset)]) -> List<DataFile> {
-  sizes.map(((name, size)) => DataFile { name, size })
-}
-
-fn save(day: Size, night: Night) {
-  time = Moment.from_seconds(day)
-  var lines = [
-    Line.start(trace.Start { command: night.command, time, data_files: files(night.listed) }),
-  ] + night.cursors.map(cursor => Line.cursor(cursor))
-  for at, sample in night.samples {
-    positions =
-      List.filled_by(sample.size, index => (Size(index), sample[index].0, sample[index].1))
-    lines.push(:sample(trace.Sample { micros: 1000 * (at + 1), positions }))
-  }
-
-  lines.push(:end(trace.End {
-    exit: :exited(0),
-    samples: night.samples.size,
-    mapped: night.mapped,
-    final_sizes: files(night.finals),
-  }))
-
-  io.make_folders("t")
-  io.save("t/run-{day}.jsonl", lines.map(line => line.encode()).join(""))
-}
+// A file that's seen just once, at its start.
+fn glimpse(cursor: Cursor, size: Offset) -> Walk { Walk { cursor, size, offsets: [0] } }
 
 const account_of_orders = """
   # A proposed account of the job
@@ -129,15 +97,14 @@ test "dated inputs and reports are explained as two files" {
   for day in 1..=2 {
     (orders, report, count) = ("orders.0{day}.dat", "report.0{day}.out", 20 + day)
     listed.push((orders, 80 * count))
-    save(day, Night {
+    save(day, SmallTrace {
       command: ["job", orders],
       listed: listed.sorted(),
-      cursors: [reader(orders), writer(report)],
-      samples: List.filled_by(17, at => [
-        (80 * (at + 1), 80 * count),
-        (133 * (at + 1), 133 * (at + 1)),
-      ]),
-      finals: [(report, 133 * count)],
+      walks: [
+        Walk { cursor: reader(orders), size: 80 * count, offsets: records(17, 80) },
+        Walk { cursor: writer(report), offsets: records(17, 133) },
+      ],
+      final_sizes: [(report, 133 * count)],
     })
 
     listed.push((report, 133 * count))
@@ -151,11 +118,10 @@ test "and their sizes give their records" {
   for at, count in [10, 11, 13, 16, 20, 14] {
     orders: (Text, Offset) = ("orders.0{at + 1}.dat", 80 * count)
     report: (Text, Offset) = ("report.0{at + 1}.out", 133 * (count + 2))
-    save(at + 1, Night {
+    save(at + 1, SmallTrace {
       listed: [orders] + earlier,
-      cursors: [reader(orders.0), writer(report.0)],
-      samples: [[(0, orders.1), (0, 7)]],
-      finals: [report],
+      walks: [glimpse(reader(orders.0), orders.1), glimpse(writer(report.0), 7)],
+      final_sizes: [report],
     })
 
     earlier.append([orders, report])
@@ -184,11 +150,14 @@ test "a size comes from the last file that was open, or else the last that was t
     feed: (Text, Offset) = ("feed.0{day}", feeds[day - 1])
     master: (Text, Offset) = ("master.0{day - 1}", masters[day - 1])
     earlier.push(("rates.0{day}", rates[day - 1]))
-    save(day, Night {
+    save(day, SmallTrace {
       listed: [feed, master] + earlier,
-      cursors: [reader(feed.0), reader(master.0), writer("master.0{day}")],
-      samples: [[(0, feed.1), (0, master.1), (0, 7)]],
-      finals: [("master.0{day}", masters[day])],
+      walks: [
+        glimpse(reader(feed.0), feed.1),
+        glimpse(reader(master.0), master.1),
+        glimpse(writer("master.0{day}"), 7),
+      ],
+      final_sizes: [("master.0{day}", masters[day])],
     })
 
     earlier.append([feed, master])
@@ -213,7 +182,7 @@ test "a size comes from the last file that was open, or else the last that was t
 test "a pattern takes just the whole names that it matches, and is ordered like any other" {
   names = "01/rates 02/rates a/b/rates in..dat in.1.dat in.1.dat.bak in.2.dat in.x/y.dat inX1.dat "
     + "in.old.1.dat"
-  save(1, Night { listed: names.words().map(name => (copy name, 5)) })
+  save(1, SmallTrace { listed: names.words().map(name => (copy name, 5)) })
   expect explain.sizes("t", ["in.old.*.dat", "in.*.dat", "*/rates"])
     == """
       `*/rates`: too few sizes
@@ -231,14 +200,13 @@ test "a pattern takes just the whole names that it matches, and is ordered like 
 
 test "a pattern has one row among the unexplained files" {
   for day in 1..=2 {
-    save(day, Night {
+    save(day, SmallTrace {
       listed: List.filled_by(day, at => ("index.{at + 1}", 50))
         + List.filled_by(day + 1, at => ("old.{at}", 5))
         + [("parms.{day}", 9)],
-      cursors: [writer("/x/log.{day}"), reader("parms.{day}")],
-      samples: [[(0, 0), (0, 9)]],
+      walks: [glimpse(writer("/x/log.{day}"), 0), glimpse(reader("parms.{day}"), 9)],
       mapped: ["index.{day}"],
-      finals: [("/x/log.{day}", 0)],
+      final_sizes: [("/x/log.{day}", 0)],
     })
   }
 
@@ -266,18 +234,18 @@ test "a pattern has one row among the unexplained files" {
 }
 
 test "a pattern may match a name from any part of a trace" {
-  save(1, Night {
+  save(1, SmallTrace {
     listed: [("a1", 5)],
-    cursors: [reader("b1")],
+    walks: [Walk { cursor: reader("b1"), offsets: [] }],
     mapped: ["c1"],
-    finals: [("d1", 5)],
+    final_sizes: [("d1", 5)],
   })
 
   expect explain.sizes("t", ["a*", "b*", "c*", "d*"]).starts_with("`a*`: too few sizes\n`c*`: ")
 }
 
 test "a copy of a trace can't confirm it by having a file renamed" {
-  save(1, Night { listed: [("a.1", 5)] })
+  save(1, SmallTrace { listed: [("a.1", 5)] })
   io.save("t/run-2.jsonl", io.read_text("t/run-1.jsonl").replace("a.1", "a.2"))
   expect explain.sizes("t").starts_with("`a.1`: too few sizes\n`a.2`: ")
 

@@ -1,27 +1,18 @@
 // Whole accounts of small traces, which are written out as `record` would save them.
 import system { FakeDisk }
+import ./simulated { reader, writer }
+import ./small_traces { SmallTrace, Walk, save }
+import ./trace { Cursor, Offset }
 
 with Fs, Disk, FileInfo, FileControl = FakeDisk.new()
 
-// `more` is any further fields of the end line.
-fn save_run(number: Int, cursors: [Text], positions: [Text], more: Str = "") {
-  var lines: List<Text> = [
-    `{"start":{"command":["job"],"time":"2027-01-0` + "{number}" + `T00:00:00Z","data_files":[]}}`,
-  ]
-  for cursor in cursors { lines.push(`{"cursor":` + cursor + "}") }
-  for at, each in positions {
-    lines.push(`{"sample":{"micros":` + "{1000 * (at + 1)}" + `,"positions":[` + each + "]}}")
-  }
-
-  counts = `"samples":` + "{positions.size}" + `,"hidden_samples":0,"mapped":[]`
-  lines.push(`{"end":{"exit":{"exited":0},` + counts + more + "}}")
-  io.make_folders("traces")
-  io.save("traces/run-{number}.jsonl", lines.join("\n") + "\n")
-}
-
 test "a run that left work running says so in its row" {
-  save_run(1, [`{"file":"a","access":"read","number":1}`], ["[0,0,10]"], `,"left_running":true`)
-  expect explain("traces").contains(
+  save(1, SmallTrace {
+    walks: [Walk { cursor: reader("a"), size: 10, offsets: [0] }],
+    left_running: true,
+  })
+
+  expect explain("t").contains(
     "\n    run-1.jsonl  fitting  1 sample  `job` exited with code 0, and left work running\n"
   )
 }
@@ -32,18 +23,15 @@ const written = [
 ]
 
 // Explains two runs that write `out` 300 bytes at a time.
-fn account_of_output(final_sizes: [Int], header: Int = 0) -> Text {
+fn account_of_output(final_sizes: [Offset; 2], header: Offset = 0) -> Text {
   for at, offsets in written {
-    more = match final_sizes.get(at) {
-      some(size) => `,"final_sizes":[{"name":"out","size":` + "{size}" + "}]"
-      none => ""
-    }
-
-    positions = offsets.map(offset => "[0,{header + offset},{header + offset}]")
-    save_run(at + 1, [`{"file":"out","access":"write","number":1}`], positions, more)
+    save(at + 1, SmallTrace {
+      walks: [Walk { cursor: writer("out"), offsets: offsets.map(offset => header + offset) }],
+      final_sizes: [("out", final_sizes[at])],
+    })
   }
 
-  explain("traces")
+  explain("t")
 }
 
 const without_final_sizes = """
@@ -90,8 +78,13 @@ const without_final_sizes = """
   """
   + "\n"
 
-test "a trace without final sizes is explained by its sampled ones" {
-  expect account_of_output([]) == without_final_sizes
+// The same two runs, as `record` saved them before it had final sizes. Never write these afresh.
+const older_traces = embed "older_traces/"
+
+test "older traces still open, and are explained by their sampled sizes" {
+  io.make_folders("t")
+  for (name, lines) in older_traces { io.save("t/{name}", lines) }
+  expect explain("t") == without_final_sizes
 }
 
 test "an output that ends out of step has its stride flagged, and nothing else changes" {
@@ -116,26 +109,25 @@ test "a final size may have a header" {
 const steps = [[[2, 3, 3], [2, 1, 2], [2, 2, 1]], [[3, 1, 1], [3, 2, 3], [3, 3, 2]]]
 
 // Explains two runs that scan these cursors side by side, and returns the summary.
-fn summary_of_scans(cursors: [Text]) -> Text {
+fn summary_of_scans(cursors: [Cursor]) -> Text {
   for at, run in steps {
-    var offsets = List.filled_by(cursors.size, index => 700 * index), positions = List<Text>()
-    for sample in 0..17 {
-      for index in 0..cursors.size { offsets[index] += 70 * run[index][sample % 3] }
-      positions.push(
-        List.filled_by(cursors.size, index => "[{index},{offsets[index]},14000]").join(",")
-      )
-    }
+    walks = List.filled_by(cursors.size, index => {
+      var offset = 700 * index
+      offsets = List.filled_by(17, sample => {
+        offset += 70 * run[index][sample % 3]
+        Offset(offset)
+      })
 
-    save_run(at + 1, cursors, positions)
+      Walk { cursor: cursors[index], size: 14_000, offsets }
+    })
+
+    save(at + 1, SmallTrace { walks })
   }
 
-  explain("traces").lines().filter(line => line.starts_with("- ")).join("\n")
+  explain("t").lines().filter(line => line.starts_with("- ")).join("\n")
 }
 
-const two_openings: List<Text> = [
-  `{"file":"a","access":"read","number":1}`,
-  `{"file":"a","access":"read","number":2}`,
-]
+const two_openings: List<Cursor> = [reader("a"), Cursor { ..reader("a"), number: 2 }]
 
 test "one file that's scanned through two openings isn't called two" {
   expect summary_of_scans(two_openings)
@@ -144,7 +136,7 @@ test "one file that's scanned through two openings isn't called two" {
 }
 
 test "nor is it counted twice beside another" {
-  expect summary_of_scans(two_openings + [`{"file":"b","access":"read","number":1}`])
+  expect summary_of_scans(two_openings + [reader("b")])
     == "- Probably a merge or a match of 2 sorted files: `a` (70-byte records), `a` (opening 2) "
       + "(70-byte records) and `b` (70-byte records) are scanned side by side. Offsets can't show "
       + "that they're sorted, so they may just be paired by position."
@@ -298,14 +290,15 @@ const nightly_account = """
   + "\n"
 
 test "a file's sizes give the record size that its stride doesn't" {
-  cursors = ["a", "b", "c"].map(name => `{"file":"` + name + `","access":"read","number":1}`)
   for at, offsets in nightly_offsets {
-    positions = List.filled_by(12, sample => {
-      [0, 1, 2].map(file => "[{file},{offsets[file][sample]},{nightly_sizes[at][file]}]").join(",")
+    walks = List.filled_by(3, file => Walk {
+      cursor: reader(["a", "b", "c"][file]),
+      size: nightly_sizes[at][file],
+      offsets: offsets[file].map(offset => Offset(offset)),
     })
 
-    save_run(at + 1, cursors, positions)
+    save(at + 1, SmallTrace { listed: [], walks })
   }
 
-  expect explain("traces") == nightly_account
+  expect explain("t") == nightly_account
 }

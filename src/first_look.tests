@@ -2,7 +2,7 @@
 import system { FakeDisk }
 import ./explain
 import ./simulated { reader, writer }
-import ./walks { Walk, records }
+import ./small_traces { SmallTrace, Walk, records, save }
 
 with Fs, Disk, FileInfo, FileControl = FakeDisk.new()
 
@@ -92,10 +92,12 @@ const account_after_trailer = """
 
 test "a look at a trailer doesn't hide a merge" {
   for day in 1..=2 {
-    walks.save(day, [
-      Walk { cursor: reader("a.dat"), size: 2400, offsets: [2400] + records(30, 80) },
-      Walk { cursor: reader("b.dat"), size: 3600, offsets: records(30, 120), from: 1 },
-    ])
+    save(day, SmallTrace {
+      walks: [
+        Walk { cursor: reader("a.dat"), size: 2400, offsets: [2400] + records(30, 80) },
+        Walk { cursor: reader("b.dat"), size: 3600, offsets: records(30, 120), from: 1 },
+      ],
+    })
   }
 
   expect explain.explain("t") == account_after_trailer + "\n"
@@ -187,10 +189,13 @@ const account_after_count = """
 
 test "a quick first pass doesn't hide the input of an output" {
   for day in 1..=2 {
-    walks.save(day, [
-      Walk { cursor: reader("orders.dat"), size: 2400, offsets: [1200, 2400] + records(30, 80) },
-      Walk { cursor: writer("out"), size: 3990, offsets: records(30, 133), from: 2 },
-    ])
+    save(day, SmallTrace {
+      walks: [
+        Walk { cursor: reader("orders.dat"), size: 2400, offsets: [1200, 2400] + records(30, 80) },
+        Walk { cursor: writer("out"), offsets: records(30, 133), from: 2 },
+      ],
+      final_sizes: [("out", 3990)],
+    })
   }
 
   expect explain.explain("t") == account_after_count + "\n"

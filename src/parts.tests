@@ -2,12 +2,12 @@
 import system { FakeDisk }
 import ./explain
 import ./simulated { reader, writer }
-import ./walks { Walk, records }
+import ./small_traces { SmallTrace, Walk, records, save }
 
 with Fs, Disk, FileInfo, FileControl = FakeDisk.new()
 
-fn account_of(parts: [Walk]) -> Text {
-  for day in 1..=2 { walks.save(day, parts) }
+fn account_of(walks: [Walk], final_sizes: small_traces.Sizes = []) -> Text {
+  for day in 1..=2 { save(day, SmallTrace { walks, final_sizes }) }
   explain.explain("t", ["part.*"])
 }
 
@@ -174,8 +174,11 @@ const account_of_two_outputs = """
   """
 
 test "two parts that are written at once each have their own final size" {
-  expect account_of([
-    Walk { cursor: writer("part.a"), size: 1540, offsets: records(20, 70) },
-    Walk { cursor: writer("part.b"), size: 7326, offsets: records(20, 333) },
-  ]) == account_of_two_outputs + "\n"
+  expect account_of(
+    [
+      Walk { cursor: writer("part.a"), offsets: records(20, 70) },
+      Walk { cursor: writer("part.b"), offsets: records(20, 333) },
+    ],
+    final_sizes: [("part.a", 1540), ("part.b", 7326)],
+  ) == account_of_two_outputs + "\n"
 }

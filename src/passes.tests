@@ -2,7 +2,7 @@
 import system { FakeDisk }
 import ./explain
 import ./simulated { reader }
-import ./walks { Walk, records }
+import ./small_traces { SmallTrace, Walk, records, save }
 
 with Fs, Disk, FileInfo, FileControl = FakeDisk.new()
 
@@ -97,7 +97,7 @@ const account_of_check_and_match = """
 
 test "a file that's checked and then matched isn't gone through again and again" {
   for day in 1..=2 {
-    walks.save(day, [passes_of_a(2, 20), scan_of_b(20, from: 20)])
+    save(day, SmallTrace { walks: [passes_of_a(2, 20), scan_of_b(20, from: 20)] })
   }
 
   expect explain.explain("t") == account_of_check_and_match + "\n"
@@ -184,7 +184,10 @@ const account_of_two_rewinds = """
   """
 
 test "one that's rewound twice during the scan is" {
-  for day in 1..=2 { walks.save(day, [passes_of_a(3, 10), scan_of_b(30)]) }
+  for day in 1..=2 {
+    save(day, SmallTrace { walks: [passes_of_a(3, 10), scan_of_b(30)] })
+  }
+
   expect explain.explain("t") == account_of_two_rewinds + "\n"
 }
 
@@ -267,7 +270,7 @@ const account_of_late_scan = """
   """
 
 test "unless one run has just one of those rewinds during the scan" {
-  walks.save(1, [passes_of_a(3, 10), scan_of_b(30)])
-  walks.save(2, [passes_of_a(3, 10), scan_of_b(17, from: 13)])
+  save(1, SmallTrace { walks: [passes_of_a(3, 10), scan_of_b(30)] })
+  save(2, SmallTrace { walks: [passes_of_a(3, 10), scan_of_b(17, from: 13)] })
   expect explain.explain("t") == account_of_late_scan + "\n"
 }
