@@ -1,7 +1,7 @@
 // Whole accounts of small traces, which are written out as `record` would save them.
 import system { FakeDisk }
 import ./simulated { reader, writer }
-import ./small_traces { SmallTrace, Walk, save }
+import ./small_traces { SmallTrace, Walk, expected, save }
 import ./trace { Cursor, Offset }
 
 with Fs, Disk, FileInfo, FileControl = FakeDisk.new()
@@ -34,62 +34,18 @@ fn account_of_output(final_sizes: [Offset; 2], header: Offset = 0) -> Text {
   explain("t")
 }
 
-const without_final_sizes = """
-  # A proposed account of the job
-
-      run-1.jsonl  fitting   12 samples  `job` exited with code 0
-      run-2.jsonl  withheld  12 samples  `job` exited with code 0
-
-  ## The job
-
-  - `out` (300-byte records) is written from front to back.
-
-  ## Offsets over time
-
-  This is run-2.jsonl, from left to right. A low bar is the start of a file, a full one is the furthest offset seen, and a gap means that it wasn't open.
-
-      `out`  |     ▂▂▂▂▂▂▂▂▂▂▂▃▃▃▃▃▄▄▄▄▄▄▄▄▄▄▄▅▅▅▅▅▆▆▆▆▆▆▆▆▆▆▆▇▇▇▇▇███████████|
-
-  ## Each file
-
-  ### `out`, open for writing
-
-  In run-2.jsonl, offsets from 900 to 6,000 were seen, in a file of up to 6,000 bytes.
-
-  **Steady scan:** the offset keeps moving forward.
-
-  Moves forward, to new ground: 11 of 11 in the fitting, and 11 of 11 withheld.
-
-      trace        line     ms  `out`
-      run-2.jsonl     9   7.00   3900
-      run-2.jsonl    10   8.00   4200
-      run-2.jsonl    11   9.00   4500
-      run-2.jsonl    12  10.00   5400
-
-  **Stride of 300 bytes:** probably the size of a record, or of a few that are handled together.
-
-  Differences that it divides, away from the file's ends: 10 of 10 in the fitting, and 10 of 10 withheld.
-
-      trace        lines  from    to  difference  strides
-      run-1.jsonl  5-6    2400  3000         600        2
-      run-1.jsonl  12-13  7800  8700         900        3
-      run-2.jsonl  3-4     900  1200         300        1
-      run-2.jsonl  12-13  5400  5700         300        1
-  """
-  + "\n"
-
 // The same two runs, as `record` saved them before it had final sizes. Never write these afresh.
 const older_traces = embed "older_traces/"
 
 test "older traces still open, and are explained by their sampled sizes" {
   io.make_folders("t")
   for (name, lines) in older_traces { io.save("t/{name}", lines) }
-  expect explain("t") == without_final_sizes
+  expect explain("t") == expected("output_without_final_sizes")
 }
 
 test "an output that ends out of step has its stride flagged, and nothing else changes" {
   expect account_of_output([10_270, 6600])
-    == without_final_sizes
+    == expected("output_without_final_sizes")
       .replace("`out` (300-byte records) is", "`out` is")
       .replace("up to 6,000 bytes", "up to 6,600 bytes")
       .replace(
@@ -180,115 +136,6 @@ const nightly_sizes = [
   [160320, 7560, 3065],
 ]
 
-const nightly_account = """
-  # A proposed account of the job
-
-      run-1.jsonl  fitting   12 samples  `job` exited with code 0
-      run-2.jsonl  fitting   12 samples  `job` exited with code 0
-      run-3.jsonl  fitting   12 samples  `job` exited with code 0
-      run-4.jsonl  fitting   12 samples  `job` exited with code 0
-      run-5.jsonl  withheld  12 samples  `job` exited with code 0
-
-  This leaves out 2 patterns that the fitting suggested, and the withheld samples didn't confirm.
-
-  ## The job
-
-  - `a` (80-byte records, by its sizes) is scanned from front to back.
-  - `b` (70-byte records) is scanned from front to back.
-  - `c` (90-byte records, by its sizes) is scanned from front to back.
-
-  ## Offsets over time
-
-  This is run-5.jsonl, from left to right. A low bar is the start of a file, a full one is the furthest offset seen, and a gap means that it wasn't open.
-
-      `a`  |     ▂▂▂▂▂▂▂▂▂▂▂▃▃▃▃▃▄▄▄▄▄▄▅▅▅▅▅▅▅▅▅▅▆▆▆▆▆▆▇▇▇▇▇▇▇▇▇▇███████████|
-      `b`  |     ▂▂▂▂▂▂▃▃▃▃▃▃▃▃▃▃▄▄▄▄▄▄▅▅▅▅▅▅▅▅▅▅▆▆▆▆▆▆▆▆▆▆▆▇▇▇▇▇███████████|
-      `c`  |     ▂▂▂▂▂▂▂▂▂▂▂▃▃▃▃▃▄▄▄▄▄▄▄▄▄▄▄▅▅▅▅▅▅▅▅▅▅▅▆▆▆▆▆▇▇▇▇▇▇▇▇▇▇▇█████|
-
-  ## Each file
-
-  ### `a`, open for reading
-
-  In run-5.jsonl, offsets from 12,288 to 73,728 were seen, in a file of up to 160,320 bytes.
-
-  **Steady scan:** the offset keeps moving forward.
-
-  Moves forward, to new ground: 44 of 44 in the fitting, and 11 of 11 withheld.
-
-      trace        line     ms    `a`
-      run-5.jsonl    11   7.00  49152
-      run-5.jsonl    12   8.00  57344
-      run-5.jsonl    13   9.00  61440
-      run-5.jsonl    14  10.00  65536
-
-  **Stride of 4,096 bytes:** a possible buffer size, since it's a multiple of 512 bytes, as most buffers are.
-
-  Differences that it divides, away from the file's ends: 44 of 44 in the fitting, and 11 of 11 withheld.
-
-      trace        lines   from     to  difference  strides
-      run-1.jsonl  7-8    24576  28672        4096        1
-      run-1.jsonl  15-16  65536  69632        4096        1
-      run-2.jsonl  7-8    24576  28672        4096        1
-      run-2.jsonl  15-16  77824  81920        4096        1
-      run-3.jsonl  5-6     8192  12288        4096        1
-      run-3.jsonl  15-16  69632  77824        8192        2
-      run-4.jsonl  6-7    16384  20480        4096        1
-      run-4.jsonl  15-16  69632  77824        8192        2
-      run-5.jsonl  5-6    12288  16384        4096        1
-      run-5.jsonl  15-16  69632  73728        4096        1
-
-  Its sizes suggest 80-byte records: see `shape sizes`.
-
-  ### `b`, open for reading
-
-  In run-5.jsonl, offsets from 280 to 1,540 were seen, in a file of up to 7,560 bytes.
-
-  **Steady scan:** the offset keeps moving forward.
-
-  Moves forward, to new ground: 44 of 44 in the fitting, and 11 of 11 withheld.
-
-      trace        line     ms   `b`
-      run-5.jsonl    11   7.00  1050
-      run-5.jsonl    12   8.00  1120
-      run-5.jsonl    13   9.00  1330
-      run-5.jsonl    14  10.00  1400
-
-  **Stride of 70 bytes:** probably the size of a record, or of a few that are handled together.
-
-  Differences that it divides, away from the file's ends: 44 of 44 in the fitting, and 11 of 11 withheld.
-
-      trace        lines  from    to  difference  strides
-      run-1.jsonl  5-6     280   350          70        1
-      run-1.jsonl  15-16  1680  1820         140        2
-      run-2.jsonl  5-6     140   210          70        1
-      run-2.jsonl  15-16  1680  1820         140        2
-      run-3.jsonl  8-9     770   840          70        1
-      run-3.jsonl  15-16  1750  1890         140        2
-      run-4.jsonl  6-7     350   420          70        1
-      run-4.jsonl  15-16  1610  1820         210        3
-      run-5.jsonl  6-7     420   490          70        1
-      run-5.jsonl  15-16  1470  1540          70        1
-
-  ### `c`, open for reading
-
-  In run-5.jsonl, offsets from 76 to 564 were seen, in a file of up to 3,065 bytes.
-
-  **Steady scan:** the offset keeps moving forward.
-
-  Moves forward, to new ground: 44 of 44 in the fitting, and 11 of 11 withheld.
-
-      trace        line     ms  `c`
-      run-5.jsonl    11   7.00  335
-      run-5.jsonl    12   8.00  364
-      run-5.jsonl    13   9.00  440
-      run-5.jsonl    14  10.00  460
-
-  No common stride was confirmed.
-
-  Its sizes suggest 90-byte records: see `shape sizes`.
-  """
-  + "\n"
-
 test "a file's sizes give the record size that its stride doesn't" {
   for at, offsets in nightly_offsets {
     walks = List.filled_by(3, file => Walk {
@@ -300,5 +147,5 @@ test "a file's sizes give the record size that its stride doesn't" {
     save(at + 1, SmallTrace { listed: [], walks })
   }
 
-  expect explain("t") == nightly_account
+  expect explain("t") == expected("records_by_sizes")
 }
