@@ -1,10 +1,27 @@
-// Whole accounts of small traces, which are written out as `record` would save them.
+// Whole answers of `explain` and `sizes`, for small traces. A new one goes here, under its subject,
+// and a whole account goes in accounts/.
 import system { FakeDisk }
 import ./simulated { reader, writer }
-import ./small_traces { SmallTrace, Walk, expected, save }
+import ./small_traces { SmallTrace, Walk, records, save }
 import ./trace { Cursor, Offset }
 
 with Fs, Disk, FileInfo, FileControl = FakeDisk.new()
+
+const accounts = embed "accounts/"
+
+// Returns the whole account that's kept in accounts/NAME.md.
+fn expected(name: Str) -> Text {
+  (_, text) = accounts.first_where(file => file.0 == "{name}.md") else panic("there's no {name}.md")
+  text.utf8() else panic("an account is text")
+}
+
+// Explains two runs that are alike.
+fn account_of_two(run: SmallTrace, same: [Text] = []) -> Text {
+  for day in 1..=2 { save(day, run) }
+  explain("t", same)
+}
+
+// Runs and their traces.
 
 test "a run that left work running says so in its row" {
   save(1, SmallTrace {
@@ -16,6 +33,18 @@ test "a run that left work running says so in its row" {
     "\n    run-1.jsonl  fitting  1 sample  `job` exited with code 0, and left work running\n"
   )
 }
+
+// The runs of `account_of_output`, as `record` saved them before it had final sizes. They stand for
+// the traces that users already have, so leave them as they are if the format changes.
+const older_traces = embed "older_traces/"
+
+test "older traces still open, and are explained by their sampled sizes" {
+  io.make_folders("t")
+  for (name, lines) in older_traces { io.save("t/{name}", lines) }
+  expect explain("t") == expected("output_without_final_sizes")
+}
+
+// Strides and record sizes.
 
 const written = [
   [600, 1500, 2400, 3000, 3900, 4800, 5400, 6300, 7200, 7800, 8700, 9600],
@@ -34,15 +63,6 @@ fn account_of_output(final_sizes: [Offset; 2], header: Offset = 0) -> Text {
   explain("t")
 }
 
-// The same two runs, as `record` saved them before it had final sizes. Never write these afresh.
-const older_traces = embed "older_traces/"
-
-test "older traces still open, and are explained by their sampled sizes" {
-  io.make_folders("t")
-  for (name, lines) in older_traces { io.save("t/{name}", lines) }
-  expect explain("t") == expected("output_without_final_sizes")
-}
-
 test "an output that ends out of step has its stride flagged, and nothing else changes" {
   expect account_of_output([10_270, 6600])
     == expected("output_without_final_sizes")
@@ -59,43 +79,6 @@ test "a final size may have a header" {
   expect account.contains("- `out` (300-byte records) is written from front to back.\n")
   expect account.contains("from 920 to 6,020 were seen, in a file of up to 6,320 bytes.\n")
   expect account.contains("handled together. Offsets fall 20 bytes past its multiples")
-}
-
-// Each run's steps through three cursors, in records. Each cursor repeats its three steps.
-const steps = [[[2, 3, 3], [2, 1, 2], [2, 2, 1]], [[3, 1, 1], [3, 2, 3], [3, 3, 2]]]
-
-// Explains two runs that scan these cursors side by side, and returns the summary.
-fn summary_of_scans(cursors: [Cursor]) -> Text {
-  for at, run in steps {
-    walks = List.filled_by(cursors.size, index => {
-      var offset = 700 * index
-      offsets = List.filled_by(17, sample => {
-        offset += 70 * run[index][sample % 3]
-        Offset(offset)
-      })
-
-      Walk { cursor: cursors[index], size: 14_000, offsets }
-    })
-
-    save(at + 1, SmallTrace { walks })
-  }
-
-  explain("t").lines().filter(line => line.starts_with("- ")).join("\n")
-}
-
-const two_openings: List<Cursor> = [reader("a"), Cursor { ..reader("a"), number: 2 }]
-
-test "one file that's scanned through two openings isn't called two" {
-  expect summary_of_scans(two_openings)
-    == "- Probably one file compared or merged with itself: `a` (70-byte records) and `a` (opening "
-      + "2) (70-byte records) are scanned side by side."
-}
-
-test "nor is it counted twice beside another" {
-  expect summary_of_scans(two_openings + [reader("b")])
-    == "- Probably a merge or a match of 2 sorted files: `a` (70-byte records), `a` (opening 2) "
-      + "(70-byte records) and `b` (70-byte records) are scanned side by side. Offsets can't show "
-      + "that they're sorted, so they may just be paired by position."
 }
 
 // In each run, the offsets of `a`, which has a buffer, `b`, which hasn't, and `c`, which has no
@@ -148,4 +131,269 @@ test "a file's sizes give the record size that its stride doesn't" {
   }
 
   expect explain("t") == expected("records_by_sizes")
+}
+
+// Files that are scanned side by side.
+
+// Each run's steps through three cursors, in records. Each cursor repeats its three steps.
+const steps = [[[2, 3, 3], [2, 1, 2], [2, 2, 1]], [[3, 1, 1], [3, 2, 3], [3, 3, 2]]]
+
+// Explains two runs that scan these cursors side by side, and returns the summary.
+fn summary_of_scans(cursors: [Cursor]) -> Text {
+  for at, run in steps {
+    walks = List.filled_by(cursors.size, index => {
+      var offset = 700 * index
+      offsets = List.filled_by(17, sample => {
+        offset += 70 * run[index][sample % 3]
+        Offset(offset)
+      })
+
+      Walk { cursor: cursors[index], size: 14_000, offsets }
+    })
+
+    save(at + 1, SmallTrace { walks })
+  }
+
+  explain("t").lines().filter(line => line.starts_with("- ")).join("\n")
+}
+
+const two_openings: List<Cursor> = [reader("a"), Cursor { ..reader("a"), number: 2 }]
+
+test "one file that's scanned through two openings isn't called two" {
+  expect summary_of_scans(two_openings)
+    == "- Probably one file compared or merged with itself: `a` (70-byte records) and `a` (opening "
+      + "2) (70-byte records) are scanned side by side."
+}
+
+test "nor is it counted twice beside another" {
+  expect summary_of_scans(two_openings + [reader("b")])
+    == "- Probably a merge or a match of 2 sorted files: `a` (70-byte records), `a` (opening 2) "
+      + "(70-byte records) and `b` (70-byte records) are scanned side by side. Offsets can't show "
+      + "that they're sorted, so they may just be paired by position."
+}
+
+test "a look at a trailer doesn't hide a merge" {
+  walks = [
+    Walk { cursor: reader("a.dat"), size: 2400, offsets: [2400] + records(30, 80) },
+    Walk { cursor: reader("b.dat"), size: 3600, offsets: records(30, 120), from: 1 },
+  ]
+
+  expect account_of_two(SmallTrace { walks }) == expected("look_at_trailer")
+}
+
+test "a quick first pass doesn't hide the input of an output" {
+  walks = [
+    Walk { cursor: reader("orders.dat"), size: 2400, offsets: [1200, 2400] + records(30, 80) },
+    Walk { cursor: writer("out"), offsets: records(30, 133), from: 2 },
+  ]
+
+  expect account_of_two(SmallTrace { walks, final_sizes: [("out", 3990)] })
+    == expected("quick_first_pass")
+}
+
+// Files that are gone through more than once, or out of order.
+
+fn passes_of_a(passes: Size, count: Size) -> Walk {
+  offsets = List.filled_by(passes, _ => records(count, 80)).flat_map(pass => copy pass)
+  Walk { cursor: reader("a.dat"), size: 80 * count, offsets }
+}
+
+fn scan_of_b(count: Size, from: Size = 0) -> Walk {
+  Walk { cursor: reader("b.dat"), size: 120 * count, offsets: records(count, 120), from }
+}
+
+test "a file that's checked and then matched isn't gone through again and again" {
+  walks = [passes_of_a(2, 20), scan_of_b(20, from: 20)]
+  expect account_of_two(SmallTrace { walks }) == expected("check_and_match")
+}
+
+test "one that's rewound twice during the scan is" {
+  walks = [passes_of_a(3, 10), scan_of_b(30)]
+  expect account_of_two(SmallTrace { walks }) == expected("two_rewinds")
+}
+
+test "unless one run has just one of those rewinds during the scan" {
+  save(1, SmallTrace { walks: [passes_of_a(3, 10), scan_of_b(30)] })
+  save(2, SmallTrace { walks: [passes_of_a(3, 10), scan_of_b(17, from: 13)] })
+  expect explain("t") == expected("late_scan")
+}
+
+// Accounts under `--same`.
+
+// A file that's seen just once, at its start.
+fn glimpse(cursor: Cursor, size: Offset) -> Walk { Walk { cursor, size, offsets: [0] } }
+
+test "dated inputs and reports are explained as two files" {
+  var listed = List<(Text, Offset)>()
+  for day in 1..=2 {
+    (orders, report, count) = ("orders.0{day}.dat", "report.0{day}.out", 20 + day)
+    listed.push((orders, 80 * count))
+    save(day, SmallTrace {
+      command: ["job", orders],
+      listed: listed.sorted(),
+      walks: [
+        Walk { cursor: reader(orders), size: 80 * count, offsets: records(17, 80) },
+        Walk { cursor: writer(report), offsets: records(17, 133) },
+      ],
+      final_sizes: [(report, 133 * count)],
+    })
+
+    listed.push((report, 133 * count))
+  }
+
+  expect explain("t", ["orders.*.dat", "report.*.out"]) == expected("dated_names")
+}
+
+test "a pattern has one row among the unexplained files" {
+  for day in 1..=2 {
+    save(day, SmallTrace {
+      listed: List.filled_by(day, at => ("index.{at + 1}", 50))
+        + List.filled_by(day + 1, at => ("old.{at}", 5))
+        + [("parms.{day}", 9)],
+      walks: [glimpse(writer("/x/log.{day}"), 0), glimpse(reader("parms.{day}"), 9)],
+      mapped: ["index.{day}"],
+      final_sizes: [("/x/log.{day}", 0)],
+    })
+  }
+
+  expect explain("t", ["/x/log.*", "parms.*", "index.*", "old.*"])
+    == expected("dated_names_unexplained")
+}
+
+fn account_of_parts(walks: [Walk]) -> Text { account_of_two(SmallTrace { walks }, ["part.*"]) }
+
+test "parts that are read in turn are one scan, even if the last is empty" {
+  expect account_of_parts([
+    Walk { cursor: reader("part.1"), size: 1280, offsets: records(15, 80) },
+    Walk { cursor: reader("part.2"), size: 880, offsets: records(11, 80), from: 15 },
+    Walk { cursor: reader("part.3"), size: 0, offsets: [0], from: 26 },
+  ]) == expected("parts_in_turn")
+}
+
+test "parts that are each seen once never move, however their offsets line up" {
+  expect account_of_parts(List.filled_by(12, at => Walk {
+    cursor: reader("part.{(at + 1).zero_pad(2)}"),
+    size: 1600,
+    offsets: [80 * (at + 1)],
+    from: at,
+  })) == expected("parts_seen_once")
+}
+
+test "two parts that are written at once each have their own final size" {
+  run = SmallTrace {
+    walks: [
+      Walk { cursor: writer("part.a"), offsets: records(20, 70) },
+      Walk { cursor: writer("part.b"), offsets: records(20, 333) },
+    ],
+    final_sizes: [("part.a", 1540), ("part.b", 7326)],
+  }
+
+  expect account_of_two(run, ["part.*"]) == expected("parts_written_at_once")
+}
+
+// Reports on sizes under `--same`.
+
+test "the sizes of dated inputs and reports give their records" {
+  var earlier = List<(Text, Offset)>()
+  for at, count in [10, 11, 13, 16, 20, 14] {
+    orders: (Text, Offset) = ("orders.0{at + 1}.dat", 80 * count)
+    report: (Text, Offset) = ("report.0{at + 1}.out", 133 * (count + 2))
+    save(at + 1, SmallTrace {
+      listed: [orders] + earlier,
+      walks: [glimpse(reader(orders.0), orders.1), glimpse(writer(report.0), 7)],
+      final_sizes: [report],
+    })
+
+    earlier.append([orders, report])
+  }
+
+  expect sizes("t", ["orders.*.dat", "report.*.out"])
+    == """
+      `orders.*.dat`: 80-byte records
+        fitting: 800 (10), 880 (11), 1040 (13), 1280 (16)
+        withheld: 1600 (20), 1120 (14)
+      `report.*.out`: 133-byte records
+        fitting: 1596 (12), 1729 (13), 1995 (15), 2394 (18)
+        withheld: 2926 (22), 2128 (16)
+        as many records as `orders.*.dat`, plus 2
+      A length may be a few records. More runs on different data make that less likely.
+      """
+      + "\n"
+}
+
+test "a size comes from the last file that was open, or else the last that was there" {
+  feeds = [660, 780, 960, 1200, 1500, 1200]
+  masters = [1350, 1500, 1650, 1950, 2400, 3000, 2100]
+  rates = [640, 120, 680, 80, 400, 400]
+  var earlier: List<(Text, Offset)> = [("feed.99", 7)]
+  for day in 1..=6 {
+    feed: (Text, Offset) = ("feed.0{day}", feeds[day - 1])
+    master: (Text, Offset) = ("master.0{day - 1}", masters[day - 1])
+    earlier.push(("rates.0{day}", rates[day - 1]))
+    save(day, SmallTrace {
+      listed: [feed, master] + earlier,
+      walks: [
+        glimpse(reader(feed.0), feed.1),
+        glimpse(reader(master.0), master.1),
+        glimpse(writer("master.0{day}"), 7),
+      ],
+      final_sizes: [("master.0{day}", masters[day])],
+    })
+
+    earlier.append([feed, master])
+  }
+
+  expect sizes("t", ["feed.*", "master.*", "rates.*"])
+    == """
+      `feed.*`: 60-byte records
+        fitting: 660 (11), 780 (13), 960 (16), 1200 (20)
+        withheld: 1500 (25), 1200 (20)
+      `master.*`: 150-byte records
+        fitting: 1500 (10), 1650 (11), 1950 (13), 2400 (16)
+        withheld: 3000 (20), 2100 (14)
+      `rates.*`: 40-byte records
+        fitting: 640 (16), 120 (3), 680 (17), 80 (2)
+        withheld: 400 (10), 400 (10)
+      A length may be a few records. More runs on different data make that less likely.
+      """
+      + "\n"
+}
+
+test "a pattern takes just the whole names that it matches, and is ordered like any other" {
+  names = "01/rates 02/rates a/b/rates in..dat in.1.dat in.1.dat.bak in.2.dat in.x/y.dat inX1.dat "
+    + "in.old.1.dat"
+  save(1, SmallTrace { listed: names.words().map(name => (copy name, 5)) })
+  expect sizes("t", ["in.old.*.dat", "in.*.dat", "*/rates"])
+    == """
+      `*/rates`: too few sizes
+      `a/b/rates`: too few sizes
+      `in.*.dat`: too few sizes
+      `in..dat`: too few sizes
+      `in.1.dat.bak`: too few sizes
+      `in.old.*.dat`: too few sizes
+      `in.x/y.dat`: too few sizes
+      `inX1.dat`: too few sizes
+      A length may be a few records. More runs on different data make that less likely.
+      """
+      + "\n"
+}
+
+test "a pattern may match a name from any part of a trace" {
+  save(1, SmallTrace {
+    listed: [("a1", 5)],
+    walks: [Walk { cursor: reader("b1"), offsets: [] }],
+    mapped: ["c1"],
+    final_sizes: [("d1", 5)],
+  })
+
+  expect sizes("t", ["a*", "b*", "c*", "d*"]).starts_with("`a*`: too few sizes\n`c*`: ")
+}
+
+test "a copy of a trace can't confirm it by having a file renamed" {
+  save(1, SmallTrace { listed: [("a.1", 5)] })
+  io.save("t/run-2.jsonl", io.read_text("t/run-1.jsonl").replace("a.1", "a.2"))
+  expect sizes("t").starts_with("`a.1`: too few sizes\n`a.2`: ")
+
+  answer = sizes("t", ["a.*"]) catch e { "{e}" }
+  expect answer.contains("run 2 is a copy of run 1")
 }

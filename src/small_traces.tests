@@ -74,11 +74,3 @@ pub fn save(day: Size, run: SmallTrace) {
   io.make_folders("t")
   io.save("t/run-{day}.jsonl", lines.map(line => line.encode()).join(""))
 }
-
-const accounts = embed "accounts/"
-
-// Returns the whole account that's kept in accounts/NAME.md.
-pub fn expected(name: Str) -> Text {
-  (_, text) = accounts.first_where(file => file.0 == "{name}.md") else panic("there's no {name}.md")
-  text.utf8() else panic("an account is text")
-}
