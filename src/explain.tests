@@ -34,6 +34,34 @@ test "a run that left work running says so in its row" {
   )
 }
 
+fn work_files(day: Int) -> List<Walk> {
+  List.filled_by(3, at => Walk { cursor: writer("/work/w{day}{at}"), offsets: [0, 70], from: at })
+}
+
+test "a killed run shows how it ended and what was hidden, and work files share a row" {
+  save(1, SmallTrace { walks: work_files(1) })
+  save(2, SmallTrace {
+    listed: [("codes", 90)],
+    walks: work_files(2),
+    exit: :killed(9),
+    hidden_samples: 2,
+  })
+
+  expect explain("t") == expected("killed_with_work_files")
+}
+
+test "a trace that's cut short is refused" {
+  for day in 1..=2 {
+    save(day, SmallTrace {
+      walks: [Walk { cursor: reader("a"), size: 800, offsets: records(3, 80) }],
+    })
+  }
+
+  io.save("t/run-2.jsonl", io.read_text("t/run-2.jsonl").cut_text(`{"end"`).0)
+  answer = explain("t") catch e { "{e}" }
+  expect answer.contains("run 2, line 6: the trace stops before its end")
+}
+
 // The runs of `account_of_output`, as `record` saved them before it had final sizes. They stand for
 // the traces that users already have, so leave them as they are if the format changes.
 const older_traces = embed "older_traces/"
@@ -218,6 +246,52 @@ test "unless one run has just one of those rewinds during the scan" {
   expect explain("t") == expected("late_scan")
 }
 
+test "a nested loop has a pass for every record" {
+  walks = [
+    Walk {
+      cursor: reader("orders"),
+      size: 960,
+      offsets: List.filled_by(88, at => 80 * (at / 8 + 1)),
+    },
+    Walk {
+      cursor: reader("prices"),
+      size: 360,
+      offsets: List.filled_by(88, at => 40 * (at % 8 + 1)),
+    },
+  ]
+
+  expect account_of_two(SmallTrace { walks }) == expected("nested_loop")
+}
+
+const looked_up = [
+  1, 49, 74, 76, 55, 11, 41, 48, 32, 90, 28, 40, 29, 92, 35, 52, 46, 17, 62, 84, 83, 59, 12, 39, 43,
+  24, 79, 14, 23, 9, 69, 9, 23, 14, 79, 24, 43, 39, 12, 59, 83, 84, 62, 17, 46, 52, 35, 92, 29, 40,
+  28, 90, 32, 48, 41, 11, 55, 76, 74, 49, 1, 27, 30, 10, 64,
+]
+
+test "a lookup has a jump for every record" {
+  walks = [
+    Walk { cursor: reader("orders"), size: 5280, offsets: records(65, 80) },
+    Walk {
+      cursor: reader("customers"),
+      size: 12_000,
+      offsets: looked_up.map(record => 120 * record),
+    },
+  ]
+
+  expect account_of_two(SmallTrace { walks }) == expected("lookup")
+}
+
+test "a file that's read backward and then written has an order" {
+  walks = [
+    Walk { cursor: reader("a"), size: 3328, offsets: records(12, 256).reversed() },
+    Walk { cursor: writer("a"), offsets: records(12, 600), from: 12 },
+  ]
+
+  expect account_of_two(SmallTrace { walks, final_sizes: [("a", 7200)] })
+    == expected("backward_then_written")
+}
+
 // Accounts under `--same`.
 
 // A file that's seen just once, at its start.
@@ -277,6 +351,28 @@ test "parts that are each seen once never move, however their offsets line up" {
     offsets: [80 * (at + 1)],
     from: at,
   })) == expected("parts_seen_once")
+}
+
+test "a part that's taken up again goes on from where it was left" {
+  offsets = records(12, 80)
+  expect account_of_parts([
+    Walk { cursor: reader("part.1"), size: 1040, offsets: offsets[..6] },
+    Walk { cursor: reader("part.2"), size: 560, offsets: offsets[..6], from: 6 },
+    Walk { cursor: reader("part.1"), size: 1040, offsets: offsets[6..], from: 12 },
+  ]) == expected("part_taken_up_again")
+}
+
+test "parts that are gone through twice aren't gone through again and again" {
+  parts = List.filled_by(6, turn => Walk {
+    cursor: reader("part.{turn % 3 + 1}"),
+    size: 1680,
+    offsets: records(6, 80).map(offset => offset + 560 * (turn % 3)),
+    from: 6 * turn,
+  })
+
+  expect account_of_parts(
+    parts + [Walk { cursor: reader("b"), size: 4440, offsets: records(36, 120) }]
+  ) == expected("parts_twice")
 }
 
 test "two parts that are written at once each have their own final size" {
