@@ -1,11 +1,7 @@
 import system
 import ./jobs
 import ./simulated { Machine }
-
-fn account_of(job: fn(edit Machine), run_count: Size = 3) -> Text {
-  runs = simulated.runs(run_count, job)
-  write(inference.infer(runs))
-}
+import ./simulated_accounts { account_of }
 
 fn scan(edit machine: Machine, step: Int) {
   machine.read_to_end(machine.open("a", 400 * step), step)

@@ -6,8 +6,8 @@ import ./jobs
 import ./recount { history, name_of }
 import ./same
 import ./simulated { Machine }
+import ./simulated_accounts { wildcards_of }
 import ./trace { Line, Offset }
-import ./wildcard
 
 fn number(word: Str) -> Int {
   word.replace(",", "").to_int() else panic("{word} isn't a number")
@@ -168,7 +168,7 @@ data Checked { rows: Int = 0, trials: Set<Text> = Set() }
 
 fn audit(job: fn(edit Machine), seed: Int, run_count: Size = 3) -> Checked {
   traces = List.filled_by(run_count, index => simulated.trace_of(index + 1, seed, job))
-  patterns = [wildcard.parse(recount.pattern) else panic("it has one star")]
+  patterns = wildcards_of([recount.pattern])
   runs = List.filled_by(run_count, at => same.join(simulated.load(at + 1, traces[at]), patterns))
   text = account.write(inference.infer(runs)).replace(" (opening 2)", "#2")
 

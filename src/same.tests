@@ -5,10 +5,10 @@ import ./evidence
 import ./inference
 import ./jobs
 import ./simulated { Machine, reader, writer }
+import ./simulated_accounts { account_of, story_of, wildcards_of }
 import ./size_report
-import ./story
 
-const patterns: List<Wildcard> = [wildcard.parse("a.*") else panic("it has one star")]
+const patterns: List<Wildcard> = wildcards_of(["a.*"])
 
 // Samples the job after each of its operations.
 fn run_of(job: fn(edit Machine)) -> Run {
@@ -141,17 +141,6 @@ test "a cursor has the final sizes of just the files that it had open" {
   expect run.end_sizes(writer("b")) == [5, 5]
 }
 
-fn account_of(job: fn(edit Machine)) -> Text {
-  runs = simulated.runs(3, job).map(run => join(run, patterns))
-  account.write(inference.infer(runs))
-}
-
-fn story_of(job: fn(edit Machine), seed: Int = 1) -> List<Text> {
-  parts = [wildcard.parse("part.*") else panic("it has one star")]
-  runs = simulated.runs(3, job, seed).map(run => join(run, parts))
-  story.sentences(inference.infer(runs))
-}
-
 type PartCount = Int where 2 <= it <= 100
 
 // Returns the records in each of some parts of very different sizes, and in an empty last one.
@@ -168,6 +157,7 @@ test "any number of parts that are used in turn are one scan, and are tied like 
   [sentence] = story_of(
     machine => jobs.parts(edit machine, draw_parts(count, seed), :in_turn, access),
     seed,
+    joined: ["part.*"],
   ) else panic("there's one sentence")
   expect if access is :read {
     sentence.contains(
@@ -183,33 +173,41 @@ test "going through the same parts again is a repeated scan" (seed: Int) {
     (jobs.PartsWay.twice, "is gone through more than once, and moves while `orders`"),
     (jobs.PartsWay.for_each_order, "is gone through again for every record of `orders`"),
   )
-  story = story_of(machine => jobs.parts(edit machine, [300, 100, 200, 0], way), seed)
+  story =
+    story_of(machine => jobs.parts(edit machine, [300, 100, 200, 0], way), seed, joined: ["part.*"])
   expect story.size == 1 and story[0].contains("`part.*` (80-byte records) {sentence}")
 }
 
 test "one new file for each order is written as the job reads the orders" (seed: Int) {
-  expect story_of(machine => {
-    orders = machine.open("orders", 100 * 80)
-    for order in 0..100 {
-      machine.read(orders, 80)
-      invoice = machine.create("part.{order}")
-      for _ in 0..100 { machine.write(invoice, 70) }
-      machine.close(invoice)
-    }
-  }, seed) == ["`part.*` (70-byte records) is written as the job reads `orders`."]
+  expect story_of(
+    machine => {
+      orders = machine.open("orders", 100 * 80)
+      for order in 0..100 {
+        machine.read(orders, 80)
+        invoice = machine.create("part.{order}")
+        for _ in 0..100 { machine.write(invoice, 70) }
+        machine.close(invoice)
+      }
+    },
+    seed,
+    joined: ["part.*"],
+  ) == ["`part.*` (70-byte records) is written as the job reads `orders`."]
 }
 
 test "a quick first look at each part doesn't hide their scan" {
-  expect story_of(machine => {
-    for at in 0..20 {
-      file = machine.open("part.{at}", 400 * 80)
-      machine.seek(file, 400 * 80)
-      machine.work(20)
-      machine.seek(file, 0)
-      machine.read_to_end(file, 80)
-      machine.close(file)
-    }
-  }) == ["`part.*` (80-byte records) is scanned from front to back."]
+  expect story_of(
+    machine => {
+      for at in 0..20 {
+        file = machine.open("part.{at}", 400 * 80)
+        machine.seek(file, 400 * 80)
+        machine.work(20)
+        machine.seek(file, 0)
+        machine.read_to_end(file, 80)
+        machine.close(file)
+      }
+    },
+    joined: ["part.*"],
+  ) == ["`part.*` (80-byte records) is scanned from front to back."]
 }
 
 const uneven =
@@ -217,14 +215,17 @@ const uneven =
 
 test "a stride is flagged if an earlier file that it came from ends out of step" {
   (access, tail) = (each(trace.Access.all), each(0, 70))
-  text = account_of(machine => {
-    for (name, size) in [("a.1", 300 * 500 + tail), ("a.2", 300 * 400)] {
-      file = machine.open(name, if access is :read { size } else { 0 }, access)
-      for _ in 0..size / 300 { machine.write(file, 300) }
-      machine.close(file)
-      machine.resize(file, size)
-    }
-  })
+  text = account_of(
+    machine => {
+      for (name, size) in [("a.1", 300 * 500 + tail), ("a.2", 300 * 400)] {
+        file = machine.open(name, if access is :read { size } else { 0 }, access)
+        for _ in 0..size / 300 { machine.write(file, 300) }
+        machine.close(file)
+        machine.resize(file, size)
+      }
+    },
+    joined: ["a.*"],
+  )
 
   expect text.contains(if tail == 0 { "**Stride of 300 bytes:** probably" } else { uneven })
   expect text.contains("in a file of up to {(300 * 500 + tail).with_commas()} bytes.")
@@ -232,25 +233,31 @@ test "a stride is flagged if an earlier file that it came from ends out of step"
 
 test "or one in which its cursor never moved" {
   access = each(trace.Access.all)
-  text = account_of(machine => {
-    earlier = machine.open("a.1", 999_999, access)
-    machine.work(100)
-    machine.close(earlier)
-    machine.read_to_end(machine.open("a.2", 300 * 400, access), 300)
-  })
+  text = account_of(
+    machine => {
+      earlier = machine.open("a.1", 999_999, access)
+      machine.work(100)
+      machine.close(earlier)
+      machine.read_to_end(machine.open("a.2", 300 * 400, access), 300)
+    },
+    joined: ["a.*"],
+  )
 
   expect text.contains(uneven) and text.contains("of up to 999,999 bytes.")
 }
 
 test "last night's file is measured by its own samples as tonight's is written" {
-  text = account_of(machine => {
-    input = machine.open("a.{machine.run_number}", 80 * 500)
-    out = machine.create("a.{machine.run_number + 1}")
-    for _ in 0..500 {
-      machine.read(input, 80)
-      machine.write(out, 70)
-    }
-  })
+  text = account_of(
+    machine => {
+      input = machine.open("a.{machine.run_number}", 80 * 500)
+      out = machine.create("a.{machine.run_number + 1}")
+      for _ in 0..500 {
+        machine.read(input, 80)
+        machine.write(out, 70)
+      }
+    },
+    joined: ["a.*"],
+  )
 
   expect text.contains(
     "- `a.*` (writing) (70-byte records) is written as the job reads `a.*` (reading).\n"
@@ -277,9 +284,8 @@ fn answers(job: fn(edit Machine), wildcards: [Wildcard], ending: fn(Int) -> Text
 }
 
 fn check_dates_change_nothing(job: fn(edit Machine)) {
-  wildcards = ["a", "b", "c", "in", "out", "orders", "customers", "prices"].filter_map(
-    name => wildcard.parse("{name}.*")
-  )
+  wildcards =
+    wildcards_of(["a.*", "b.*", "c.*", "in.*", "out.*", "orders.*", "customers.*", "prices.*"])
   expect answers(job, wildcards, day => ".{day}") == answers(job, [], _ => ".*")
 }
 

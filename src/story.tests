@@ -1,10 +1,6 @@
 import ./jobs
 import ./simulated { Machine }
-
-fn story_of(job: fn(edit Machine)) -> List<Text> {
-  runs = simulated.runs(3, job)
-  sentences(inference.infer(runs))
-}
+import ./simulated_accounts { story_of }
 
 test "a merge" {
   expect story_of(machine => jobs.merge(edit machine)) == [
