@@ -1,13 +1,14 @@
 // Checks an account as a doubtful reader would: from its text and the traces' own lines, with no
 // help from the code that wrote it.
 import ./account
+import ./drawn_jobs { Step }
 import ./inference
-import ./jobs
+import ./jobs { Typical }
 import ./recount { history, name_of }
 import ./same
 import ./simulated { Machine }
 import ./simulated_accounts { wildcards_of }
-import ./trace { Line, Offset }
+import ./trace { Line }
 
 fn number(word: Str) -> Int {
   word.replace(",", "").to_int() else panic("{word} isn't a number")
@@ -247,71 +248,31 @@ fn audit(job: fn(edit Machine), seed: Int, run_count: Size = 3) -> Checked {
   checked
 }
 
-pub fn typical_job(edit machine: Machine, kind: Int) {
-  match kind {
-    0 => jobs.merge(edit machine, b_records: 600)
-    1 => jobs.concatenate(edit machine)
-    2 => jobs.lookups(edit machine, work: 10)
-    3 => jobs.nested_loop(edit machine, stops_at_match: true)
-    else => jobs.backward_copy(edit machine)
-  }
-}
-
 test "what's quoted and counted for a typical job is in its traces" (seed: Int) {
-  kind = each(0..5)
-  expect audit(machine => typical_job(edit machine, kind), seed).rows >= 12
+  job = each(Typical.all)
+  expect audit(machine => job.run(edit machine), seed).rows >= 12
 }
 
 test "the typical jobs have every kind of trial counted again" {
   var trials = Set<Text>()
-  for kind in 0..5 {
-    trials.add_all(audit(machine => typical_job(edit machine, kind), 1).trials)
+  for job in Typical.all {
+    trials.add_all(audit(machine => job.run(edit machine), 1).trials)
   }
 
   expect trials.size == 10
 }
 
 test "what's counted is in the traces when one withheld run is of another job, or of none" {
-  (kind, other) = (each(0..5), each(0..6))
+  job = each(Typical.all)
+  other: Typical? = if each(false, true) { each(Typical.all) } else { none }
   _ = audit(machine => {
-    if machine.run_number < 6 { return typical_job(edit machine, kind) }
-    if other < 5 { typical_job(edit machine, other) }
+    if machine.run_number < 6 { return job.run(edit machine) }
+    if other is some(last) { last.run(edit machine) }
   }, 1, run_count: 6)
 }
 
-pub type File = Int where 0 <= it < 4
-
-pub type Step =
-  | advance(File, u16)
-  | retreat(File, u16)
-  | seek(File, Offset)
-  | jump(File, u16)
-  | resize(File, Offset)
-  | close(File)
-
-pub fn take_step(edit machine: Machine, step: Step) {
-  match step {
-    :advance(file, bytes) => machine.seek(file, machine.offset(file).checked_add(bytes) else 0)
-    :retreat(file, bytes) =>
-      machine.seek(file, Offset.of(machine.offset(file) - bytes) else (1 << 30))
-    :seek(file, offset) => machine.seek(file, offset)
-    :jump(file, bytes) => machine.seek(file, bytes * machine.rng.below(1000))
-    :resize(file, size) => machine.resize(file, size)
-    :close(file) => machine.close(file)
-  }
-}
-
-pub fn repeat_steps(edit machine: Machine, steps: [Step], times: Int) {
-  for name in ["a", "b", "a"] { _ = machine.open(name, 1 << 40) }
-  _ = machine.create("c")
-  machine.interval = 3
-  for _ in 0..times {
-    for step in steps { take_step(edit machine, step) }
-  }
-}
-
 test "what's quoted for any job is in its traces" (steps: List<Step>, times: u8, seed: Int) {
-  _ = audit(machine => repeat_steps(edit machine, steps, times), seed)
+  _ = audit(machine => drawn_jobs.repeat_steps(edit machine, steps, times), seed)
 }
 
 test "so is what's quoted for a file that's open twice, and is closed between passes" (seed: Int) {
@@ -356,23 +317,7 @@ test "what's quoted for any use of parts is in its traces" (
   times: u8,
   seed: Int,
 ) {
-  _ = audit(machine => {
-    parts = [0, 1, 2].map(at => machine.open("part.{at}", 1 << 40))
-    _ = machine.create("c")
-    machine.interval = 3
-    for part in parts { machine.hide(part) }
-    for _ in 0..times {
-      for step in steps {
-        if step is :advance(file, _) | :retreat(file, _) | :seek(file, _) | :jump(file, _) {
-          for part in parts {
-            if file < parts.size and part != file { machine.hide(part) }
-          }
-        }
-
-        take_step(edit machine, step)
-      }
-    }
-  }, seed)
+  _ = audit(machine => drawn_jobs.repeat_steps_on_parts(edit machine, steps, times), seed)
 }
 
 test "offsets can be as large as Linux allows" {

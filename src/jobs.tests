@@ -86,6 +86,19 @@ pub fn batched_loop(edit machine: Machine, largest_batch: Int, order_size: Int =
   }
 }
 
+// Between them, these give every kind of finding.
+pub type Typical = merge | concatenation | lookups | nested_loop | backward_copy
+
+pub fn Typical.run(self, edit machine: Machine) {
+  match self {
+    :merge => merge(edit machine, b_records: 600)
+    :concatenation => concatenate(edit machine)
+    :lookups => lookups(edit machine, work: 10)
+    :nested_loop => nested_loop(edit machine, stops_at_match: true)
+    :backward_copy => backward_copy(edit machine)
+  }
+}
+
 pub type PartRecords = Int where 0 <= it <= 300
 
 // How a job goes through its parts, beside a scan of the orders.

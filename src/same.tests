@@ -1,6 +1,6 @@
 import random
 import ./account
-import ./audit { Step }
+import ./drawn_jobs { Step }
 import ./evidence
 import ./inference
 import ./jobs
@@ -290,13 +290,13 @@ fn check_dates_change_nothing(job: fn(edit Machine)) {
 }
 
 test "with one matching file in each run, a typical job is as if that had the pattern's name" {
-  kind = each(0..5)
-  check_dates_change_nothing(machine => audit.typical_job(edit machine, kind))
+  job = each(jobs.Typical.all)
+  check_dates_change_nothing(machine => job.run(edit machine))
 }
 
 test "and so is any job" (steps: List<Step>, times: u8) {
   check_dates_change_nothing(machine => {
-    audit.repeat_steps(edit machine, steps[min(machine.run_number % 2, steps.size)..], times)
+    drawn_jobs.repeat_steps(edit machine, steps[min(machine.run_number % 2, steps.size)..], times)
   })
 }
 
@@ -312,7 +312,7 @@ test "however many files match, each sample keeps just its own offsets" (
       machine.close(file)
     }
 
-    for step in steps { audit.take_step(edit machine, step) }
+    for step in steps { drawn_jobs.take_step(edit machine, step) }
   })
 
   cursors = lines.filter_map(line => if line is :cursor(cursor) { copy cursor } else { none })
