@@ -76,7 +76,7 @@ fn outcomes(traces: [List<Line>], subject: Subject, trials: Str) -> List<List<Bo
   })
 }
 
-// Returns "9 of 10" or the like, after checking that those runs meet the bar in NOTES.md.
+// Returns "9 of 10" or the like, after checking that those runs meet the bar for a pattern.
 fn good_score(by_run: [List<Bool>], min_trials: Int) -> Text {
   all = by_run.flat_map(run => copy run)
   expect all.size >= min_trials
@@ -164,88 +164,135 @@ fn check_unexplained(traces: [List<Line>], text: Str) {
   expect text.count("unused") == text.count("None of this shows that a file is unused")
 }
 
+// Takes a name such as run-2.jsonl.
+fn run_number(name: Str) -> Int { number(name[4..5]) }
+
+fn is_withheld(traces: [List<Line>], name: Str) -> Bool { run_number(name) > fitting_count(traces) }
+
+// A row of one of the account's tables, in words.
+type Row = List<Str>
+
+fn check_run(traces: [List<Line>], row: Row) {
+  expect row[1] == if is_withheld(traces, row[0]) { "withheld" } else { "fitting" }
+}
+
+fn check_citation(traces: [List<Line>], subject: Subject, row: Row) {
+  [name, place, from, to, difference, strides] = row else panic("a citation has six columns")
+  (first, some(second)) = place.cut('-') else panic("a citation has two lines")
+  lines = traces[run_number(name) - 1]
+  (index, offset) = position_in(lines, number(first), subject.leader) else panic("it's closed")
+  expect offset == number(from)
+  expect position_in(lines, number(second), subject.leader) == (index, number(to))
+  expect number(difference) == number(to) - number(from)
+  expect number(strides) * subject.stride == number(difference)
+}
+
+// An excerpt is from one withheld run. Its heading is "trace", "line", "ms" and then the files.
+fn check_excerpt(traces: [List<Line>], heading: Row, rows: [Row]) {
+  name = rows[0][0]
+  expect is_withheld(traces, name) and rows.all(row => row[0] == name and row.size == heading.size)
+  for at in 3..heading.size {
+    cells = rows.map(row => (number(row[1]), copy row[at]))
+    check_column(traces[run_number(name) - 1], heading[at], cells)
+  }
+}
+
+// Returns how many of the table's rows quote offsets. The chart and the unexplained files have
+// none.
+fn check_table(traces: [List<Line>], subject: Subject, rows: [Row]) -> Int {
+  match rows[0] {
+    ["trace", "lines", ..] => for row in rows[1..] { check_citation(traces, subject, row) }
+    ["trace", ..] => check_excerpt(traces, rows[0], rows[1..])
+    ["run-1.jsonl", ..] => {
+      for row in rows { check_run(traces, row) }
+      return 0
+    }
+    else => {
+      expect rows.all(row => row[0].starts_with("`"))
+      return 0
+    }
+  }
+
+  rows.size - 1
+}
+
+fn check_reach(lines: [Line], file: Str, low: Int, high: Int, size: Int) {
+  offsets = history(lines, file).readings.map(reading => reading.offset)
+  expect offsets.min() == low and offsets.max() == high
+  expect end_sizes(lines, file).max() == size
+}
+
+// Checks each record size in the summary, where it follows its file's name.
+fn check_summary(traces: [List<Line>], words: [Str]) {
+  for at in 1..words.size {
+    size = words[at].strip_prefix("(")?.strip_suffix("-byte") else continue
+    check_record_size(traces, words[at - 1], number(size))
+  }
+}
+
+// Takes note of what a heading or a finding is about.
+fn Subject.follow(edit self, words: [Str]) {
+  match words {
+    ["###", name, ..] => self = Subject {
+      leader: name.trim_suffix(","),
+      follower: name.trim_suffix(","),
+    }
+    [
+      "**Together:**" | "**Pace:**" | "**Lookup:**" | "**Rewind:**" | "**Order:**",
+      follower,
+      ..,
+    ] => {
+      leader = words.last_where(word => word.starts_with("`")) else panic("it names a leader")
+      self = Subject { leader: leader.trim_suffix("."), follower }
+    }
+    ["**Stride", "of", bytes, ..] => @stride = number(bytes)
+    else => {}
+  }
+}
+
+// Checks the sizes and offsets in a line that isn't in a table.
+fn check_sentence(traces: [List<Line>], subject: Subject, line: Str) {
+  words = line.words().list()
+  match words {
+    ["**Stride", ..] if not line.contains("a possible buffer size") =>
+      check_record_size(traces, subject.leader, subject.stride)
+    ["In", name, "offsets", "from", low, "to", high, .., size, _] => {
+      lines = traces[run_number(name) - 1]
+      check_reach(lines, subject.leader, number(low), number(high), number(size))
+    }
+    ["-", ..] => check_summary(traces, words)
+    else => {}
+  }
+}
+
 // How much of an account was checked: rows of its tables, and which kinds of trial.
 data Checked { rows: Int = 0, trials: Set<Text> = Set() }
 
-fn audit(job: fn(edit Machine), seed: Int, run_count: Size = 3) -> Checked {
-  traces = List.filled_by(run_count, index => simulated.trace_of(index + 1, seed, job))
-  patterns = wildcards_of([recount.pattern])
-  runs = List.filled_by(run_count, at => same.join(simulated.load(at + 1, traces[at]), patterns))
-  text = account.write(inference.infer(runs)).replace(" (opening 2)", "#2")
-
-  var subject = Subject {}, heading = List<Str>(), checked = Checked {}
-  var excerpt = List<List<Str>>()
-  for line in text.lines() + [""] {
-    words = line.words().list()
-    if words.is_empty() and not excerpt.is_empty() {
-      for at in 3..heading.size {
-        cells = excerpt.map(row => (number(row[1]), copy row[at]))
-        check_column(traces[number(excerpt[0][0][4..5]) - 1], heading[at], cells)
-      }
-
-      excerpt.clear()
-    }
-
-    match words {
-      ["###", name, ..] => subject = Subject {
-        leader: name.trim_suffix(","),
-        follower: name.trim_suffix(","),
-      }
-      [
-        "**Together:**" | "**Pace:**" | "**Lookup:**" | "**Rewind:**" | "**Order:**",
-        follower,
-        ..,
-      ] => {
-        leader = words.last_where(word => word.starts_with("`")) else panic("it names a leader")
-        subject = Subject { leader: leader.trim_suffix("."), follower }
-      }
-      ["**Stride", "of", bytes, ..] => {
-        subject.stride = number(bytes)
-        if not line.contains("a possible buffer size") {
-          check_record_size(traces, subject.leader, subject.stride)
-        }
-      }
-      ["In", name, "offsets", "from", low, "to", high, .., size, _] => {
-        lines = traces[number(name[4..5]) - 1]
-        readings = history(lines, subject.leader).readings
-        offsets = readings.map(reading => reading.offset)
-        expect offsets.min() == number(low) and offsets.max() == number(high)
-        expect end_sizes(lines, subject.leader).max() == number(size)
-      }
-      ["-", ..] => for at in 1..words.size {
-        size = words[at].strip_prefix("(")?.strip_suffix("-byte") else continue
-        check_record_size(traces, words[at - 1], number(size))
-      }
-      ["trace", ..] => heading = words
-      [name, use, ..] if name.starts_with("run-") and heading.is_empty() => expect use
-        == if number(name[4..5]) <= fitting_count(traces) { "fitting" } else { "withheld" }
-      [name, place, ..] if name.starts_with("run-") => {
-        lines = traces[number(name[4..5]) - 1]
-        if place.cut('-') is (first, some(second)) {
-          (index, from) =
-            position_in(lines, number(first), subject.leader) else panic("it's closed")
-          expect from == number(words[2])
-          expect position_in(lines, number(second), subject.leader) == (index, number(words[3]))
-          difference = number(words[3]) - number(words[2])
-          expect number(words[4]) == difference and number(words[5]) * subject.stride == difference
-        } else {
-          expect number(name[4..5]) > fitting_count(traces)
-          expect words.size == heading.size and excerpt.all(row => row[0] == name)
-          excerpt.push(words)
-        }
-
-        checked.rows += 1
-      }
-      else => if line.cut(':') is (trials, some(printed)) and printed.contains(" in the fitting") {
-        check_score(traces, subject, trials, printed)
-        _ = checked.trials.add(trials)
-      }
+fn check_account(traces: [List<Line>], text: Str) -> Checked {
+  var subject = Subject {}, checked = Checked {}
+  for paragraph in text.split_text("\n\n") {
+    if paragraph.starts_with("    ") {
+      checked.rows += check_table(traces, subject, paragraph.lines().map(row => row.words().list()))
+    } else if paragraph.cut(':') is (trials, some(printed))
+        and printed.contains(" in the fitting") {
+      check_score(traces, subject, trials, printed)
+      _ = checked.trials.add(trials)
+    } else {
+      subject.follow(paragraph.words().list())
+      for line in paragraph.lines() { check_sentence(traces, subject, line) }
     }
   }
 
   expect text.count(":**") == text.count(" in the fitting, and ")  // Each finding has its score.
   check_unexplained(traces, text)
   checked
+}
+
+fn audit(job: fn(edit Machine), seed: Int, run_count: Size = 3) -> Checked {
+  traces = List.filled_by(run_count, index => simulated.trace_of(index + 1, seed, job))
+  patterns = wildcards_of([recount.pattern])
+  runs = List.filled_by(run_count, at => same.join(simulated.load(at + 1, traces[at]), patterns))
+  check_account(traces, account.write(inference.infer(runs)).replace(" (opening 2)", "#2"))
 }
 
 test "what's quoted and counted for a typical job is in its traces" (seed: Int) {
