@@ -1,8 +1,9 @@
 // Shows parts of a trace, in support of a finding.
 import unicode
 import ./inference { Inference }
-import ./runs { Run, Track }
+import ./runs { Run }
 import ./trace { Cursor }
+import ./track { Track }
 import ./wording { columns, label }
 
 const points_each_side = 2

@@ -4,7 +4,8 @@ import io
 import system
 import ./account
 import ./inference
-import ./runs { Damage, Loader, Run }
+import ./loader { Damage, Loader }
+import ./runs { Run }
 import ./same
 import ./size_report
 import ./trace

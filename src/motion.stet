@@ -1,6 +1,7 @@
 // The ways that one cursor can move through its file, and the trials that tell them apart.
 import ./evidence { MinTrials, Trials, usual_min_trials }
-import ./runs { Move, Point, Stretch, Track, Trail }
+import ./track { Stretch, Track }
+import ./trail { Move, Point, Trail }
 
 // The first of these that fits is proposed. One rewind is enough to show a second pass.
 pub table Motion | min_trials: MinTrials = usual_min_trials {

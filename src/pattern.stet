@@ -2,8 +2,9 @@
 import ./evidence { Evidence, MinTrials, Split, Tally, Trials }
 import ./motion { Motion }
 import ./relation { Relation }
-import ./runs { Run, Track }
+import ./runs { Run }
 import ./trace { Cursor }
+import ./track { Track }
 
 pub type Pattern = moves(Cursor, Motion) | related(leader: Cursor, Relation, follower: Cursor)
 

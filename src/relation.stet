@@ -1,7 +1,7 @@
 // The ways that one cursor, the follower, can move in relation to another, the leader.
 import ./evidence { MinTrials, Trials, usual_min_trials }
 import ./motion
-import ./runs { Stretch, Track }
+import ./track { Stretch, Track }
 
 pub type Relation =
   | together   // The follower moves all the while that the leader advances.

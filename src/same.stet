@@ -1,7 +1,9 @@
 // Makes all the files that match a pattern count as one, which has the pattern for its name.
-import ./runs { Opening, Run, Track, Trail }
+import ./runs { Run }
 import ./sizes
 import ./trace { Cursor }
+import ./track { Track }
+import ./trail { Opening, Trail }
 import ./wildcard { Wildcard }
 
 // The pattern that each matching file goes by.

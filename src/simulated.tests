@@ -1,6 +1,7 @@
 // Runs made-up jobs under a made-up sampler, so that tests know what the job really did.
 import random
-import ./runs { Loader, Run }
+import ./loader { Loader }
+import ./runs { Run }
 import ./trace { Access, Cursor, Line, Offset }
 
 pub fn reader(file: Str) -> Cursor { Cursor { file, access: :read } }

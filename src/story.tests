@@ -1,5 +1,5 @@
 import ./jobs
-import ./simulated { Machine }
+import ./simulated
 import ./simulated_accounts { story_of }
 
 test "a merge" {

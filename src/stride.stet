@@ -1,7 +1,8 @@
 // Finds the step that a cursor's offsets have in common.
 import ./evidence { Evidence, Split, Tally, usual_min_trials }
-import ./runs { Move, Run }
+import ./runs { Run }
 import ./trace { Cursor }
+import ./trail { Move }
 
 pub type StrideBytes = Int where it >= 2
 

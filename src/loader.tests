@@ -1,3 +1,5 @@
+import ./trail { Opening, Point, Trail }
+
 const start = `{"start":{"command":["job"],"time":"2027-01-09T10:00:00Z","data_files":[]}}`
 const cursor = `{"cursor":{"file":"a.dat","access":"read"}}`
 const end = `{"end":{"exit":{"exited":0},"samples":9}}`
@@ -53,6 +55,7 @@ test "damage is reported at its line" {
   expect load([start, end, cursor]) fails Damage { line: 3, .. }
   expect load([start, cursor, sample(10, "[0,-1,800]")]) fails Damage { line: 3, .. }
   expect load([start, cursor, sample(10, "[0,1,800],[0,2,800]")]) fails Damage { line: 3, .. }
+
   expect load([start, cursor, one, sample(9, "")]) fails Damage { line: 4, .. }
   expect load([start, cursor, cursor, sample(1, "[0,1,9],[1,2,9]"), end]) fails Damage { .. }
 }

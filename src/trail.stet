@@ -1,0 +1,76 @@
+// Where a cursor went in one file.
+import ./trace { Offset }
+
+// An offset, and the line of the trace that shows it. Lines also put a run's points in order.
+pub data Point { line: Size, offset: Offset }
+
+// The change from one sampled offset to the next. The job may have done much more in between.
+pub data Move { from: Point, to: Point }
+
+pub fn Move.distance(self) -> Int { @to.offset - @from.offset }
+
+// The first and last lines of an unbroken series of samples in which a file was open.
+pub data Opening { first: Size, last: Size }
+
+// `points` has the first offset that was seen, and then each one that differed from the last.
+pub data Trail {
+  points: List<Point>,
+  openings: List<Opening>,
+  lowest: Offset,
+  highest: Offset,
+  first_size: Offset,
+  largest_size: Offset,
+}
+
+pub fn Trail.new(point: Point, size: Offset) -> Trail {
+  Trail {
+    points: [point],
+    openings: [Opening { first: point.line, last: point.line }],
+    lowest: point.offset,
+    highest: point.offset,
+    first_size: size,
+    largest_size: size,
+  }
+}
+
+pub fn Trail.add(edit self, point: Point, size: Offset, previous_sample_line: Size) {
+  if edit @openings.last() is some(opening) and opening.last == previous_sample_line {
+    opening.last = point.line
+  } else {
+    @openings.push(Opening { first: point.line, last: point.line })
+  }
+
+  if @points.last()?.offset != point.offset { @points.push(point) }
+  @lowest = min(@lowest, point.offset)
+  @highest = max(@highest, point.offset)
+  @largest_size = max(@largest_size, size)
+}
+
+pub fn Trail.move_count(self) -> Int { @points.size - 1 }
+
+pub fn Trail.move(self, index: Int) -> Move {
+  Move { from: @points[index], to: @points[index + 1] }
+}
+
+// Returns how many of the points are at or before this line.
+pub fn Trail.points_through(self, line: Int) -> Size {
+  @points.partition_point(point => point.line <= line)
+}
+
+// Returns the offset at this line, or none if the file wasn't open then.
+pub fn Trail.offset_at(self, line: Int) -> Offset? {
+  opening = try @openings.get(@openings.partition_point(opening => opening.first <= line) - 1)
+  if line > opening.last { return none }
+  @points[@points_through(line) - 1].offset
+}
+
+// Returns the offset at the start of one of this trail's openings, and then each move during it.
+pub fn Trail.points_in(self, opening: Opening) -> List<Point> {
+  var points = copy @points[@points_through(opening.first) - 1..@points_through(opening.last)]
+  points[0].line = opening.first
+  points
+}
+
+pub fn Trail.span(self) -> Int { @highest - @lowest }
+
+pub fn Trail.moves_through(self, line: Int) -> Size { max(@points_through(line) - 1, 0) }
