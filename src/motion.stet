@@ -82,7 +82,7 @@ fn rescan_trials(track: Track) -> Trials {
   })
 
   // A run that gets all this way with no trial counts against there being a second pass.
-  if trials.tally.trials() == 0 { trials.add(false, track.finish_line()) }
+  if trials.tally.trials() == 0 { trials.add(false, track.last_progress_line()) }
   trials
 }
 

@@ -119,7 +119,7 @@ fn fit_predecessor(cursor: Cursor, movers: [Mover], fitting: [Run]) -> Pattern? 
   })
 
   last = try earlier.max_by(other => {
-    finish = fitting.sum(run => run.tracks.get(other.cursor)?.finish_line() else 0)
+    finish = fitting.sum(run => run.tracks.get(other.cursor)?.last_progress_line() else 0)
     (not trace.is_outside(other.cursor.file), finish)
   })
 

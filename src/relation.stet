@@ -77,7 +77,7 @@ fn rewind_trials(leader: Track, follower: Track) -> Trials {
   for index in 1..leader.move_count() - 1 {
     line = leader.move(index).to.line
     before = follower.moves_through(line - 1) - 1
-    after = if line < follower.first_line() { -1 } else { follower.moves_through(line) }
+    after = if not follower.was_seen_by(line) { -1 } else { follower.moves_through(line) }
     var passed = false
     for near in max(before, unclaimed)..min(after + 1, follower.move_count()) {
       passed = motion.returns_to_start(follower.trail_of(near), follower.move(near))
@@ -95,10 +95,10 @@ fn rewind_trials(leader: Track, follower: Track) -> Trials {
 
 fn later_trials(leader: Track, follower: Track) -> Trials {
   var trials = Trials {}
-  if leader.highest == 0 or follower.highest == 0 { return trials }
+  if not leader.has_progressed() or not follower.has_progressed() { return trials }
 
-  started = follower.start_line()
-  trials.add(leader.finish_line() <= started, started)
+  started = follower.first_progress_line()
+  trials.add(leader.last_progress_line() <= started, started)
   trials
 }
 

@@ -93,8 +93,9 @@ fn repeats_during(inference: Inference, repeated: Cursor, scanned: Cursor) -> Bo
   inference.runs.all(run => {
     track = run.tracks.get(repeated) else return true
     scan = run.tracks.get(scanned) else return true
-    last = scan.last_move_line else return false
-    track.trails.any(trail => motion.rewinds_between(trail, scan.move(0).to.line, last) >= 2)
+    if scan.move_count() == 0 { return false }
+    (first, last) = (scan.move(0).to.line, scan.move(scan.move_count() - 1).to.line)
+    track.trails.any(trail => motion.rewinds_between(trail, first, last) >= 2)
   })
 }
 

@@ -14,8 +14,8 @@ pub type Track {
   pub readonly trails: List<Trail>,
   pub readonly lowest: Offset,
   pub readonly highest: Offset,
-  pub readonly last_move_line: Size? = none,
   legs: List<Leg>,
+  last_move_line: Size? = none,  // This is only kept to make `move_line_through` quick.
 }
 
 // No two of these may be open at once.
@@ -54,13 +54,17 @@ pub fn Track.of(take trails: List<Trail>) -> Track {
 // A file that was never seen open shows no more than one that stood still.
 pub fn Track.still() -> Track { Track.of([Trail.new(Point { line: 0, offset: 0 }, 0)]) }
 
-pub fn Track.first_line(self) -> Size { @legs[0].line }
+// Whether a sample at or before this line shows the cursor.
+pub inline fn Track.was_seen_by(self, line: Int) -> Bool { @legs[0].line <= line }
 
-// Returns the first line that shows the cursor past a file's start, even if it moves no more.
-pub fn Track.start_line(self) -> Size {
-  require @highest > 0
+// A cursor makes progress when it moves, or when a file is first seen already past its start, since
+// the job may get through a whole file between two samples.
+pub fn Track.has_progressed(self) -> Bool { @highest > 0 }
 
-  var line = @finish_line()
+pub fn Track.first_progress_line(self) -> Size {
+  require @has_progressed()
+
+  var line = @last_progress_line()
   for trail in @trails {
     if trail.points.first_where(point => point.offset > 0) is some(point) {
       line = min(line, point.line)
@@ -70,9 +74,9 @@ pub fn Track.start_line(self) -> Size {
   line
 }
 
-// Returns the line of the last move, or of the last file to be first seen past its start.
-pub fn Track.finish_line(self) -> Size {
-  var line = @first_line()
+// Returns the last line that shows any progress, or else the first that shows the cursor at all.
+pub fn Track.last_progress_line(self) -> Size {
+  var line = @legs[0].line
   for trail in @trails {
     if trail.highest > 0 { line = max(line, trail.points[trail.move_count()].line) }
   }
@@ -126,7 +130,7 @@ pub inline fn Track.moves_through(self, line: Int) -> Size {
 pub inline fn Track.move_line_through(self, line: Int) -> Size? {
   last = try @last_move_line
   if line >= last { return last }
-  if line < @first_line() { return none }
+  if not @was_seen_by(line) { return none }
   moves = @moves_through(line)
   if moves == 0 { none } else { @move(moves - 1).to.line }
 }
