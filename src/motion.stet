@@ -1,6 +1,6 @@
 // The ways that one cursor can move through its file, and the trials that tell them apart.
 import ./evidence { MinTrials, Trials, usual_min_trials }
-import ./track { Stretch, Track }
+import ./track { Stretch, Track, TrackMove }
 import ./trail { Move, Point, Trail }
 
 // The first of these that fits is proposed. One rewind is enough to show a second pass.
@@ -23,13 +23,12 @@ pub fn returns_to_start(trail: Trail, move: Move) -> Bool {
 // before it scans it, so an early return to the start makes the ground new again.
 fn scan_trials(track: Track) -> Trials {
   var trials = Trials {}, furthest = List.filled(track.trails.size, 0)
-  track.each_move((file, index) => {
-    trail = track.trails[file]
-    move = trail.move(index)
-    furthest[file] = max(furthest[file], move.from.offset)
-    is_new = furthest[file] - move.to.offset <= small_step(trail)
+  track.each_move((TrackMove { move, trail, trail_index, in_trail, .. }) => {
+    edit ground = furthest[trail_index]
+    ground = max(ground, move.from.offset)
+    is_new = ground - move.to.offset <= small_step(trail)
     trials.add(move.distance() > 0 and is_new, move.to.line)
-    if index < trail.move_count() / 10 and returns_to_start(trail, move) { furthest[file] = 0 }
+    if in_trail < trail.move_count() / 10 and returns_to_start(trail, move) { ground = 0 }
   })
 
   trials
@@ -37,13 +36,12 @@ fn scan_trials(track: Track) -> Trials {
 
 fn backward_scan_trials(track: Track) -> Trials {
   var trials = Trials {}, earliest = track.trails.map(trail => trail.highest)
-  track.each_move((file, index) => {
-    trail = track.trails[file]
-    move = trail.move(index)
+  track.each_move((TrackMove { move, trail, trail_index, in_trail, .. }) => {
+    edit ground = earliest[trail_index]
 
     // A file is opened at its start, which isn't ground that has been covered.
-    if index > 0 { earliest[file] = min(earliest[file], move.from.offset) }
-    is_new = move.to.offset - earliest[file] <= small_step(trail)
+    if in_trail > 0 { ground = min(ground, move.from.offset) }
+    is_new = move.to.offset - ground <= small_step(trail)
     trials.add(move.distance() < 0 and is_new, move.to.line)
   })
 
@@ -76,9 +74,8 @@ fn rescan_trials(track: Track) -> Trials {
   var trials = Trials {}
   if track.move_count() < usual_min_trials { return trials }
 
-  track.each_move((file, index) => {
-    trail = track.trails[file]
-    if rescan_trial(trail, index) is some(passed) { trials.add(passed, trail.move(index).to.line) }
+  track.each_move((TrackMove { move, trail, in_trail, .. }) => {
+    if rescan_trial(trail, in_trail) is some(passed) { trials.add(passed, move.to.line) }
   })
 
   // A run that gets all this way with no trial counts against there being a second pass.
@@ -124,15 +121,12 @@ pub fn landings(track: Track) -> List<Point> {
   if is_rescan(track) { return points }
 
   var distances = List<Int>()
-  track.each_move((file, index) => distances.push(track.trails[file].move(index).distance()))
-  for index in 0..distances.size {
-    if index + steady_moves <= distances.size
-        and is_steady(distances[index..index + steady_moves]) {
-      steady_until = index + steady_moves
-    }
-
-    if index >= steady_until { points.push(track.move(index).to) }
-  }
+  track.each_move(each => distances.push(each.move.distance()))
+  track.each_move((TrackMove { move, in_track, .. }) => {
+    end = in_track + steady_moves
+    if end <= distances.size and is_steady(distances[in_track..end]) { steady_until = end }
+    if in_track >= steady_until { points.push(move.to) }
+  })
 
   points
 }
@@ -141,11 +135,10 @@ const moves_per_stretch = 8
 
 fn jumps_both_ways(track: Track, stretch: Stretch) -> Bool {
   var leaps_forward = false, leaps_back = false
-  for index in stretch.first..stretch.end {
-    (distance, small) = (track.move(index).distance(), small_step(track.trail_of(index)))
-    if distance > small { leaps_forward = true }
-    if -distance > small { leaps_back = true }
-  }
+  track.each_move_in(stretch.first, stretch.end, (TrackMove { move, trail, .. }) => {
+    if move.distance() > small_step(trail) { leaps_forward = true }
+    if -move.distance() > small_step(trail) { leaps_back = true }
+  })
 
   leaps_forward and leaps_back
 }

@@ -1,7 +1,7 @@
 // The ways that one cursor, the follower, can move in relation to another, the leader.
 import ./evidence { MinTrials, Trials, usual_min_trials }
 import ./motion
-import ./track { Stretch, Track }
+import ./track { Stretch, Track, TrackMove }
 
 pub type Relation =
   | together   // The follower moves all the while that the leader advances.
@@ -57,16 +57,31 @@ fn pace_trials(leader: Track, follower: Track, pace: F64) -> Trials {
 fn lookup_trials(leader: Track, follower: Track) -> Trials {
   landings = motion.landings(follower)
   var trials = Trials {}, unclaimed = 0
-  for index in 1..leader.move_count() {
-    advance = leader.move(index)
-    since = leader.line_before(index)
+  leader.each_move_in(1, leader.move_count(), (TrackMove { move: advance, in_track, .. }) => {
+    since = leader.line_before(in_track)
     next = max(unclaimed, landings.partition_point(point => point.line < since))
     passed = landings.get(next) is some(point) and point.line <= advance.to.line
     if passed { unclaimed = next + 1 }
     trials.add(passed, advance.to.line)
-  }
+  })
 
   trials
+}
+
+// Looks for a return to the start in the follower's move at this line and those on either side of
+// it, from `unclaimed` on. Returns the first one's place in the track.
+fn rewind_near(follower: Track, line: Size, unclaimed: Size) -> Size? {
+  // However a file first moves, it wasn't rewound for an advance that came before it was opened.
+  if not follower.was_seen_by(line) { return none }
+
+  before = follower.moves_through(line - 1) - 1
+  after = follower.moves_through(line)
+  for index in max(before, unclaimed)..min(after + 1, follower.move_count()) {
+    near = follower.locate(index)
+    if motion.returns_to_start(near.trail, near.move) { return index }
+  }
+
+  none
 }
 
 // Each advance needs a rewind of its own, as the follower's move at that sample or on either side
@@ -74,21 +89,11 @@ fn lookup_trials(leader: Track, follower: Track) -> Trials {
 // pass or after its last.
 fn rewind_trials(leader: Track, follower: Track) -> Trials {
   var trials = Trials {}, unclaimed = 0
-  for index in 1..leader.move_count() - 1 {
-    line = leader.move(index).to.line
-    before = follower.moves_through(line - 1) - 1
-    after = if not follower.was_seen_by(line) { -1 } else { follower.moves_through(line) }
-    var passed = false
-    for near in max(before, unclaimed)..min(after + 1, follower.move_count()) {
-      passed = motion.returns_to_start(follower.trail_of(near), follower.move(near))
-      if passed {
-        unclaimed = near + 1
-        break
-      }
-    }
-
-    trials.add(passed, line)
-  }
+  leader.each_move_in(1, max(leader.move_count() - 1, 0), (TrackMove { move: advance, .. }) => {
+    rewind = rewind_near(follower, advance.to.line, unclaimed)
+    if rewind is some(claimed) { unclaimed = claimed + 1 }
+    trials.add(rewind is not none, advance.to.line)
+  })
 
   trials
 }

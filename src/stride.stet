@@ -2,6 +2,7 @@
 import ./evidence { Evidence, Split, Tally, usual_min_trials }
 import ./runs { Run }
 import ./trace { Cursor }
+import ./track { TrackMove }
 import ./trail { Move }
 
 pub type StrideBytes = Int where it >= 2
@@ -52,9 +53,8 @@ pub fn is_usual_buffer_size(bytes: StrideBytes) -> Bool {
 fn inner_moves(run: Run, cursor: Cursor) -> List<Move> {
   track = run.tracks.get(cursor) else return []
   var moves = List<Move>()
-  track.each_move((file, index) => {
-    trail = track.trails[file]
-    move = trail.move(index)
+  moves.reserve(track.move_count())
+  track.each_move((TrackMove { move, trail, .. }) => {
     if [move.from, move.to].all(point => 0 < point.offset < trail.largest_size) { moves.push(move) }
   })
 

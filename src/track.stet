@@ -86,24 +86,44 @@ pub fn Track.last_progress_line(self) -> Size {
 
 pub fn Track.move_count(self) -> Size { @legs[@legs.size - 1].moves_after() }
 
-// Passes each move in turn, as the index of its trail and its own index there.
-pub fn Track.each_move(self, visit: fn(Size, Size)) {
-  for leg in @legs {
-    for index in leg.first..leg.end { visit(leg.trail, index) }
-  }
-}
-
 // Files are tried in pairs, by the million, and nearly all of them have one leg.
 inline fn Track.leg_of(self, move: Int) -> Size {
   if @legs.size == 1 { 0 } else { @legs.partition_point(leg => leg.moves_after() <= move) }
 }
 
-pub fn Track.trail_of(self, move: Int) -> read Trail { @trails[@legs[@leg_of(move)].trail] }
-
-pub inline fn Track.move(self, index: Int) -> Move {
-  leg = @legs[@leg_of(index)]
-  @trails[leg.trail].move(leg.first + index - leg.moves_before)
+// A move, and where it stands in its track and in the trail of its own file.
+pub data TrackMove {
+  move: Move,
+  in_track: Size,
+  trail: read Trail,
+  trail_index: Size,  // Which of the track's trails that is.
+  in_trail: Size,
 }
+
+inline fn Track.move_on(self, leg: Leg, in_track: Size) -> TrackMove {
+  trail = @trails[leg.trail]
+  in_trail = leg.first + in_track - leg.moves_before
+  TrackMove { move: trail.move(in_trail), in_track, trail, trail_index: leg.trail, in_trail }
+}
+
+// This has to search the legs, so it's for picking out one move. `each_move` walks through them.
+pub inline fn Track.locate(self, index: Size) -> TrackMove {
+  @move_on(@legs[@leg_of(index)], index)
+}
+
+pub inline fn Track.move(self, index: Size) -> Move { @locate(index).move }
+
+// Passes the moves `first..end` in turn.
+pub inline fn Track.each_move_in(self, first: Size, end: Size, visit: fn(TrackMove)) {
+  for leg in @legs[@leg_of(first)..] {
+    if leg.moves_before >= end { break }
+    for index in max(first, leg.moves_before)..min(end, leg.moves_after()) {
+      visit(@move_on(leg, index))
+    }
+  }
+}
+
+pub inline fn Track.each_move(self, visit: fn(TrackMove)) { @each_move_in(0, @move_count(), visit) }
 
 // Returns the line after which this move was made. That's its first point's, unless the cursor has
 // moved in another file since.
