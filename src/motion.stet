@@ -14,13 +14,21 @@ pub table Motion | min_trials: MinTrials = usual_min_trials {
 // A library may read ahead and then seek back, so smaller steps than this aren't jumps.
 fn small_step(trail: Trail) -> Int { trail.span() / 16 }
 
-// The start itself is seldom sampled, since the job has moved on by then.
+// The start itself is seldom sampled, since the job has moved on by then. So the lowest quarter of
+// the offsets that were seen counts as the start.
+fn start_width(trail: Trail) -> Int { trail.span() / 4 }
+
+// A job may count a file's lines or read its trailer before it scans it. A return to the start
+// within the first tenth of its moves only ends such a first look, and a later one begins a second
+// pass.
+fn first_look_moves(trail: Trail) -> Int { trail.move_count() / 10 }
+
 pub fn returns_to_start(trail: Trail, move: Move) -> Bool {
-  move.distance() < 0 and move.to.offset - trail.lowest <= trail.span() / 4
+  move.distance() < 0 and move.to.offset - trail.lowest <= start_width(trail)
 }
 
-// Each move has to go forward, and not over old ground. A job may take a quick look at a file
-// before it scans it, so an early return to the start makes the ground new again.
+// Each move has to go forward, and not over old ground. After a first look, the ground is new
+// again.
 fn scan_trials(track: Track) -> Trials {
   var trials = Trials {}, furthest = List.filled(track.trails.size, 0)
   track.each_move((TrackMove { move, trail, trail_index, in_trail, .. }) => {
@@ -28,7 +36,7 @@ fn scan_trials(track: Track) -> Trials {
     ground = max(ground, move.from.offset)
     is_new = ground - move.to.offset <= small_step(trail)
     trials.add(move.distance() > 0 and is_new, move.to.line)
-    if in_trail < trail.move_count() / 10 and returns_to_start(trail, move) { ground = 0 }
+    if in_trail < first_look_moves(trail) and returns_to_start(trail, move) { ground = 0 }
   })
 
   trials
