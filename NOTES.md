@@ -91,6 +91,7 @@
   moves, the first tenth are the first 2.
 - A run in which a file makes 8 moves with no large step back defeats a rescan. A rewind doesn't
   count unless the job then gets through more than a sixteenth of the ground again.
+- An advance that comes before another file is first seen open has no rewind of that file.
 - A move isn't a lookup's jump if it's one of 5 in a row that go the same way, the longest about 4
   times the shortest or less. Nothing is a jump in a run that would be called a rescan on its own.
 

@@ -339,6 +339,24 @@ test "so is what's quoted for a file that's open twice, and is closed between pa
   expect checked.rows >= 12 and checked.trials.has("Advances that had a rewind of their own")
 }
 
+test "a file's first move isn't counted as a rewind for an advance before it was opened" {
+  checked = audit(machine => {
+    machine.interval = 1
+    orders = machine.open("orders", 40 * 80)
+    for _ in 0..3 { machine.read(orders, 80) }
+    prices = machine.open("prices", 10 * 40)
+    machine.seek(prices, 10 * 40)
+    machine.seek(prices, 0)
+    while not machine.is_at_end(orders) {
+      machine.read_to_end(prices, 40)
+      machine.read(orders, 80)
+      machine.seek(prices, 0)
+    }
+  }, 1)
+
+  expect checked.trials.has("Advances that had a rewind of their own")
+}
+
 test "what's quoted and counted for a job that uses parts is in its traces" (
   records: [jobs.PartRecords; 4],
   seed: Int,

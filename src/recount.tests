@@ -205,7 +205,10 @@ pub fn rewinds(leader: History, follower: History) -> List<Bool> {
     earlier = follower.steps.count(step => step.to.line < line)
     is_simultaneous = follower.steps.any(step => step.to.line == line)
     nearby = [earlier - 1, earlier, if is_simultaneous { earlier + 1 } else { earlier }]
-    rewind = nearby.first_where(index => index > last_used and follower.goes_to_start(index))
+    was_opened = follower.readings.any(reading => reading.line <= line)
+    rewind = nearby.first_where(
+      index => was_opened and index > last_used and follower.goes_to_start(index)
+    )
     last_used = rewind else last_used
     outcomes.push(rewind is not none)
   }
