@@ -64,7 +64,7 @@ fn Loader.add_position(edit self, index: Size, offset: Offset, size: Offset) {
   if edit @trails[index] is some(trail) {
     trail.add(point, size, @previous_sample_line)
   } else {
-    @trails[index] = Trail.new(point, size)
+    @trails[index] = Trail.new(@cursors[index].file, point, size)
   }
 }
 

@@ -28,6 +28,7 @@ test "a track keeps each change of offset, with its line, even across a close" {
   track = run.tracks.get(Cursor { file: "a.dat", access: :read }) else panic("it's tracked")
   [trail] = track.trails else panic("it has one file")
   expect trail == Trail {
+    file: "a.dat",
     points: [Point { line: 3, offset: 80 }, Point { line: 6, offset: 0 }],
     openings: [Opening { first: 3, last: 4 }, Opening { first: 6, last: 6 }],
     lowest: 0,

@@ -3,14 +3,11 @@ import ./runs { Run }
 import ./sizes
 import ./trace { Cursor }
 import ./track { Track }
-import ./trail { Opening, Trail }
+import ./trail { Trail, Visit }
 import ./wildcard { Wildcard }
 
 // The pattern that each matching file goes by.
 type Patterns = Map<Text, Text>
-
-// One opening of a matching file, with the cursor that the trace gives it.
-data Visit { cursor: Cursor, opening: Opening }
 
 fn is_in_use(visits: Map<Cursor, List<Visit>>, cursor: Cursor, line: Size) -> Bool {
   visits.get(cursor)?.last() is some(latest) and latest.opening.last >= line
@@ -19,47 +16,26 @@ fn is_in_use(visits: Map<Cursor, List<Visit>>, cursor: Cursor, line: Size) -> Bo
 // Shares the visits out among the patterns' cursors, in order of time. As with any one file, those
 // that come in turn have the same cursor, and those that are open at once don't.
 fn assign_cursors(run: Run, patterns: Patterns) -> Map<Cursor, List<Visit>> {
-  var visits = List<Visit>()
+  var visits = List<(read Cursor, Visit)>()
   for cursor, track in run.tracks {
     if not patterns.has(cursor.file) { continue }
     for trail in track.trails {
-      visits.append(trail.openings.map(opening => Visit { cursor, opening }))
+      for opening in trail.openings { visits.push((cursor, Visit { trail, opening })) }
     }
   }
 
+  visits.sort_by(((_, visit)) => visit.opening.first)
+
   var assigned = Map<Cursor, List<Visit>>()
-  for visit in visits.sorted_by(each => each.opening.first) {
-    file = patterns.get(visit.cursor.file) else panic("only a matching file has visits")
-    var cursor = Cursor { ..visit.cursor, file }
+  for (own, visit) in visits {
+    file = patterns.get(own.file) else panic("only a matching file has visits")
+    var cursor = Cursor { ..own, file }
     if is_in_use(assigned, cursor, visit.opening.first) { cursor.number = 1 }
     while is_in_use(assigned, cursor, visit.opening.first) { cursor.number += 1 }
     assigned.get_or_insert(cursor, []).push(visit)
   }
 
   assigned
-}
-
-fn trail_of(run: Run, visit: Visit) -> read Trail {
-  track = run.tracks.get(visit.cursor) else panic("a visit comes from a track")
-  track.trail_at(visit.opening.first)
-}
-
-// Returns the trail through these visits, which are all to one file.
-fn join_visits(run: Run, visits: [Visit]) -> Trail {
-  require not visits.is_empty()
-
-  var points = visits.flat_map(visit => trail_of(run, visit).points_in(visit.opening))
-  points.dedup_by(point => point.offset)
-  offsets = points.map(point => point.offset)
-  Trail {
-    points,
-    openings: visits.map(visit => visit.opening),
-    lowest: offsets.min() else panic("a visit has an offset"),
-    highest: offsets.max() else panic("a visit has an offset"),
-    first_size: trail_of(run, visits[0]).first_size,
-    largest_size: visits.map(visit => trail_of(run, visit).largest_size).max()
-      else panic("there's a visit"),
-  }
 }
 
 // Returns the one file that stands for each pattern in a history of sizes.
@@ -92,14 +68,15 @@ pub fn join(take run: Run, wildcards: [Wildcard]) -> Run {
   }
 
   finals = run.end.final_sizes.group_by(file => copy file.name)
-  var tracks = Map<Cursor, Track>()
+  var tracks = Map<Cursor, Track>(), joined_final_sizes = Map<Cursor, List<trace.Offset>>()
   for cursor, visits in assign_cursors(run, patterns) {
-    by_file = visits.group_by(visit => copy visit.cursor.file)
-    tracks[cursor] = Track.of(by_file.map((_, own) => join_visits(run, own)))
-    run.joined_final_sizes[cursor] =
+    by_file = visits.group_by(visit => copy visit.trail.file)
+    tracks[cursor] = Track.of(by_file.map((_, own) => Trail.through(own)))
+    joined_final_sizes[cursor] =
       by_file.keys().flat_map(name => { (finals.get(name) else []).map(file => file.size) })
   }
 
+  run.joined_final_sizes = joined_final_sizes
   chosen = choose_files(run, patterns)
   own_sizes = sizes.sizes_in(run, chosen)
   for name, pattern in patterns {

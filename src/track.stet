@@ -52,7 +52,7 @@ pub fn Track.of(take trails: List<Trail>) -> Track {
 }
 
 // A file that was never seen open shows no more than one that stood still.
-pub fn Track.still() -> Track { Track.of([Trail.new(Point { line: 0, offset: 0 }, 0)]) }
+pub fn Track.still() -> Track { Track.of([Trail.new("", Point { line: 0, offset: 0 }, 0)]) }
 
 // Whether a sample at or before this line shows the cursor.
 pub inline fn Track.was_seen_by(self, line: Int) -> Bool { @legs[0].line <= line }

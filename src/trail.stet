@@ -14,6 +14,7 @@ pub data Opening { first: Size, last: Size }
 
 // `points` has the first offset that was seen, and then each one that differed from the last.
 pub data Trail {
+  file: Text,  // As the trace names it.
   points: List<Point>,
   openings: List<Opening>,
   lowest: Offset,
@@ -22,8 +23,9 @@ pub data Trail {
   largest_size: Offset,
 }
 
-pub fn Trail.new(point: Point, size: Offset) -> Trail {
+pub fn Trail.new(file: Str, point: Point, size: Offset) -> Trail {
   Trail {
+    file,
     points: [point],
     openings: [Opening { first: point.line, last: point.line }],
     lowest: point.offset,
@@ -40,6 +42,10 @@ pub fn Trail.add(edit self, point: Point, size: Offset, previous_sample_line: Si
     @openings.push(Opening { first: point.line, last: point.line })
   }
 
+  @reach(point, size)
+}
+
+fn Trail.reach(edit self, point: Point, size: Offset) {
   if @points.last()?.offset != point.offset { @points.push(point) }
   @lowest = min(@lowest, point.offset)
   @highest = max(@highest, point.offset)
@@ -64,13 +70,34 @@ pub fn Trail.offset_at(self, line: Int) -> Offset? {
   @points[@points_through(line) - 1].offset
 }
 
-// Returns the offset at the start of one of this trail's openings, and then each move during it.
-pub fn Trail.points_in(self, opening: Opening) -> List<Point> {
-  var points = copy @points[@points_through(opening.first) - 1..@points_through(opening.last)]
-  points[0].line = opening.first
-  points
-}
-
 pub fn Trail.span(self) -> Int { @highest - @lowest }
 
 pub fn Trail.moves_through(self, line: Int) -> Size { max(@points_through(line) - 1, 0) }
+
+// The part of a trail that's within one of its openings.
+pub data Visit { trail: read Trail, opening: Opening }
+
+fn Visit.first_point(self) -> Point {
+  Point { ..@trail.points[@trail.points_through(@opening.first) - 1], line: @opening.first }
+}
+
+fn Visit.later_points(self) -> [Point] {
+  @trail.points[@trail.points_through(@opening.first)..@trail.points_through(@opening.last)]
+}
+
+// Returns the trail through these visits, which are all to one file, and in order of time. It has
+// the sizes of the whole trails that they're from.
+pub fn Trail.through(visits: [Visit]) -> Trail {
+  require not visits.is_empty()
+
+  first = visits[0]
+  var joined = Trail.new(first.trail.file, first.first_point(), first.trail.first_size)
+  joined.openings = visits.map(visit => visit.opening)
+  for visit in visits {
+    size = visit.trail.largest_size
+    joined.reach(visit.first_point(), size)
+    for point in visit.later_points() { joined.reach(point, size) }
+  }
+
+  joined
+}
