@@ -227,7 +227,10 @@ fn unexplained_files(inference: Inference) -> List<Text> {
   var rows = unexplained_cursor_rows(inference)
   var mentioned = Set.of(inference.cursors.map(cursor => copy cursor.file))
   var mapped = Set<Text>()
-  for run in inference.runs { mapped.extend(run.end.mapped) }
+  for run in inference.runs {
+    for file in run.end.mapped { _ = mapped.add(run.shown_name(file)) }
+  }
+
   for file in mapped {
     _ = mentioned.add(file)
     rows.push([quoted(file), "mapped into memory, where its use moves no offset"])
@@ -235,7 +238,8 @@ fn unexplained_files(inference: Inference) -> List<Text> {
 
   for run in inference.runs {
     for file in run.start.data_files {
-      if mentioned.add(file.name) { rows.push([quoted(file.name), "not open in any sample"]) }
+      name = run.shown_name(file.name)
+      if mentioned.add(name) { rows.push([quoted(name), "not open in any sample"]) }
     }
   }
 

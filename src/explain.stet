@@ -22,7 +22,16 @@ fn load_run(traces: Path, number: Size) -> Run {
   }
 }
 
-fn is_copy(a: Run, b: Run) -> Bool { a.start == b.start and a.times == b.times }
+fn shown_listing(run: Run) -> List<(Str, Int)> {
+  run.start.data_files.map(file => (run.shown_name(file.name), file.size))
+}
+
+fn is_copy(a: Run, b: Run) -> Bool {
+  a.start.time == b.start.time
+    and a.start.command == b.start.command
+    and a.times == b.times
+    and shown_listing(a) == shown_listing(b)
+}
 
 fn refusal(pattern: Str, problem: Str) -> error.Error {
   error.other("the pattern '{system.unquoted_line(pattern)}' {system.unquoted_line(problem)}")
@@ -41,7 +50,7 @@ fn load_runs(traces: Path, patterns: [Text]) -> List<Run> {
   var runs = List<Run>(), unmatched = copy wildcards
   for number in numbers {
     loaded = load_run(traces, number)
-    unmatched.retain(each => not loaded.names().any(name => each.matches(name)))
+    unmatched.retain(each => not loaded.names_in_trace().any(name => each.matches(name)))
     run = same.join(loaded, wildcards)
 
     // A copy of a fitting run would confirm whatever was fitted to it.
@@ -52,7 +61,7 @@ fn load_runs(traces: Path, patterns: [Text]) -> List<Run> {
     runs.push(run)
   }
 
-  if unmatched.first() is some(first) { fail refusal(first.text(), "matches no name in any trace") }
+  if unmatched.first() is some(first) { fail refusal(first.text, "matches no name in any trace") }
   runs
 }
 

@@ -1,6 +1,7 @@
 // A run as the analysis sees it: the path that each cursor took, read from a trace.
-import ./trace { Cursor, Offset }
+import ./trace { Cursor, DataFile, Offset }
 import ./track { Track }
+import ./wildcard { Wildcard }
 
 pub data Run {
   number: Size,
@@ -10,37 +11,65 @@ pub data Run {
   tracks: Map<Cursor, Track>,
   times: List<trace.Micros>,  // The time of each line, from line 1.
 
-  // Each pattern's size, or 0 for none.
-  pattern_sizes: Map<Text, Offset> = Map(),
-
-  // For each of a pattern's cursors, the final sizes of the files that it had open. `end` has none
-  // for a file that matches a pattern.
-  joined_final_sizes: Map<Cursor, List<Offset>> = Map(),
+  // Those of `--same`. Only the keys of `tracks` have a wildcard for a name. All else, and so every
+  // size, is under the name that the trace gives the file.
+  wildcards: List<Wildcard> = [],
 }
 
-// Returns each name that the trace gives a file, perhaps more than once.
-pub fn Run.names(self) -> List<Text> {
+// Returns each name that any line of the trace gives a file, perhaps more than once.
+pub fn Run.names_in_trace(self) -> List<Text> {
   @start.data_files.map(file => copy file.name)
     + @declared.map(cursor => copy cursor.file)
     + @end.mapped
     + @end.final_sizes.map(file => copy file.name)
 }
 
+// Whether `--same` has made this file one with the others that match its wildcard.
+pub fn Run.is_joined(self, file: Str) -> Bool { wildcard.first_match(@wildcards, file) is not none }
+
+// Returns the name that a file of the trace is shown with.
+pub fn Run.shown_name(self, file: Str) -> Str { wildcard.first_match(@wildcards, file) else file }
+
 pub fn Run.micros_at(self, line: Size) -> Int { @times[line - 1] }
 
-// Returns where each file that this cursor had open was found to end: its largest sampled size, and
-// its final size if the cursor can write.
+// A cursor stands for each file that it had open. Even in a run that didn't have the cursor, it
+// stands for the file that it's named after, unless that name is a wildcard.
+pub spec fn Run.stands_for(self, cursor: Cursor, file: Str) -> Bool {
+  (file == cursor.file and not @is_joined(file))
+    or (@tracks.get(cursor) is some(track) and any trail in track.trails { trail.file == file })
+}
+
+fn Run.files_of(self, cursor: Cursor) -> Set<Text> {
+  claim every file: Text { result.has(file) == @stands_for(cursor, file) }
+
+  var files = Set<Text>()
+  if not @is_joined(cursor.file) { _ = files.add(cursor.file) }
+  if @tracks.get(cursor) is some(track) {
+    for trail in track.trails { _ = files.add(trail.file) }
+  }
+
+  files
+}
+
+fn Run.final_sizes_of(self, files: Set<Text>) -> List<DataFile> {
+  claim every final in @end.final_sizes {
+    if files.has(final.name) { result.has(final) }
+  }
+
+  // There may be thousands of outputs to do this for, and nearly all of them have one file.
+  if files.keys() is [only] { return @end.final_sizes.filter(final => final.name == only) }
+  @end.final_sizes.filter(final => files.has(final.name))
+}
+
+// Returns where each of this cursor's files was found to end: its largest sampled size, and its
+// final size if the cursor can write.
 pub fn Run.end_sizes(self, cursor: Cursor) -> List<Offset> {
   claim if @tracks.get(cursor) is some(track) {
     every trail in track.trails { result.has(trail.largest_size) }
   }
 
-  claim every file in @end.final_sizes {
-    if file.name == cursor.file and cursor.access is not :read { result.has(file.size) }
-  }
-
-  claim if @joined_final_sizes.get(cursor) is some(finals) and cursor.access is not :read {
-    every size in finals { result.has(size) }
+  claim every final in @end.final_sizes {
+    if cursor.access is not :read and @stands_for(cursor, final.name) { result.has(final.size) }
   }
 
   var sizes = List<Offset>()
@@ -49,10 +78,6 @@ pub fn Run.end_sizes(self, cursor: Cursor) -> List<Offset> {
   }
 
   if cursor.access is :read { return sizes }
-  for file in @end.final_sizes {
-    if file.name == cursor.file { sizes.push(file.size) }
-  }
-
-  if @joined_final_sizes.get(cursor) is some(finals) { sizes.extend(finals) }
+  for final in @final_sizes_of(@files_of(cursor)) { sizes.push(final.size) }
   sizes
 }

@@ -7,6 +7,7 @@ import ./jobs
 import ./simulated { Machine, reader, writer }
 import ./simulated_accounts { account_of, story_of, wildcards_of }
 import ./size_report
+import ./sizes
 
 const patterns: List<Wildcard> = wildcards_of(["a.*"])
 
@@ -106,7 +107,7 @@ fn night(openings: [(Text, trace.Access, Int)]) -> Run {
 fn size_in(run: Run) -> Int? {
   runs = [join(run, patterns)]
   [history] =
-    sizes.histories(sizes.files_of(runs), evidence.split(runs)) else panic("there's one file")
+    sizes.histories(sizes.reported_names(runs), evidence.split(runs)) else panic("there's one file")
   history.fitting[0]
 }
 
@@ -139,6 +140,12 @@ test "a cursor has the final sizes of just the files that it had open" {
   expect run.end_sizes(writer("a.*")) == [200, 200]
   expect run.end_sizes(second(writer("a.*"))) == [900, 900]
   expect run.end_sizes(writer("b")) == [5, 5]
+}
+
+test "a cursor that a run doesn't have still has a final size, unless it's a pattern's" {
+  run = join(night([("a.*", :write, 200), ("b", :write, 5)]), patterns)
+  expect run.end_sizes(second(writer("b"))) == [5]
+  expect run.end_sizes(second(writer("a.*"))).is_empty()
 }
 
 type PartCount = Int where 2 <= it <= 100

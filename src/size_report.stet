@@ -40,7 +40,7 @@ const caveat = "A length may be a few records. More runs on different data make 
 
 pub fn write(runs: [Run]) -> Text {
   var text = "", earlier = List<Counts>()
-  for history in sizes.histories(sizes.files_of(runs), evidence.split(runs)) {
+  for history in sizes.histories(sizes.reported_names(runs), evidence.split(runs)) {
     verdict = length.judge(history)
     has_length = verdict is :blocks(_) | :records(..)
     if trace.is_outside(history.file) and not has_length { continue }

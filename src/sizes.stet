@@ -9,59 +9,76 @@ pub type FileSize = Int where it >= 1
 // A file's size in each run, on each side of the split.
 pub data History { file: Text, fitting: List<FileSize?>, withheld: List<FileSize?> }
 
-// Has those of `files` that the run lists, and all that it opens. A size that isn't known is 0.
-pub fn sizes_in(run: Run, files: Set<Text>) -> Map<Text, Offset> {
-  var sampled = Map<Text, Offset>(), written = Set<Text>()
-  for cursor, track in run.tracks {
-    for trail in track.trails {
-      sampled[cursor.file] = max(sampled.get(cursor.file) else 0, trail.largest_size)
-    }
+// What one run shows of a file's size. `size` is the largest that was sampled if it was seen open,
+// and otherwise the one that it began with.
+data Seen {
+  file: Str,
+  size: Offset,
+  was_open: Bool = false,
+  was_written: Bool = false,
+  final_size: Offset? = none,
+}
 
-    if cursor.access is not :read { _ = written.add(cursor.file) }
-  }
+fn Seen.counted_size(self) -> FileSize? {
+  FileSize.of(if @was_written { try @final_size } else { @size })
+}
 
-  // Each of these sources overrides the ones before it.
-  var sizes = Map<Text, Offset>()
+// Returns the one file that gives each of these names its size in a run. Of those that are shown
+// with the name, that's the last that was seen open, or else the last that was listed.
+fn seen_in(run: Run, names: Set<Text>) -> Map<Str, Seen> {
+  var chosen = Map<Str, Seen>()
   for file in run.start.data_files {
-    if files.has(file.name) { sizes[file.name] = file.size }
+    name = run.shown_name(file.name)
+    if not names.has(name) { continue }
+    listed = Seen { file: file.name, size: file.size }
+    edit seen = chosen.get_or_insert(name, listed)
+    if listed.file >= seen.file { seen = listed }
   }
 
-  for file, size in sampled {
-    sizes[file] = if written.has(file) { 0 } else { size }
+  for cursor, track in run.tracks {
+    if not names.has(cursor.file) { continue }
+    for trail in track.trails {
+      opened = Seen { file: trail.file, size: trail.largest_size, was_open: true }
+      edit seen = chosen.get_or_insert(cursor.file, opened)
+      if not seen.was_open or opened.file > seen.file { seen = opened }
+      if opened.file != seen.file { continue }
+      seen.size = max(seen.size, opened.size)
+      if cursor.access is not :read { seen.was_written = true }
+    }
   }
 
   // A job that didn't finish may have left half a record.
-  if run.end.exit == :exited(0) and not run.end.left_running {
-    for file in run.end.final_sizes {
-      if written.has(file.name) { sizes[file.name] = file.size }
-    }
+  if run.end.exit != :exited(0) or run.end.left_running { return chosen }
+  for file in run.end.final_sizes {
+    edit seen = chosen.get(run.shown_name(file.name)) else continue
+    if file.name == seen.file { seen.final_size = file.size }
   }
 
-  for pattern, size in run.pattern_sizes { sizes[pattern] = size }
-  sizes
+  chosen
 }
 
-fn sizes_of(file: Str, by_run: [Map<Text, Offset>]) -> List<FileSize?> {
-  by_run.map(sizes => FileSize.of(try sizes.get(file)))
+fn sizes_of(name: Str, by_run: [Map<Str, Seen>]) -> List<FileSize?> {
+  by_run.map(chosen => (try chosen.get(name)).counted_size())
 }
 
-// Returns every file that any of these runs names.
-pub fn files_of(runs: [Run]) -> Set<Text> {
-  var files = Set<Text>()
+// Returns the name that's shown for each file that any of these runs lists, opens or maps. That
+// leaves out one that no sample has, if a trace only declares its cursor or gives its final size.
+pub fn reported_names(runs: [Run]) -> Set<Text> {
+  var names = Set<Text>()
   for run in runs {
-    for file in run.start.data_files { _ = files.add(file.name) }
-    for cursor, _ in run.tracks { _ = files.add(cursor.file) }
-    files.extend(run.end.mapped)
+    for file in run.start.data_files { _ = names.add(run.shown_name(file.name)) }
+    for cursor, _ in run.tracks { _ = names.add(cursor.file) }
+    for file in run.end.mapped { _ = names.add(run.shown_name(file)) }
   }
 
-  files
+  names
 }
 
-// Returns a history for each of these files, in order of name.
-pub fn histories(files: Set<Text>, split: Split) -> List<History> {
-  fitting = split.fitting.map(run => sizes_in(run, files))
-  withheld = split.withheld.map(run => sizes_in(run, files))
-  files.keys().sorted().map(file => History {
+// Returns a history for each of these names, in order.
+pub fn histories(names: Set<Text>, split: Split) -> List<History> {
+  fitting = split.fitting.map(run => seen_in(run, names))
+  withheld = split.withheld.map(run => seen_in(run, names))
+  names.keys().sorted().map(file => History {
     file,
     fitting: sizes_of(file, fitting),
     withheld: sizes_of(file, withheld),

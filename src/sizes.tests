@@ -15,7 +15,7 @@ fn run_with(openings: [(Access, Offset)]) -> Run {
 
 fn size_in(run: Run) -> Int? {
   runs = [run]
-  histories(files_of(runs), evidence.split(runs))[0].fitting[0]
+  histories(reported_names(runs), evidence.split(runs))[0].fitting[0]
 }
 
 test "a file that's never seen open has the size that it began with" {
@@ -62,7 +62,7 @@ test "every file of any run has a history, in order of name" {
   runs[0].end.mapped = ["mapped"]
   runs[2].start.data_files = [DataFile { name: "a", size: 10 }]
   runs[2].end.mapped = ["a"]
-  expect histories(files_of(runs), evidence.split(runs)) == [
+  expect histories(reported_names(runs), evidence.split(runs)) == [
     History { file: "/b", fitting: [none, 20], withheld: [none] },
     History { file: "a", fitting: [none, none], withheld: [10] },
     History { file: "mapped", fitting: [none, none], withheld: [none] },

@@ -170,38 +170,23 @@ fn ends_evenly(runs: [Run], cursor: Cursor, bytes: StrideBytes, remainder: Int?)
   })
 }
 
-// In each of these runs, each of the cursor's files held a whole number of records, after any
-// header.
-spec fn holds_whole_records(runs: [Run], cursor: Cursor, stride: Stride) -> Bool {
+// The size is a whole number of records, after any header.
+spec fn Stride.fills(self, size: Int) -> Bool { size % @bytes == 0 or @remainder == size % @bytes }
+
+// In each of these runs, the stride fills each of the cursor's files at its largest sampled size.
+spec fn fills_sampled_sizes(runs: [Run], cursor: Cursor, stride: Stride) -> Bool {
   every run in runs {
     if run.tracks.get(cursor) is some(track) {
-      every trail in track.trails {
-        trail.largest_size % stride.bytes == 0
-          or stride.remainder == trail.largest_size % stride.bytes
-      }
+      every trail in track.trails { stride.fills(trail.largest_size) }
     }
   }
 }
 
-// Each size that one of these runs left the file with is a whole number of records, after any
-// header.
-spec fn ends_on_whole_records(runs: [Run], file: Str, stride: Stride) -> Bool {
+// It fills each size that one of these runs left one of the cursor's files with.
+spec fn fills_final_sizes(runs: [Run], cursor: Cursor, stride: Stride) -> Bool {
   every run in runs {
     every final in run.end.final_sizes {
-      if final.name == file {
-        final.size % stride.bytes == 0 or stride.remainder == final.size % stride.bytes
-      }
-    }
-  }
-}
-
-// So is the final size of each file that a pattern's cursor had open.
-spec fn joins_whole_records(runs: [Run], cursor: Cursor, stride: Stride) -> Bool {
-  every run in runs {
-    if run.joined_final_sizes.get(cursor) is some(sizes) {
-      every size in sizes {
-        size % stride.bytes == 0 or stride.remainder == size % stride.bytes
-      }
+      if run.stands_for(cursor, final.name) { stride.fills(final.size) }
     }
   }
 }
@@ -232,19 +217,14 @@ pub fn find(cursor: Cursor, split: Split) -> Stride? {
   }
 
   claim if result is some(stride) and stride.buffer_sign is none {
-    holds_whole_records(split.fitting, cursor, stride)
-      and holds_whole_records(split.withheld, cursor, stride)
+    fills_sampled_sizes(split.fitting, cursor, stride)
+      and fills_sampled_sizes(split.withheld, cursor, stride)
   }
 
   // An output's last write is seldom sampled, so its final size has to be in step too.
   claim if result is some(stride) and stride.buffer_sign is none and cursor.access is not :read {
-    ends_on_whole_records(split.fitting, cursor.file, stride)
-      and ends_on_whole_records(split.withheld, cursor.file, stride)
-  }
-
-  claim if result is some(stride) and stride.buffer_sign is none and cursor.access is not :read {
-    joins_whole_records(split.fitting, cursor, stride)
-      and joins_whole_records(split.withheld, cursor, stride)
+    fills_final_sizes(split.fitting, cursor, stride)
+      and fills_final_sizes(split.withheld, cursor, stride)
   }
 
   bytes = try fit(cursor, split.fitting)

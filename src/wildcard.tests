@@ -4,7 +4,7 @@ test "a pattern has exactly one star" {
   expect parse(each("", "orders.01.dat", "*.*.dat", "**", "a*b*")) is none
 
   text = each("*", "orders.*.dat", "/x/log.*", "*/rates")
-  expect of(text).text() == text
+  expect of(text).text == text
 }
 
 test "the star stands for one or more characters, but no slash" {
