@@ -290,8 +290,8 @@ fn check_account(traces: [List<Line>], text: Str) -> Checked {
 
 fn audit(job: fn(edit Machine), seed: Int, run_count: Size = 3) -> Checked {
   traces = List.filled_by(run_count, index => simulated.trace_of(index + 1, seed, job))
-  patterns = wildcards_of([recount.pattern])
-  runs = List.filled_by(run_count, at => same.join(simulated.load(at + 1, traces[at]), patterns))
+  wildcards = wildcards_of([recount.parts_wildcard])
+  runs = List.filled_by(run_count, at => same.join(simulated.load(at + 1, traces[at]), wildcards))
   check_account(traces, account.write(inference.infer(runs)).replace(" (opening 2)", "#2"))
 }
 

@@ -33,17 +33,18 @@ fn is_copy(a: Run, b: Run) -> Bool {
     and shown_listing(a) == shown_listing(b)
 }
 
-fn refusal(pattern: Str, problem: Str) -> error.Error {
-  error.other("the pattern '{system.unquoted_line(pattern)}' {system.unquoted_line(problem)}")
+// To the user, a wildcard is a "pattern".
+fn refusal(wildcard: Str, problem: Str) -> error.Error {
+  error.other("the pattern '{system.unquoted_line(wildcard)}' {system.unquoted_line(problem)}")
 }
 
-fn parse_pattern(pattern: Str) -> Wildcard {
-  wildcard.parse(pattern) else fail refusal(pattern, "doesn't have exactly one *")
+fn parse_wildcard(text: Str) -> Wildcard {
+  wildcard.parse(text) else fail refusal(text, "doesn't have exactly one *")
 }
 
-// All the files that match one of `patterns` count as one.
-fn load_runs(traces: Path, patterns: [Text]) -> List<Run> {
-  wildcards = patterns.map(pattern => parse_pattern(pattern))
+// `joined` has the arguments of `--same`. All the files that match one of them count as one.
+fn load_runs(traces: Path, joined: [Text]) -> List<Run> {
+  wildcards = joined.map(text => parse_wildcard(text))
   numbers = io.list_names(traces).filter_map(name => trace.run_number(name)).sorted()
   if numbers.is_empty() { fail error.other("that folder has no traces") }
 
@@ -65,15 +66,15 @@ fn load_runs(traces: Path, patterns: [Text]) -> List<Run> {
   runs
 }
 
-pub fn explain(traces: Path, patterns: [Text] = []) -> Text {
+pub fn explain(traces: Path, joined: [Text] = []) -> Text {
   claim never uses files except [files.read]
 
-  runs = load_runs(traces, patterns)
+  runs = load_runs(traces, joined)
   account.write(inference.infer(runs))
 }
 
-pub fn sizes(traces: Path, patterns: [Text] = []) -> Text {
+pub fn sizes(traces: Path, joined: [Text] = []) -> Text {
   claim never uses files except [files.read]
 
-  size_report.write(load_runs(traces, patterns))
+  size_report.write(load_runs(traces, joined))
 }

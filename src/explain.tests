@@ -16,9 +16,9 @@ fn expected(name: Str) -> Text {
 }
 
 // Explains two runs that are alike.
-fn account_of_two(run: SmallTrace, same: [Text] = []) -> Text {
+fn account_of_two(run: SmallTrace, joined: [Text] = []) -> Text {
   for day in 1..=2 { save(day, run) }
-  explain("t", same)
+  explain("t", joined)
 }
 
 // Runs and their traces.
@@ -318,7 +318,7 @@ test "dated inputs and reports are explained as two files" {
   expect explain("t", ["orders.*.dat", "report.*.out"]) == expected("dated_names")
 }
 
-test "a pattern has one row among the unexplained files" {
+test "a wildcard has one row among the unexplained files" {
   for day in 1..=2 {
     save(day, SmallTrace {
       listed: List.filled_by(day, at => ("index.{at + 1}", 50))
@@ -455,7 +455,7 @@ test "a size comes from the last file that was open, or else the last that was t
       + "\n"
 }
 
-test "a pattern takes just the whole names that it matches, and is ordered like any other" {
+test "a wildcard takes just the whole names that it matches, and is ordered like any other" {
   names = "01/rates 02/rates a/b/rates in..dat in.1.dat in.1.dat.bak in.2.dat in.x/y.dat inX1.dat "
     + "in.old.1.dat"
   save(1, SmallTrace { listed: names.words().map(name => (copy name, 5)) })
@@ -474,7 +474,7 @@ test "a pattern takes just the whole names that it matches, and is ordered like 
       + "\n"
 }
 
-test "a pattern may match a name from any part of a trace" {
+test "a wildcard may match a name from any part of a trace" {
   save(1, SmallTrace {
     listed: [("a1", 5)],
     walks: [Walk { cursor: reader("b1"), offsets: [] }],

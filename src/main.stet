@@ -27,7 +27,7 @@ data Names {
   same: List<cli.AnyText>,  // count the files that match as one, as in 'orders.*.dat'
 }
 
-fn Names.patterns(self) -> List<Text> { @same.map(pattern => pattern.text()) }
+fn Names.wildcards(self) -> List<Text> { @same.map(wildcard => wildcard.text()) }
 
 Shape is cli.Cli
 Names is cli.Cli { same as "--same PATTERN" }
@@ -97,11 +97,11 @@ fn run(command: Shape) -> u8 {
       }
     }
     :explain(traces, names) => {
-      io.write_stdout(explain.explain(traces.path(), names.patterns()))
+      io.write_stdout(explain.explain(traces.path(), names.wildcards()))
       0
     }
     :sizes(traces, names) => {
-      io.write_stdout(explain.sizes(traces.path(), names.patterns()))
+      io.write_stdout(explain.sizes(traces.path(), names.wildcards()))
       0
     }
   }

@@ -292,9 +292,9 @@ test "dated names count as one file, and their traces are left as they were" {
   })
 }
 
-test "a pattern is refused unless it has one star, and matches some name" {
+test "a wildcard is refused unless it has one star, and matches some name" {
   command = each("explain", "sizes")
-  (pattern, problem) = each(
+  (wildcard, problem) = each(
     ("orders.01.dat", "doesn't have exactly one *"),
     ("*.*.dat", "doesn't have exactly one *"),
     ("", "doesn't have exactly one *"),
@@ -305,12 +305,12 @@ test "a pattern is refused unless it has one star, and matches some name" {
 
   with_tool(() => {
     record_dated_orders()
-    expect run_command("{command} --same 'orders.*.dat' --same '{pattern}' traces")
-      == CommandResult { exit_code: 2, stderr: "shape: the pattern '{pattern}' {problem}\n" }
+    expect run_command("{command} --same 'orders.*.dat' --same '{wildcard}' traces")
+      == CommandResult { exit_code: 2, stderr: "shape: the pattern '{wildcard}' {problem}\n" }
   })
 }
 
-test "but not if only one run has a match, or an earlier pattern takes all its names" {
+test "but not if only one run has a match, or an earlier wildcard takes all its names" {
   with_tool(() => {
     record_dated_orders()
     result =

@@ -2,7 +2,7 @@
 // analysis, or one slip would change both.
 import ./trace { Line }
 
-// `index` is the cursor's index in the trace, which tells a pattern's files apart.
+// `index` is the cursor's index in the trace, which tells a wildcard's files apart.
 pub data Reading { line: Int, offset: Int, size: Int, index: Int }
 
 // `low` and `high` are the extremes of the step's own file. `since` is the line of its first
@@ -17,11 +17,11 @@ fn Step.is_large(self, distance: Int) -> Bool { distance > (@high - @low) / 16 }
 pub type History { pub readonly readings: List<Reading>, steps: List<Step> }
 
 // The audit counts all the files that match this as one. Its jobs have one of them open at a time.
-pub const pattern = "part.*"
+pub const parts_wildcard = "part.*"
 
 // Returns the account's name for a cursor, but as one word: a second opening is "`a`#2".
 pub fn name_of(cursor: trace.Cursor) -> Text {
-  if cursor.file.starts_with("part.") { return "`{pattern}`" }
+  if cursor.file.starts_with("part.") { return "`{parts_wildcard}`" }
   if cursor.number == 1 { "`{cursor.file}`" } else { "`{cursor.file}`#{cursor.number}" }
 }
 

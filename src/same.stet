@@ -1,4 +1,4 @@
-// Makes all the files that match a pattern count as one, which has the pattern for its name.
+// Makes all the files that match a wildcard count as one, which has the wildcard for its name.
 import ./runs { Run }
 import ./trace { Cursor }
 import ./track { Track }
@@ -9,7 +9,7 @@ fn is_in_use(visits: Map<Cursor, List<Visit>>, cursor: Cursor, line: Size) -> Bo
   visits.get(cursor)?.last() is some(latest) and latest.opening.last >= line
 }
 
-// Shares the visits out among the patterns' cursors, in order of time. As with any one file, those
+// Shares the visits out among the wildcards' cursors, in order of time. As with any one file, those
 // that come in turn have the same cursor, and those that are open at once don't.
 fn assign_cursors(run: Run) -> Map<Cursor, List<Visit>> {
   var visits = List<(read Cursor, Visit)>()

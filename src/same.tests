@@ -9,7 +9,7 @@ import ./simulated_accounts { account_of, story_of, wildcards_of }
 import ./size_report
 import ./sizes
 
-const patterns: List<Wildcard> = wildcards_of(["a.*"])
+const a_files: List<Wildcard> = wildcards_of(["a.*"])
 
 // Samples the job after each of its operations.
 fn run_of(job: fn(edit Machine)) -> Run {
@@ -22,7 +22,7 @@ fn run_of(job: fn(edit Machine)) -> Run {
 // Returns the offsets that each cursor went through in each of its files, in order of the cursors'
 // names and numbers.
 fn paths(run: Run) -> List<(Cursor, List<Int>)> {
-  join(run, patterns).tracks
+  join(run, a_files).tracks
     .entry_list()
     .flat_map(entry => entry.value.trails.map(trail => {
       (copy entry.key, trail.points.map(point => Int(point.offset)))
@@ -41,7 +41,7 @@ test "one matching file's track is unchanged, even across a close" {
     machine.read(file, 80)
   })
 
-  expect join(run, patterns).tracks.get(reader("a.*")) == run.tracks.get(reader("a.1"))
+  expect join(run, a_files).tracks.get(reader("a.*")) == run.tracks.get(reader("a.1"))
 }
 
 test "files that are read in turn have one cursor, and each keeps its own offsets and size" {
@@ -54,7 +54,7 @@ test "files that are read in turn have one cursor, and each keeps its own offset
   })
 
   expect paths(run) == [(reader("a.*"), [80, 160]), (reader("a.*"), [80, 160, 240])]
-  expect join(run, patterns).end_sizes(reader("a.*")) == [160, 240]
+  expect join(run, a_files).end_sizes(reader("a.*")) == [160, 240]
 }
 
 test "files that are open at once are separate openings, in the order that they were opened" {
@@ -88,7 +88,7 @@ test "a file that's reopened where it was closed hasn't moved, whatever was open
     machine.seek(first, 80)
   })
 
-  track = join(run, patterns).tracks.get(reader("a.*")) else panic("it's tracked")
+  track = join(run, a_files).tracks.get(reader("a.*")) else panic("it's tracked")
   expect track.move_count() == 0
   expect [3, 7, 9].map(line => track.trail_at(line).offset_at(line) else -1) == [80, 30, 80]
 }
@@ -105,13 +105,13 @@ fn night(openings: [(Text, trace.Access, Int)]) -> Run {
 }
 
 fn size_in(run: Run) -> Int? {
-  runs = [join(run, patterns)]
+  runs = [join(run, a_files)]
   [history] =
     sizes.histories(sizes.reported_names(runs), evidence.split(runs)) else panic("there's one file")
   history.fitting[0]
 }
 
-test "a pattern has the size of the last file by name that was open" {
+test "a wildcard has the size of the last file by name that was open" {
   expect size_in(night([("a.2", :read, 20), ("a.1", :read, 900)])) == 20
   expect size_in(night([("a.1", :write, 900), ("a.2", :read, 20)])) == 20
   expect size_in(night([("a.4", :write, 40), ("a.1", :write, 900), ("a.2", :read, 70)])) == 40
@@ -136,14 +136,14 @@ test "no other file stands in for one that has no size" {
 }
 
 test "a cursor has the final sizes of just the files that it had open" {
-  run = join(night([("a.2", :write, 200), ("a.1", :write, 900), ("b", :write, 5)]), patterns)
+  run = join(night([("a.2", :write, 200), ("a.1", :write, 900), ("b", :write, 5)]), a_files)
   expect run.end_sizes(writer("a.*")) == [200, 200]
   expect run.end_sizes(second(writer("a.*"))) == [900, 900]
   expect run.end_sizes(writer("b")) == [5, 5]
 }
 
-test "a cursor that a run doesn't have still has a final size, unless it's a pattern's" {
-  run = join(night([("a.*", :write, 200), ("b", :write, 5)]), patterns)
+test "a cursor that a run doesn't have still has a final size, unless it's a wildcard's" {
+  run = join(night([("a.*", :write, 200), ("b", :write, 5)]), a_files)
   expect run.end_sizes(second(writer("b"))) == [5]
   expect run.end_sizes(second(writer("a.*"))).is_empty()
 }
@@ -296,7 +296,7 @@ fn check_dates_change_nothing(job: fn(edit Machine)) {
   expect answers(job, wildcards, day => ".{day}") == answers(job, [], _ => ".*")
 }
 
-test "with one matching file in each run, a typical job is as if that had the pattern's name" {
+test "with one matching file in each run, a typical job is as if that had the wildcard's name" {
   job = each(jobs.Typical.all)
   check_dates_change_nothing(machine => job.run(edit machine))
 }
@@ -323,7 +323,7 @@ test "however many files match, each sample keeps just its own offsets" (
   })
 
   cursors = lines.filter_map(line => if line is :cursor(cursor) { copy cursor } else { none })
-  run = join(simulated.load(1, lines), patterns)
+  run = join(simulated.load(1, lines), a_files)
   for at, line in lines {
     :sample(sample) = line else continue
     kept = run.tracks.filter_map(

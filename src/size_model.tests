@@ -206,7 +206,7 @@ fn checked_dated_report(seed: Int, run_count: Int) -> Text {
   var rng = random.new(seed)
   kinds = [0, 1, 2].map(_ => draw_layout(edit rng))
   traces = List.filled_by(run_count, _ => {
-    // A pattern's files have one kind of record, but each is used in its own way.
+    // A wildcard's files have one kind of record, but each is used in its own way.
     layouts = dated_names.map(name => Layout {
       ..kinds[name[0] - 'a'],
       accesses: draw_layout(edit rng).accesses,
@@ -220,8 +220,8 @@ fn checked_dated_report(seed: Int, run_count: Int) -> Text {
     lines
   })
 
-  patterns = ["a.*", "b.*"].filter_map(text => wildcard.parse(text))
-  runs = List.filled_by(run_count, at => same.join(simulated.load(at + 1, traces[at]), patterns))
+  wildcards = ["a.*", "b.*"].filter_map(text => wildcard.parse(text))
+  runs = List.filled_by(run_count, at => same.join(simulated.load(at + 1, traces[at]), wildcards))
   report = size_report.write(runs)
   expect report == model(traces, ["a.*", "b.*", "c"], dated_size_in)
   report

@@ -8,7 +8,7 @@ data Leg { trail: Size, line: Size, first: Size, end: Size, moves_before: Size }
 
 fn Leg.moves_after(self) -> Size { @moves_before + @end - @first }
 
-// Where a cursor went in a run. It has one trail, unless it's a pattern's and has several files in
+// Where a cursor went in a run. It has one trail, unless it's a wildcard's and has several files in
 // turn. Its moves are those of its trails, in order of time, so none is from one file to another.
 pub type Track {
   pub readonly trails: List<Trail>,

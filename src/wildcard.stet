@@ -1,4 +1,4 @@
-// The patterns of `--same`, each of which stands for several files' names.
+// The wildcards of `--same`, each of which stands for several files' names.
 
 pub type Wildcard { pub readonly text: Text, before: Text, after: Text }
 
@@ -25,7 +25,7 @@ pub fn Wildcard.matches(self, name: Str) -> Bool {
   not middle.is_empty() and not middle.has('/')
 }
 
-// Returns the pattern that this name goes by, if any does match it.
+// Returns the wildcard that this name goes by, if any does match it.
 pub fn first_match(wildcards: [Wildcard], name: Str) -> Str? {
   claim (result is none) == every each in wildcards { not each.matches(name) }
   claim if result is some(text) {

@@ -1,6 +1,6 @@
 fn of(text: Str) -> Wildcard { parse(text) else panic("{text} has one star") }
 
-test "a pattern has exactly one star" {
+test "a wildcard has exactly one star" {
   expect parse(each("", "orders.01.dat", "*.*.dat", "**", "a*b*")) is none
 
   text = each("*", "orders.*.dat", "/x/log.*", "*/rates")
@@ -18,7 +18,7 @@ test "the rest is literal, and has to match the whole name" {
   expect of("*/rates").matches("01/rates") and not of("*/rates").matches("/rates")
 }
 
-test "a name goes with the first pattern that it matches" {
+test "a name goes with the first wildcard that it matches" {
   (narrow, wide) = (of("in.old.*"), of("in.*"))
   expect first_match([narrow, wide], "in.old.1") == "in.old.*"
   expect first_match([wide, narrow], "in.old.1") == "in.*"
