@@ -133,13 +133,13 @@ const name_parts: List<Text> = [
 
 type NamePart = Int where 0 <= it < 11
 
-data Opening { name: [NamePart; 2], access: trace.Access }
+data OddFile { name: [NamePart; 2], access: trace.Access }
 
 test "no two cursors have the same label, and each name stays in its quotes" (
-  openings: [Opening; 6],
+  odd_files: [OddFile; 6],
 ) {
   account = account_of(machine => {
-    files = openings.map(each => {
+    files = odd_files.map(each => {
       machine.open(each.name.map(part => copy name_parts[part]).join(""), 8000, each.access)
     })
 
@@ -150,7 +150,7 @@ test "no two cursors have the same label, and each name stays in its quotes" (
 
   labels =
     account.lines().filter(line => line.ends_with("|")).map(row => copy row.cut('|').0.trim())
-  expect Set.of(labels).size == openings.size
+  expect Set.of(labels).size == odd_files.size
   expect labels.all(each => each.count("`") == 2)
 }
 

@@ -1,10 +1,10 @@
 // Checks an account as a doubtful reader would: from its text and the traces' own lines, with no
 // help from the code that wrote it.
 import ./account
-import ./drawn_jobs { Step }
+import ./drawn_jobs { DrawnStep }
 import ./inference
 import ./jobs { Typical }
-import ./recount { history, name_of }
+import ./recount { movement_in, name_of }
 import ./same
 import ./simulated { Machine }
 import ./simulated_accounts { wildcards_of }
@@ -47,7 +47,10 @@ data Subject { leader: Text = "", follower: Text = "", stride: Int = 0 }
 fn fitted_pace(traces: [List<Line>], subject: Subject) -> F64 {
   paces = traces[..fitting_count(traces)]
     .flat_map(
-      lines => recount.paces(history(lines, subject.leader), history(lines, subject.follower))
+      lines => recount.paces(
+        movement_in(lines, subject.leader),
+        movement_in(lines, subject.follower),
+      )
     )
     .sorted_by(pace => pace)
   paces[paces.size / 2]
@@ -57,7 +60,7 @@ fn fitted_pace(traces: [List<Line>], subject: Subject) -> F64 {
 fn outcomes(traces: [List<Line>], subject: Subject, trials: Str) -> List<List<Bool>> {
   pace = if trials.contains("pace") { fitted_pace(traces, subject) } else { 0.0 }
   traces.map(lines => {
-    (leader, follower) = (history(lines, subject.leader), history(lines, subject.follower))
+    (leader, follower) = (movement_in(lines, subject.leader), movement_in(lines, subject.follower))
     match trials {
       "Differences that it divides, away from the file's ends" =>
         recount.strides(leader, subject.stride)
@@ -112,7 +115,7 @@ fn check_score(traces: [List<Line>], subject: Subject, trials: Str, printed: Str
 fn end_sizes(lines: [Line], file: Str) -> List<Int> {
   :end(end) = lines[lines.size - 1] else panic("a trace ends with its end")
   cursors = cursors_in(lines)
-  history(lines, file).by_file().flat_map(own => {
+  movement_in(lines, file).by_file().flat_map(own => {
     cursor = cursors[own.readings[0].index]
     finals = end.final_sizes.filter(each => each.name == cursor.file and cursor.access != :read)
     [own.largest_size()] + finals.map(each => Int(each.size))
@@ -122,10 +125,10 @@ fn end_sizes(lines: [Line], file: Str) -> List<Int> {
 // No buffer would have this size, and each run's file ends where one of its records could.
 fn check_record_size(traces: [List<Line>], file: Str, bytes: Int) {
   expect bytes < 500 and (bytes & (bytes - 1)) != 0
-  histories = traces.map(lines => history(lines, file))
+  movements = traces.map(lines => movement_in(lines, file))
   for size in traces.flat_map(lines => end_sizes(lines, file)) {
     expect size % bytes == 0
-      or histories.any(
+      or movements.any(
         other => other.readings.any(
           reading => reading.offset > 0 and (size - reading.offset) % bytes == 0
         )
@@ -141,9 +144,9 @@ fn check_unexplained(traces: [List<Line>], text: Str) {
     file = name_of(cursor)
 
     // Unlike the real sampler, the simulated one declares a cursor that no sample may catch.
-    if traces.all(lines => history(lines, file).readings.is_empty()) { continue }
+    if traces.all(lines => movement_in(lines, file).readings.is_empty()) { continue }
 
-    moves = traces.sum(lines => history(lines, file).move_count())
+    moves = traces.sum(lines => movement_in(lines, file).move_count())
     if explained.contains("### {file}, ") {
       expect moves > 0
       continue
@@ -217,7 +220,7 @@ fn check_table(traces: [List<Line>], subject: Subject, rows: [Row]) -> Int {
 }
 
 fn check_reach(lines: [Line], file: Str, low: Int, high: Int, size: Int) {
-  offsets = history(lines, file).readings.map(reading => reading.offset)
+  offsets = movement_in(lines, file).readings.map(reading => reading.offset)
   expect offsets.min() == low and offsets.max() == high
   expect end_sizes(lines, file).max() == size
 }
@@ -318,7 +321,7 @@ test "what's counted is in the traces when one withheld run is of another job, o
   }, 1, run_count: 6)
 }
 
-test "what's quoted for any job is in its traces" (steps: List<Step>, times: u8, seed: Int) {
+test "what's quoted for any job is in its traces" (steps: List<DrawnStep>, times: u8, seed: Int) {
   _ = audit(machine => drawn_jobs.repeat_steps(edit machine, steps, times), seed)
 }
 
@@ -378,7 +381,7 @@ test "those jobs have every kind of trial counted again" {
 }
 
 test "what's quoted for any use of parts is in its traces" (
-  steps: List<Step>,
+  steps: List<DrawnStep>,
   times: u8,
   seed: Int,
 ) {

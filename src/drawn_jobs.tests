@@ -4,7 +4,7 @@ import ./trace { Offset }
 
 pub type FileIndex = Int where 0 <= it < 4
 
-pub type Step =
+pub type DrawnStep =
   | advance(FileIndex, u16)
   | retreat(FileIndex, u16)
   | seek(FileIndex, Offset)
@@ -12,7 +12,7 @@ pub type Step =
   | resize(FileIndex, Offset)
   | close(FileIndex)
 
-pub fn take_step(edit machine: Machine, step: Step) {
+pub fn take_step(edit machine: Machine, step: DrawnStep) {
   match step {
     :advance(file, bytes) => machine.seek(file, machine.offset(file).checked_add(bytes) else 0)
     :retreat(file, bytes) =>
@@ -24,7 +24,7 @@ pub fn take_step(edit machine: Machine, step: Step) {
   }
 }
 
-pub fn repeat_steps(edit machine: Machine, steps: [Step], times: Int) {
+pub fn repeat_steps(edit machine: Machine, steps: [DrawnStep], times: Int) {
   for name in ["a", "b", "a"] { _ = machine.open(name, 1 << 40) }
   _ = machine.create("c")
   machine.interval = 3
@@ -34,7 +34,7 @@ pub fn repeat_steps(edit machine: Machine, steps: [Step], times: Int) {
 }
 
 // Three of this one's files are parts, of which it only has one open at a time.
-pub fn repeat_steps_on_parts(edit machine: Machine, steps: [Step], times: Int) {
+pub fn repeat_steps_on_parts(edit machine: Machine, steps: [DrawnStep], times: Int) {
   parts = [0, 1, 2].map(at => machine.open("part.{at}", 1 << 40))
   _ = machine.create("c")
   machine.interval = 3

@@ -57,7 +57,7 @@ pub fn Loader.add(edit self, take line: trace.Line) {
 fn Loader.add_position(edit self, index: Size, offset: Offset, size: Offset) {
   if index >= @trails.size { fail @damage("cursor {index} hasn't been declared") }
   point = Point { line: @times.size + 1, offset }
-  if @trails[index] is some(trail) and trail.openings.last()?.last == point.line {
+  if @trails[index] is some(trail) and trail.periods.last()?.last == point.line {
     fail @damage("cursor {index} is in two places at once")
   }
 

@@ -1,4 +1,4 @@
-import ./trail { Opening, Point, Trail }
+import ./trail { OpenPeriod, Point, Trail }
 
 const start = `{"start":{"command":["job"],"time":"2027-01-09T10:00:00Z","data_files":[]}}`
 const cursor = `{"cursor":{"file":"a.dat","access":"read"}}`
@@ -30,7 +30,7 @@ test "a track keeps each change of offset, with its line, even across a close" {
   expect trail == Trail {
     file: "a.dat",
     points: [Point { line: 3, offset: 80 }, Point { line: 6, offset: 0 }],
-    openings: [Opening { first: 3, last: 4 }, Opening { first: 6, last: 6 }],
+    periods: [OpenPeriod { first: 3, last: 4 }, OpenPeriod { first: 6, last: 6 }],
     lowest: 0,
     highest: 80,
     first_size: 800,

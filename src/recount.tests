@@ -14,7 +14,7 @@ fn Step.size(self) -> Int { @to.offset - @from.offset }
 fn Step.is_large(self, distance: Int) -> Bool { distance > (@high - @low) / 16 }
 
 // Every reading under one name in one run, and the steps between those of one file that differ.
-pub type History { pub readonly readings: List<Reading>, steps: List<Step> }
+pub type Movement { pub readonly readings: List<Reading>, steps: List<Step> }
 
 // The audit counts all the files that match this as one. Its jobs have one of them open at a time.
 pub const parts_wildcard = "part.*"
@@ -25,7 +25,7 @@ pub fn name_of(cursor: trace.Cursor) -> Text {
   if cursor.number == 1 { "`{cursor.file}`" } else { "`{cursor.file}`#{cursor.number}" }
 }
 
-fn history_of(readings: [Reading]) -> History {
+fn movement_of(readings: [Reading]) -> Movement {
   var steps = List<Step>()
   for _, own in readings.group_by(reading => reading.index) {
     offsets = own.map(reading => reading.offset)
@@ -48,10 +48,10 @@ fn history_of(readings: [Reading]) -> History {
     steps[at].since = max(steps[at].since, steps[at - 1].to.line)
   }
 
-  History { readings, steps }
+  Movement { readings, steps }
 }
 
-pub fn history(lines: [Line], file: Str) -> History {
+pub fn movement_in(lines: [Line], file: Str) -> Movement {
   var files = List<Text>(), readings = List<Reading>()
   for at, line in lines {
     if line is :cursor(cursor) { files.push(name_of(cursor)) }
@@ -61,18 +61,18 @@ pub fn history(lines: [Line], file: Str) -> History {
     }
   }
 
-  history_of(readings)
+  movement_of(readings)
 }
 
-pub fn History.by_file(self) -> List<History> {
-  @readings.group_by(reading => reading.index).map((_, own) => history_of(own))
+pub fn Movement.by_file(self) -> List<Movement> {
+  @readings.group_by(reading => reading.index).map((_, own) => movement_of(own))
 }
 
-pub fn History.move_count(self) -> Int { @steps.size }
+pub fn Movement.move_count(self) -> Int { @steps.size }
 
-pub fn History.largest_size(self) -> Int { @readings.map(reading => reading.size).max() else 0 }
+pub fn Movement.largest_size(self) -> Int { @readings.map(reading => reading.size).max() else 0 }
 
-fn History.stretches(self, shortest: Int) -> List<[Step]> {
+fn Movement.stretches(self, shortest: Int) -> List<[Step]> {
   total = @steps.size
   count = min(total / shortest, 20)
   List.filled_by(count, at => @steps[total * at / count..total * (at + 1) / count])
@@ -80,7 +80,7 @@ fn History.stretches(self, shortest: Int) -> List<[Step]> {
 
 // Each of the functions below returns whether each trial passed.
 
-pub fn strides(all: History, bytes: Int) -> List<Bool> {
+pub fn strides(all: Movement, bytes: Int) -> List<Bool> {
   all.by_file().flat_map(file => {
     end = file.largest_size()
     file.steps
@@ -89,7 +89,7 @@ pub fn strides(all: History, bytes: Int) -> List<Bool> {
   })
 }
 
-pub fn scans(all: History) -> List<Bool> {
+pub fn scans(all: Movement) -> List<Bool> {
   all.by_file().flat_map(file => List.filled_by(file.steps.size, at => {
     step = file.steps[at]
     var ground = 0
@@ -104,7 +104,7 @@ pub fn scans(all: History) -> List<Bool> {
   }))
 }
 
-pub fn backward_scans(all: History) -> List<Bool> {
+pub fn backward_scans(all: Movement) -> List<Bool> {
   all.by_file().flat_map(file => List.filled_by(file.steps.size, at => {
     step = file.steps[at]
     step.size() < 0
@@ -112,13 +112,13 @@ pub fn backward_scans(all: History) -> List<Bool> {
   }))
 }
 
-fn History.goes_to_start(self, at: Int) -> Bool {
+fn Movement.goes_to_start(self, at: Int) -> Bool {
   @steps.get(at) is some(step)
     and step.size() < 0
     and step.to.offset - step.low <= (step.high - step.low) / 4
 }
 
-pub fn rescans(all: History) -> List<Bool> {
+pub fn rescans(all: Movement) -> List<Bool> {
   if all.steps.size < 8 { return [] }
 
   var outcomes = List<Bool>()
@@ -137,12 +137,12 @@ pub fn rescans(all: History) -> List<Bool> {
   if outcomes.is_empty() { [false] } else { outcomes }
 }
 
-fn History.is_rescanned(self) -> Bool {
+fn Movement.is_rescanned(self) -> Bool {
   outcomes = rescans(self)
   not outcomes.is_empty() and 10 * outcomes.count(passed => passed) >= 9 * outcomes.size
 }
 
-pub fn jumps(file: History) -> List<Bool> {
+pub fn jumps(file: Movement) -> List<Bool> {
   is_rescanned = file.is_rescanned()
   file.stretches(8).map(steps => {
     steps.any(step => step.is_large(step.size()))
@@ -151,16 +151,16 @@ pub fn jumps(file: History) -> List<Bool> {
   })
 }
 
-fn History.steps_during(self, stretch: [Step]) -> List<Step> {
+fn Movement.steps_during(self, stretch: [Step]) -> List<Step> {
   @steps.filter(step => stretch[0].since < step.to.line <= stretch[stretch.size - 1].to.line)
 }
 
-pub fn together(leader: History, follower: History) -> List<Bool> {
+pub fn together(leader: Movement, follower: Movement) -> List<Bool> {
   leader.stretches(2).map(stretch => not follower.steps_during(stretch).is_empty())
 }
 
 // This one returns the follower's pace in each trial.
-pub fn paces(leader: History, follower: History) -> List<F64> {
+pub fn paces(leader: Movement, follower: Movement) -> List<F64> {
   leader.stretches(2).map(stretch => {
     led = stretch.sum(step => step.size())
     followed = follower.steps_during(stretch).sum(step => step.size())
@@ -174,7 +174,7 @@ fn are_steady(steps: [Step]) -> Bool {
   )
 }
 
-fn History.reads_on(self, at: Int) -> Bool {
+fn Movement.reads_on(self, at: Int) -> Bool {
   for first in max(at - 4, 0)..min(at + 1, @steps.size - 4) {
     if are_steady(@steps[first..first + 5]) { return true }
   }
@@ -182,7 +182,7 @@ fn History.reads_on(self, at: Int) -> Bool {
   false
 }
 
-pub fn lookups(leader: History, follower: History) -> List<Bool> {
+pub fn lookups(leader: Movement, follower: Movement) -> List<Bool> {
   var unused = List<Int>(), outcomes = List<Bool>()
   for at, step in follower.steps {
     if not follower.reads_on(at) { unused.push(step.to.line) }
@@ -198,7 +198,7 @@ pub fn lookups(leader: History, follower: History) -> List<Bool> {
   outcomes
 }
 
-pub fn rewinds(leader: History, follower: History) -> List<Bool> {
+pub fn rewinds(leader: Movement, follower: Movement) -> List<Bool> {
   var last_used = -1, outcomes = List<Bool>()
   for at in 1..leader.steps.size - 1 {
     line = leader.steps[at].to.line
@@ -216,7 +216,7 @@ pub fn rewinds(leader: History, follower: History) -> List<Bool> {
   outcomes
 }
 
-pub fn later(leader: History, follower: History) -> List<Bool> {
+pub fn later(leader: Movement, follower: Movement) -> List<Bool> {
   if [leader, follower].any(file => file.readings.all(reading => reading.offset == 0)) { return [] }
   finish = leader.by_file()
       .filter(file => file.readings.any(reading => reading.offset > 0))

@@ -6,7 +6,7 @@ import ./trail { Trail, Visit }
 import ./wildcard { Wildcard }
 
 fn is_in_use(visits: Map<Cursor, List<Visit>>, cursor: Cursor, line: Size) -> Bool {
-  visits.get(cursor)?.last() is some(latest) and latest.opening.last >= line
+  visits.get(cursor)?.last() is some(latest) and latest.period.last >= line
 }
 
 // Shares the visits out among the wildcards' cursors, in order of time. As with any one file, those
@@ -16,17 +16,17 @@ fn assign_cursors(run: Run) -> Map<Cursor, List<Visit>> {
   for cursor, track in run.tracks {
     if not run.is_joined(cursor.file) { continue }
     for trail in track.trails {
-      for opening in trail.openings { visits.push((cursor, Visit { trail, opening })) }
+      for period in trail.periods { visits.push((cursor, Visit { trail, period })) }
     }
   }
 
-  visits.sort_by(((_, visit)) => visit.opening.first)
+  visits.sort_by(((_, visit)) => visit.period.first)
 
   var assigned = Map<Cursor, List<Visit>>()
   for (own, visit) in visits {
     var cursor = Cursor { ..own, file: run.shown_name(own.file) }
-    if is_in_use(assigned, cursor, visit.opening.first) { cursor.number = 1 }
-    while is_in_use(assigned, cursor, visit.opening.first) { cursor.number += 1 }
+    if is_in_use(assigned, cursor, visit.period.first) { cursor.number = 1 }
+    while is_in_use(assigned, cursor, visit.period.first) { cursor.number += 1 }
     assigned.get_or_insert(cursor, []).push(visit)
   }
 

@@ -1,6 +1,6 @@
 import random
 import ./account
-import ./drawn_jobs { Step }
+import ./drawn_jobs { DrawnStep }
 import ./evidence
 import ./inference
 import ./jobs
@@ -301,14 +301,14 @@ test "with one matching file in each run, a typical job is as if that had the wi
   check_dates_change_nothing(machine => job.run(edit machine))
 }
 
-test "and so is any job" (steps: List<Step>, times: u8) {
+test "and so is any job" (steps: List<DrawnStep>, times: u8) {
   check_dates_change_nothing(machine => {
     drawn_jobs.repeat_steps(edit machine, steps[min(machine.run_number % 2, steps.size)..], times)
   })
 }
 
 test "however many files match, each sample keeps just its own offsets" (
-  steps: List<Step>,
+  steps: List<DrawnStep>,
   names: [Bool; 4],
   writes: [Bool; 4],
 ) {

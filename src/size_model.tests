@@ -37,23 +37,29 @@ fn size_in(lines: [Line], file: Str) -> Int {
 fn different(numbers: [Int]) -> Int { numbers.sorted().chunks_by(number => number).size }
 
 // `length` is 0 unless the verdict shows sizes.
-data File { name: Text, sizes: List<Int>, verdict: Text, length: Int = 0, has_counts: Bool = false }
+data JudgedFile {
+  name: Text,
+  sizes: List<Int>,
+  verdict: Text,
+  length: Int = 0,
+  has_counts: Bool = false,
+}
 
-fn judge(name: Str, sizes: [Int], boundary: Int) -> File {
+fn judge(name: Str, sizes: [Int], boundary: Int) -> JudgedFile {
   (fitting, withheld) = (sizes[..boundary].filter(n => n > 0), sizes[boundary..].filter(n => n > 0))
   if different(fitting) < 4 or withheld.all(size => fitting.has(size)) {
-    return File { name, sizes, verdict: "too few sizes" }
+    return JudgedFile { name, sizes, verdict: "too few sizes" }
   }
 
   var length = fitting.max() else panic("there are four")
   while not fitting.all(a => fitting.all(b => (a - b) % length == 0)) { length -= 1 }
   if length < 10 or withheld.any(a => fitting.any(b => (a - b) % length != 0)) {
-    return File { name, sizes, verdict: "no length confirmed" }
+    return JudgedFile { name, sizes, verdict: "no length confirmed" }
   }
 
   if length >= 500 or (length & (length - 1)) == 0 {
     verdict = "steps of {length.with_commas()} bytes, a possible block size"
-    return File { name, sizes, verdict, length }
+    return JudgedFile { name, sizes, verdict, length }
   }
 
   more = match fitting[0] % length {
@@ -62,11 +68,11 @@ fn judge(name: Str, sizes: [Int], boundary: Int) -> File {
     else => ", and {fitting[0] % length} bytes more"
   }
 
-  File { name, sizes, verdict: "{length}-byte records{more}", length, has_counts: true }
+  JudgedFile { name, sizes, verdict: "{length}-byte records{more}", length, has_counts: true }
 }
 
 // Returns both files' counts, for each of these runs in which they both have one.
-fn pairs(own: File, other: File, first_run: Int, end_run: Int) -> List<(Int, Int)> {
+fn pairs(own: JudgedFile, other: JudgedFile, first_run: Int, end_run: Int) -> List<(Int, Int)> {
   var counts = List<(Int, Int)>()
   for run in first_run..end_run {
     if own.has_counts and other.has_counts and own.sizes[run] > 0 and other.sizes[run] > 0 {
@@ -77,7 +83,7 @@ fn pairs(own: File, other: File, first_run: Int, end_run: Int) -> List<(Int, Int
   counts
 }
 
-fn match_line(own: File, earlier: [File], boundary: Int) -> Text {
+fn match_line(own: JudgedFile, earlier: [JudgedFile], boundary: Int) -> Text {
   other = earlier.first_where(other => {
     both = pairs(own, other, 0, boundary)
     different(both.map(pair => pair.0 - pair.1)) == 1 and different(both.map(pair => pair.0)) >= 4

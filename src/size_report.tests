@@ -2,12 +2,12 @@ import ./simulated
 import ./trace { DataFile, Offset }
 
 // A file's size in each run. A size of -1 leaves it out of the trace's list.
-type File =
+type SizedFile =
   | listed(Text, List<Int>)   // It's in the data folder when the run begins.
   | read(Text, List<Int>)     // It's seen open for reading.
   | written(Text, List<Int>)  // It's seen open for writing, with 7 bytes, and has a final size.
 
-fn runs_with(count: Size, files: [File]) -> List<Run> {
+fn runs_with(count: Size, files: [SizedFile]) -> List<Run> {
   var runs = simulated.runs(count, machine => {
     for file in files {
       if file is :read(name, sizes) { _ = machine.open(name, sizes[machine.run_number - 1]) }

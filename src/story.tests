@@ -147,16 +147,16 @@ test "a file that's copied to the back of its output first" {
   }) == ["`in` is scanned from front to back.", "`out` is scanned from back to front."]
 }
 
-data Walk { access: trace.Access, way: Motion }
+data MovingFile { access: trace.Access, way: Motion }
 
-test "the summary names every file whose way of moving was confirmed" (walks: [Walk; 3]) {
+test "the summary names every file whose way of moving was confirmed" (moving: [MovingFile; 3]) {
   runs = simulated.runs(3, machine => {
-    files = List.filled_by(walks.size, at => machine.open("{at}", 400 * 80, walks[at].access))
+    files = List.filled_by(moving.size, at => machine.open("{at}", 400 * 80, moving[at].access))
     for step in 0..400 {
       for file in files {
         machine.seek(
           file,
-          80 * match walks[file].way {
+          80 * match moving[file].way {
             :scan => step
             :backward_scan => 399 - step
             :rescan => step % 100
@@ -245,13 +245,13 @@ test "files that are called side by side were all in use at once" (uses: [Use; 5
 }
 
 type FileNumber = Int where 0 <= it < 3
-data Opening { file: FileNumber, can_write: Bool }
+data DrawnCursor { file: FileNumber, can_write: Bool }
 
-test "a merge counts each file once, however it's opened" (openings: [Opening; 5]) {
-  used = openings[..each(2..=5)]
+test "a merge counts each file once, however it's opened" (drawn: [DrawnCursor; 5]) {
+  used = drawn[..each(2..=5)]
   story = story_of(machine => {
-    cursors = used.map(opening => {
-      machine.open("{opening.file}", 300 * 80, if opening.can_write { :read_write } else { :read })
+    cursors = used.map(one => {
+      machine.open("{one.file}", 300 * 80, if one.can_write { :read_write } else { :read })
     })
 
     for _ in 0..300 {
@@ -259,7 +259,7 @@ test "a merge counts each file once, however it's opened" (openings: [Opening; 5
     }
   })
 
-  files = [0, 1, 2].count(file => used.any(opening => opening.file == file))
+  files = [0, 1, 2].count(file => used.any(one => one.file == file))
   expect story.size == 1 and story[0].count("`") == 2 * used.size
   if files == 1 {
     expect story[0].starts_with("Probably one file compared or merged with itself: ")

@@ -65,7 +65,7 @@ test "an uneven end in any one run flags the stride, even if that run is withhel
 type Header = Int where 0 <= it < 300
 
 // What a run's trace says of the size that it left the file with.
-type Ending =
+type FinalSize =
   | unrecorded
   | in_step(strides: u16)
   | without_header(strides: u16)
@@ -74,7 +74,7 @@ type Ending =
 test "a writer's stride is flagged just if a final size is out of step, and a reader's never is" (
   access: trace.Access,
   header: Header,
-  endings: [Ending; 3],
+  final_sizes: [FinalSize; 3],
 ) {
   var runs = simulated.runs(3, machine => {
     file = machine.open("a", header + 200 * 300, access)
@@ -91,8 +91,8 @@ test "a writer's stride is flagged just if a final size is out of step, and a re
   expect before.bytes == 300 and before.buffer_sign is none
 
   var is_uneven = false
-  for at, ending in endings {
-    size: Int = match ending {
+  for at, final in final_sizes {
+    size: Int = match final {
       :unrecorded => continue
       :in_step(strides) => header + 300 * strides
       :without_header(strides) => 300 * strides

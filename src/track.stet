@@ -1,6 +1,6 @@
 // Where a cursor went in one run, through all the files that it had open.
 import ./trace { Offset }
-import ./trail { Move, Opening, Point, Trail }
+import ./trail { Move, OpenPeriod, Point, Trail }
 
 // A spell that a cursor spends on one of its trails, from `line` on. It makes that trail's moves
 // `first..end`, and has made `moves_before` on all its trails until then.
@@ -22,22 +22,20 @@ pub type Track {
 pub fn Track.of(take trails: List<Trail>) -> Track {
   require not trails.is_empty()
 
-  var visits = List<(Size, Opening)>()
-  for index, trail in trails {
-    visits.append(trail.openings.map(opening => (index, opening)))
-  }
+  var periods = List<(Size, OpenPeriod)>()
+  for index, trail in trails { periods.append(trail.periods.map(period => (index, period))) }
 
-  visits.sort_by(visit => visit.1.first)
+  periods.sort_by(visit => visit.1.first)
 
   var legs = List<Leg>()
-  for (trail, opening) in visits {
-    end = trails[trail].moves_through(opening.last)
+  for (trail, period) in periods {
+    end = trails[trail].moves_through(period.last)
     if edit legs.last() is some(leg) and leg.trail == trail {
       leg.end = end
     } else {
-      first = trails[trail].moves_through(opening.first - 1)
+      first = trails[trail].moves_through(period.first - 1)
       moves_before = legs.last()?.moves_after() else 0
-      legs.push(Leg { trail, line: opening.first, first, end, moves_before })
+      legs.push(Leg { trail, line: period.first, first, end, moves_before })
     }
   }
 

@@ -10,13 +10,13 @@ pub data Move { from: Point, to: Point }
 pub fn Move.distance(self) -> Int { @to.offset - @from.offset }
 
 // The first and last lines of an unbroken series of samples in which a file was open.
-pub data Opening { first: Size, last: Size }
+pub data OpenPeriod { first: Size, last: Size }
 
 // `points` has the first offset that was seen, and then each one that differed from the last.
 pub data Trail {
   file: Text,  // As the trace names it.
   points: List<Point>,
-  openings: List<Opening>,
+  periods: List<OpenPeriod>,
   lowest: Offset,
   highest: Offset,
   first_size: Offset,
@@ -27,7 +27,7 @@ pub fn Trail.new(file: Str, point: Point, size: Offset) -> Trail {
   Trail {
     file,
     points: [point],
-    openings: [Opening { first: point.line, last: point.line }],
+    periods: [OpenPeriod { first: point.line, last: point.line }],
     lowest: point.offset,
     highest: point.offset,
     first_size: size,
@@ -36,10 +36,10 @@ pub fn Trail.new(file: Str, point: Point, size: Offset) -> Trail {
 }
 
 pub fn Trail.add(edit self, point: Point, size: Offset, previous_sample_line: Size) {
-  if edit @openings.last() is some(opening) and opening.last == previous_sample_line {
-    opening.last = point.line
+  if edit @periods.last() is some(period) and period.last == previous_sample_line {
+    period.last = point.line
   } else {
-    @openings.push(Opening { first: point.line, last: point.line })
+    @periods.push(OpenPeriod { first: point.line, last: point.line })
   }
 
   @reach(point, size)
@@ -65,8 +65,8 @@ pub fn Trail.points_through(self, line: Int) -> Size {
 
 // Returns the offset at this line, or none if the file wasn't open then.
 pub fn Trail.offset_at(self, line: Int) -> Offset? {
-  opening = try @openings.get(@openings.partition_point(opening => opening.first <= line) - 1)
-  if line > opening.last { return none }
+  period = try @periods.get(@periods.partition_point(period => period.first <= line) - 1)
+  if line > period.last { return none }
   @points[@points_through(line) - 1].offset
 }
 
@@ -74,15 +74,15 @@ pub fn Trail.span(self) -> Int { @highest - @lowest }
 
 pub fn Trail.moves_through(self, line: Int) -> Size { max(@points_through(line) - 1, 0) }
 
-// The part of a trail that's within one of its openings.
-pub data Visit { trail: read Trail, opening: Opening }
+// The part of a trail that's within one of its open periods.
+pub data Visit { trail: read Trail, period: OpenPeriod }
 
 fn Visit.first_point(self) -> Point {
-  Point { ..@trail.points[@trail.points_through(@opening.first) - 1], line: @opening.first }
+  Point { ..@trail.points[@trail.points_through(@period.first) - 1], line: @period.first }
 }
 
 fn Visit.later_points(self) -> [Point] {
-  @trail.points[@trail.points_through(@opening.first)..@trail.points_through(@opening.last)]
+  @trail.points[@trail.points_through(@period.first)..@trail.points_through(@period.last)]
 }
 
 // Returns the trail through these visits, which are all to one file, and in order of time. It has
@@ -92,7 +92,7 @@ pub fn Trail.through(visits: [Visit]) -> Trail {
 
   first = visits[0]
   var joined = Trail.new(first.trail.file, first.first_point(), first.trail.first_size)
-  joined.openings = visits.map(visit => visit.opening)
+  joined.periods = visits.map(visit => visit.period)
   for visit in visits {
     size = visit.trail.largest_size
     joined.reach(visit.first_point(), size)
