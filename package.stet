@@ -5,4 +5,4 @@ limits src/main.stet
   may read anything
   may edit $--traces
   may run anything
-  only src/record, src/orphans may use programs
+  only src/runner, src/orphans may use programs

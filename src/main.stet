@@ -6,6 +6,8 @@ import unix
 import ./explain
 import ./orphans
 import ./record
+import ./runner
+import ./trace_folder
 
 // Works out how a program uses its data files, by sampling its position in each of them.
 type Shape =
@@ -39,7 +41,7 @@ Record is cli.Cli {
 }
 
 // Only the draft is ever saved over, and it only becomes a trace once it has been saved whole.
-claim before io.save_with(path, _, _) { last record.draft_in(_) returned path }
+claim before io.save_with(path, _, _) { last trace_folder.draft_in(_) returned path }
 claim before io.rename_new(from, _, _) { last io.save_with(from, _, _) returned _ }
 
 // Apart from the job itself, nothing else changes a file, so no trace is replaced or removed.
@@ -80,7 +82,7 @@ const could_not_work: u8 = 2
 fn run(command: Shape) -> u8 {
   match command {
     :record(program, arguments, options) => {
-      job = record.Job {
+      job = runner.Job {
         words: [copy program.text()] + arguments.texts(),
         input: options.input?.path(),
         data: options.data.path(),
