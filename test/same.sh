@@ -47,25 +47,7 @@ expect_exit 0 "$PROGRAM" explain --same 'part.*' parts
 expect_text out '`part.*` (80-byte records) is scanned from front to back.'
 expect_text out 'in a file of up to 1,280 bytes'
 
-mkdir many
-python3 - "${1:-30000}" <<'END'
-import json, sys
-
-for run in (1, 2, 3):
-    names = [f"work.{run}.{at:06}" for at in range(int(sys.argv[1]))]
-    with open(f"many/run-{run}.jsonl", "w") as trace:
-        def write(**line):
-            trace.write(json.dumps(line) + "\n")
-
-        write(start={"command": ["job"], "time": f"2027-01-0{run}T00:00:00Z", "data_files": []})
-        for at, name in enumerate(names):
-            write(cursor={"file": name, "access": "write"})
-            for step in range(1, 11):
-                write(sample={"micros": 10 * at + step, "positions": [[at, 70 * step, 70 * step]]})
-        finals = [{"name": name, "size": 770} for name in names]
-        write(end={"exit": {"exited": 0}, "samples": 10 * len(names), "final_sizes": finals})
-END
-
+python3 "$here/traces.py" work_files many "${1:-30000}"
 expect_exit 0 "$PROGRAM" explain --same 'work.*' many
 expect_text out '`work.*` (70-byte records) is written from front to back.'
 expect_no_text out 'opening'
