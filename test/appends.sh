@@ -4,14 +4,9 @@ set -eu
 here=$(dirname "$0")
 . "$here/common.sh"
 
-mkdir data
-seq -f '%09.0f' 1 200 > data/orders.dat
-
-# Records three runs of a command, and leaves the account in the file out.
-explain() {
-  rm -rf traces
-  expect_exit 0 "$PROGRAM" record --data data --traces traces --runs 3 "$@"
-  expect_exit 0 "$PROGRAM" explain traces
+make_data() {
+  mkdir -p data
+  seq -f '%09.0f' 1 200 > data/orders.dat
 }
 
 expect_steady_report() {

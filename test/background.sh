@@ -98,17 +98,4 @@ expect_no_text bystander/run-2.jsonl '"file":"numbers"'
 release_daemon
 
 # The work is waited for even when the trace outgrows the limit on a file's size.
-seq 1 20000 > data/many
-(
-  trap '' XFSZ
-  ulimit -f 8
-  expect_exit 2 "$PROGRAM" record --data data --traces full --every 50us sh -c '{
-    for pass in $(seq 500); do
-      while read a; do :; done < data/many
-      if grep -q "left to finish" err; then break; fi
-    done
-    sleep 0.2
-    echo finished
-  } &'
-)
-expect_text out finished
+expect_job_outlasts_trace sh -c 'sh "$0" &' "$here/outgrow.sh"

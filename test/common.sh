@@ -19,3 +19,28 @@ expect_text() {
 expect_no_text() {
   if grep -qF -- "$2" "$1"; then echo "didn't expect '$2' in $1: $(head -n 150 "$1")"; exit 1; fi
 }
+
+# Records three runs of a command, and leaves the account in the file out. The script's own
+# make_data is called before each.
+explain() {
+  rm -rf traces
+  for run in 1 2 3; do
+    make_data
+    expect_exit 0 "$PROGRAM" record --data data --traces traces "$@"
+  done
+
+  expect_exit 0 "$PROGRAM" explain traces
+}
+
+# Records a command that runs outgrow.sh, under a limit on a file's size that its trace will pass.
+# The job has to finish, and leave no trace.
+expect_job_outlasts_trace() {
+  seq 1 20000 > data/many
+  (
+    trap '' XFSZ
+    ulimit -f 8
+    expect_exit 2 "$PROGRAM" record --data data --traces full --every 50us "$@"
+  )
+  expect_text out finished
+  test -z "$(ls -A full)"
+}

@@ -112,6 +112,23 @@ def labels():
                 out.write(b"l" * LINE)
 
 
+def dated():
+    """Writes a line for each 120-byte order, in files that have the date in argument 2."""
+    with raw(f"orders.{sys.argv[2]}.dat") as orders, raw(f"report.{sys.argv[2]}.out", "wb") as report:
+        while orders.read(120):
+            report.write(b"x" * LINE)
+            time.sleep(0.001)
+
+
+def parts():
+    """Reads part.100 to part.199 in turn."""
+    for number in range(100, 200):
+        with raw(f"part.{number}") as part:
+            for _ in records(part, ORDER):
+                pass
+            time.sleep(0.003)
+
+
 def still():
     """Uses two files heavily, and moves neither offset."""
     customers = raw("customers.dat")

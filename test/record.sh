@@ -79,19 +79,7 @@ expect_exit 0 "$PROGRAM" record --data data --traces input --runs 2 --input data
 printf '1000\377 1000\377 ' | cmp - out
 
 # When the trace outgrows the limit on a file's size, the job still finishes.
-(
-  trap '' XFSZ
-  ulimit -f 8
-  expect_exit 2 "$PROGRAM" record --data data --traces full --every 50us sh -c '
-    for pass in $(seq 500); do
-      while read a; do :; done < data/many
-      if grep -q "left to finish" err; then break; fi
-    done
-    sleep 0.2
-    echo finished'
-)
-expect_text out finished
-test -z "$(ls -A full)"
+expect_job_outlasts_trace sh "$here/outgrow.sh"
 
 # SIGTERM lets the job clean up, and the run is kept.
 expect_exit 143 "$PROGRAM" record --data data --traces stopped --runs 2 sh -c '

@@ -10,14 +10,7 @@ day=0
 for count in 500 530 511 502 547 520; do
   day=$((day + 1))
   head -c $((120 * count)) /dev/zero > "data/orders.0$day.dat"
-  expect_exit 0 "$PROGRAM" record --data data --traces nights python3 -c '
-import sys, time
-with open(f"data/orders.{sys.argv[1]}.dat", "rb", 0) as orders:
-    with open(f"data/report.{sys.argv[1]}.out", "wb", 0) as report:
-        while orders.read(120):
-            report.write(b"x" * 133)
-            time.sleep(0.001)
-' "0$day"
+  expect_exit 0 "$PROGRAM" record --data data --traces nights python3 "$here/jobs.py" dated "0$day"
 done
 
 before=$(cat nights/* | cksum)
@@ -35,14 +28,7 @@ test "$(cat nights/* | cksum)" = "$before"
 # One run reads 100 parts in turn, of which the last is empty.
 for part in $(seq 100 198); do head -c $((80 * (10 + part % 7))) /dev/zero > "data/part.$part"; done
 : > data/part.199
-expect_exit 0 "$PROGRAM" record --data data --traces parts --runs 3 python3 -c '
-import time
-for number in range(100, 200):
-    with open(f"data/part.{number}", "rb", 0) as part:
-        while part.read(80):
-            time.sleep(0.001)
-        time.sleep(0.003)
-'
+expect_exit 0 "$PROGRAM" record --data data --traces parts --runs 3 python3 "$here/jobs.py" parts
 expect_exit 0 "$PROGRAM" explain --same 'part.*' parts
 expect_text out '`part.*` (80-byte records) is scanned from front to back.'
 expect_text out 'in a file of up to 1,280 bytes'
