@@ -8,8 +8,8 @@ data Leg { trail: Size, line: Size, first: Size, end: Size, moves_before: Size }
 
 fn Leg.moves_after(self) -> Size { @moves_before + @end - @first }
 
-// Where a cursor went in a run. It has one trail, unless it's a wildcard's and has several files in
-// turn. Its moves are those of its trails, in order of time, so none is from one file to another.
+// A track has one trail, unless it's a wildcard's and has several files in turn. Its moves are
+// those of its trails, in order of time, so none is from one file to another.
 pub type Track {
   pub readonly trails: List<Trail>,
   pub readonly lowest: Offset,
@@ -25,7 +25,7 @@ pub fn Track.of(take trails: List<Trail>) -> Track {
   var periods = List<(Size, OpenPeriod)>()
   for index, trail in trails { periods.append(trail.periods.map(period => (index, period))) }
 
-  periods.sort_by(visit => visit.1.first)
+  periods.sort_by(((_, period)) => period.first)
 
   var legs = List<Leg>()
   for (trail, period) in periods {
