@@ -27,8 +27,10 @@ pub fn Run.names_in_trace(self) -> List<Text> {
 // Whether `--same` has made this file one with the others that match its wildcard.
 pub fn Run.is_joined(self, file: Str) -> Bool { wildcard.first_match(@wildcards, file) is not none }
 
-// Returns the name that a file of the trace is shown with.
-pub fn Run.shown_name(self, file: Str) -> Str { wildcard.first_match(@wildcards, file) else file }
+// Returns the name that a file of the trace is shown with. A run may list a million of them.
+pub inline fn Run.shown_name(self, file: Str) -> Str {
+  if @wildcards.is_empty() { file } else { wildcard.first_match(@wildcards, file) else file }
+}
 
 pub fn Run.micros_at(self, line: Size) -> Int { @times[line - 1] }
 

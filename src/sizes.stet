@@ -27,6 +27,7 @@ fn Seen.counted_size(self) -> FileSize? {
 // with the name, that's the last that was seen open, or else the last that was listed.
 fn seen_in(run: Run, names: Set<Text>) -> Map<Str, Seen> {
   var chosen = Map<Str, Seen>()
+  chosen.reserve(min(names.size, run.start.data_files.size + run.tracks.size))
   for file in run.start.data_files {
     name = run.shown_name(file.name)
     if not names.has(name) { continue }
